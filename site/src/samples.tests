@@ -1,0 +1,26 @@
+// Knots that are simple enough to work out on squared paper.
+import ./floor { Coordinate, Dot }
+import ./knot { Knot, Person, Step, ring_size }
+
+pub fn step(person: Person, x: Coordinate, y: Coordinate) -> Step {
+  Step { person, to: Dot { x, y } }
+}
+
+pub fn knot_of(dots: [(Coordinate, Coordinate)]) -> Knot {
+  var places = [Dot { x: 0, y: 0 }; ring_size]
+  for person, (x, y) in dots { places[person] = Dot { x, y } }
+  Knot.at(places) else panic("the sample breaks a rule")
+}
+
+//  0 . 1 . 2 . 3
+//  .           .
+// 11           4
+//  .           .
+// 10           5
+//  .           .
+//  9 . 8 . 7 . 6
+pub fn square() -> Knot {
+  knot_of([
+    (1, 1), (3, 1), (5, 1), (7, 1), (7, 3), (7, 5), (7, 7), (5, 7), (3, 7), (1, 7), (1, 5), (1, 3),
+  ])
+}

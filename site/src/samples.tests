@@ -24,3 +24,11 @@ pub fn square() -> Knot {
     (1, 1), (3, 1), (5, 1), (7, 1), (7, 3), (7, 5), (7, 7), (5, 7), (3, 7), (1, 7), (1, 5), (1, 3),
   ])
 }
+
+// Along the top, blue pairs 0 and 2 cross. Down the right, blue pairs 4 and 6 cross, and along the
+// bottom, orange pairs 7 and 9. Orange pair 11 also crosses orange pair 1 and blue pair 2.
+pub fn twisted() -> Knot {
+  knot_of([
+    (4, 0), (5, 2), (3, 2), (6, 0), (8, 2), (6, 5), (8, 5), (5, 4), (3, 7), (5, 7), (2, 4), (4, 3),
+  ])
+}

@@ -1,0 +1,89 @@
+// The teams, and how crossings count against them.
+import ./knot { Knot, Pair, ring_size }
+
+pub table Team | title: Str | rival: Team {
+  blue         | "Blue"     | :orange
+  orange       | "Orange"   | :blue
+}
+
+// The colors alternate round the ring, so everyone wears one sleeve of each.
+pub fn team_of(pair: Pair) -> Team {
+  if pair % 2 == 0 { :blue } else { :orange }
+}
+
+pub data Crossing { first: Pair, second: Pair }
+
+pub fn Crossing.involves(self, team: Team) -> Bool {
+  team_of(@first) == team or team_of(@second) == team
+}
+
+pub fn crossings(knot: Knot) -> List<Crossing> {
+  // Two pairs that cross are listed once, and nothing else is listed.
+  claim every crossing: Crossing {
+    result.count(listed => listed == crossing) == if is_real(knot, crossing) { 1 } else { 0 }
+  }
+
+  var found = List<Crossing>()
+  for first in 0..ring_size {
+    invariant is_listed_up_to(found, knot, first, 0)
+
+    arms = knot.arms(first)
+    for second in first + 1..ring_size {
+      invariant is_listed_up_to(found, knot, first, second)
+
+      if arms.crosses(knot.arms(second)) { found.push(Crossing { first, second }) }
+    }
+  }
+
+  found
+}
+
+spec fn is_real(knot: Knot, crossing: Crossing) -> Bool {
+  crossing.first < crossing.second and knot.arms(crossing.first).crosses(knot.arms(crossing.second))
+}
+
+spec fn is_listed_up_to(found: [Crossing], knot: Knot, first: Int, second: Int) -> Bool {
+  every crossing: Crossing {
+    is_passed = crossing.first < first or (crossing.first == first and crossing.second < second)
+    found.count(listed => listed == crossing)
+      == if is_passed and is_real(knot, crossing) { 1 } else { 0 }
+  }
+}
+
+// How many crossings there are of each kind.
+pub data Score { all_blue: Size = 0, all_orange: Size = 0, shared: Size = 0 }
+
+pub fn score_of(knot: Knot) -> Score {
+  claim every team: Team {
+    result.against(team) == crossings(knot).count(crossing => crossing.involves(team))
+  }
+
+  claim result.all_blue + result.all_orange + result.shared == crossings(knot).size
+
+  var score = Score {}
+  for crossing in crossings(knot) {
+    match (team_of(crossing.first), team_of(crossing.second)) {
+      (:blue, :blue) => score.all_blue += 1
+      (:orange, :orange) => score.all_orange += 1
+      else => score.shared += 1
+    }
+  }
+
+  score
+}
+
+// The crossings in which both pairs wear this team's color.
+pub fn Score.snarls(self, team: Team) -> Size {
+  if team == :blue { @all_blue } else { @all_orange }
+}
+
+pub fn Score.against(self, team: Team) -> Int { @snarls(team) + @shared }
+
+// How much cleaner the team is than its rival.
+pub fn Score.lead(self, team: Team) -> Int { @against(team.rival) - @against(team) }
+
+pub fn Score.cleaner(self) -> Team? {
+  claim every team: Team { (result == team) == (@against(team) < @against(team.rival)) }
+
+  if @lead(:blue) > 0 { :blue } else if @lead(:orange) > 0 { :orange } else { none }
+}

@@ -1,0 +1,110 @@
+// A game: whose turn it is, who may be moved, and who wins.
+import ./floor { Dot, dots_per_side }
+import ./knot { Knot, Person, Step, ring_size }
+import ./score { Team, crossings, score_of }
+
+pub const turns_per_game = 20
+
+pub data Turn { before: Knot, step: Step }
+
+pub type Game { pub readonly knot: Knot, pub readonly turns: List<Turn> = [] }
+  claim @turns.size <= 20
+  // Nobody is moved twice running.
+  claim every later in 1..@turns.size { @turns[later].step.person != @turns[later - 1].step.person }
+
+pub type Outcome = won(Team) | drawn
+
+pub fn Game.new(knot: Knot) -> Game { Game { knot } }
+
+// Turns are numbered from 0, so Blue steps first and Orange last.
+pub fn team_on_turn(turn: Int) -> Team {
+  if turn % 2 == 0 { :blue } else { :orange }
+}
+
+pub fn Game.mover(self) -> Team { team_on_turn(@turns.size) }
+
+pub fn Game.turns_left(self) -> Int { turns_per_game - @turns.size }
+
+// The person who was just moved sits out the next turn.
+pub fn Game.resting(self) -> Person? { @turns.last()?.step.person }
+
+pub fn Game.allows(self, step: Step) -> Bool {
+  @turns_left() > 0 and @resting() != step.person and @knot.allows(step)
+}
+
+pub fn Game.play(edit self, step: Step) {
+  require @allows(step)
+  claim @knot == (old @knot).after(step)
+  claim @turns == old @turns + [Turn { before: old @knot, step }]
+  claim @mover() == (old @mover()).rival and @resting() == step.person
+
+  after = @knot.after(step)
+  @turns.push(Turn { before: replace(edit @knot, after), step })
+}
+
+// The game as it stood after this many turns.
+pub fn Game.rewound(self, turn_count: Size) -> Game {
+  undone = @turns.get(turn_count) else return self
+  Game { knot: undone.before, turns: @turns[..turn_count] }
+}
+
+// This is none while the game goes on. If nobody could step at all, the game would end early.
+pub fn Game.outcome(self) -> Outcome? {
+  claim (result is none) == any step: Step { @allows(step) }
+  claim if @turns.size == 20 { result is not none }
+  claim result is none or every team: Team {
+    (result == Outcome.won(team)) == (count_against(@knot, team) < count_against(@knot, team.rival))
+  }
+
+  if @turns_left() > 0 and not open_steps(@knot, @resting()).is_empty() { return none }
+  if score_of(@knot).cleaner() is some(team) { :won(team) } else { :drawn }
+}
+
+pub spec fn count_against(knot: Knot, team: Team) -> Int {
+  crossings(knot).count(crossing => crossing.involves(team))
+}
+
+// Every step that anyone but the resting person can take.
+pub fn open_steps(knot: Knot, resting: Person?) -> List<Step> {
+  claim every step: Step {
+    result.has(step) == (resting != step.person and knot.allows(step))
+  }
+
+  var steps = List<Step>()
+  for person in 0..ring_size {
+    invariant every step: Step {
+      steps.has(step) == (step.person < person and resting != step.person and knot.allows(step))
+    }
+
+    if resting != person { steps.append(steps_of(knot, person)) }
+  }
+
+  steps
+}
+
+pub fn steps_of(knot: Knot, person: Person) -> List<Step> {
+  claim every step: Step {
+    result.has(step) == (step.person == person and knot.allows(step))
+  }
+
+  // An arm's length is under three dots, so only the nearest columns and rows need trying.
+  home = knot.places[person]
+  var steps = List<Step>()
+  for x in max(home.x - 2, 0)..min(home.x + 3, dots_per_side) {
+    invariant every step: Step {
+      steps.has(step) == (step.person == person and knot.allows(step) and step.to.x < x)
+    }
+
+    for y in max(home.y - 2, 0)..min(home.y + 3, dots_per_side) {
+      invariant every step: Step {
+        steps.has(step)
+          == (step.person == person and knot.allows(step) and (step.to.x, step.to.y) < (x, y))
+      }
+
+      candidate = Step { person, to: Dot { x, y } }
+      if knot.allows(candidate) { steps.push(candidate) }
+    }
+  }
+
+  steps
+}

@@ -20,7 +20,7 @@ pub fn Segment.side(self, dot: Dot) -> Int {
 }
 
 // Whether the dot is in the smallest upright box that holds the segment.
-fn Segment.boxes_in(self, dot: Dot) -> Bool {
+pub fn Segment.boxes_in(self, dot: Dot) -> Bool {
   min(@from.x, @to.x) <= dot.x <= max(@from.x, @to.x)
     and min(@from.y, @to.y) <= dot.y <= max(@from.y, @to.y)
 }

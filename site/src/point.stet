@@ -1,0 +1,18 @@
+// Places in the picture. These are only for drawing, and no rule depends on them.
+import math
+import ./floor { Dot }
+
+pub const dot_spacing = 100.0
+
+pub data Point { x: F64 = 0.0, y: F64 = 0.0 }
+pub Point is vector
+
+pub fn point_of(dot: Dot) -> Point { Point { x: F64(dot.x), y: F64(dot.y) } * dot_spacing }
+
+pub fn Point.length(self) -> F64 { @dot(self).sqrt() }
+pub fn Point.dot(self, other: Point) -> F64 { @x * other.x + @y * other.y }
+pub fn Point.cross(self, other: Point) -> F64 { @x * other.y - @y * other.x }
+
+pub fn Point.toward(self, goal: Point, fraction: F64) -> Point { self + (goal - self) * fraction }
+
+pub fn Point.degrees(self) -> F64 { @y.atan2(@x) * 180.0 / math.pi }

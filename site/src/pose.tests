@@ -1,0 +1,22 @@
+import ./samples { square, twisted }
+import ./score { crossings }
+
+test "a mark is drawn where its arms cross" {
+  marks = Pose(twisted()).marks(crossings(twisted()))
+  expect marks.map(mark => "{mark.at.x.to_fixed(0)},{mark.at.y.to_fixed(0)}")
+    == ["450,100", "400,200", "400,133", "636,445", "380,580"]
+}
+
+test "marks at one point stand apart, and stay near it" {
+  marks = Pose(twisted()).marks([Crossing { first: 0, second: 2 }; 3])
+  for (a, b) in [(0, 1), (0, 2), (1, 2)] {
+    expect 21.0 <= (marks[a].at - marks[b].at).length() <= 45.0
+  }
+}
+
+test "someone leans away from an arm that nearly touches them" {
+  var pose = Pose(square())
+  expect pose.lean(10) == Point {}
+  pose.points[10] = Point { x: 400.0, y: 130.0 }
+  expect (pose.lean(10) - Point { y: 10.0 }).length() < 0.001
+}

@@ -3,16 +3,16 @@
 import random
 import ./floor { Coordinate, Dot, distance_squared, dot_at, dots_per_side }
 import ./knot { Knot, Pair, Person, Step, is_in_pair, next, ring_size }
-import ./score { score_of }
+import ./score { Crossing, crossings, score_of }
 
-pub const knot_count = 999
+pub const knot_count = 100
 
-pub type KnotNumber = Int where 1 <= it <= knot_count, "Choose a knot from 1 to 999."
+pub type KnotNumber = Int where 1 <= it <= knot_count, "Choose a knot from 1 to 100."
 
 // The last step is worth about one crossing, so Orange, who takes it, starts one behind.
 const blue_snarls = 3
 const orange_snarls = 4
-const shared_crossings = 7
+const shared_crossings = 5
 
 const most_shuffles = 100
 const tries_per_shuffle = 5000
@@ -44,7 +44,7 @@ fn shuffle(edit rng: random.Rng) -> Knot {
     tried_flaws = count_flaws(tried)
 
     // Now and then a worse knot is kept, which gets the shuffle out of a dead end.
-    slack = if rng.below(6) == 0 { 1 } else { 0 }
+    slack = if rng.below(12) == 0 { 1 } else { 0 }
     if tried_flaws <= flaws + slack { (knot, flaws) = (tried, tried_flaws) }
   }
 
@@ -71,13 +71,38 @@ fn count_flaws(knot: Knot) -> Int {
     }
   }
 
-  flaws + unused_rows(knot.places.map(dot => dot.x)) + unused_rows(knot.places.map(dot => dot.y))
+  flaws
+    + count_bunched(knot)
+    + lopsidedness(knot.places.map(dot => dot.x))
+    + lopsidedness(knot.places.map(dot => dot.y))
 }
 
-// The knot should spread across the floor, with at most one row to spare.
-fn unused_rows(rows: [Coordinate]) -> Int {
+// Two crossings are hard to tell apart if they're within a third of a dot of each other.
+fn count_bunched(knot: Knot) -> Int {
+  spots = crossings(knot).map(crossing => in_hundredths(knot, crossing))
+  var bunched = 0
+  for at, (x, y) in spots {
+    bunched += spots[..at].count(other => (other.0 - x).pow(2) + (other.1 - y).pow(2) < 33 * 33)
+  }
+
+  bunched
+}
+
+// Where the crossing is, in hundredths of a dot.
+fn in_hundredths(knot: Knot, crossing: Crossing) -> (Int, Int) {
+  (arms, other) = (knot.arms(crossing.first), knot.arms(crossing.second))
+  (before, beyond) = (other.side(arms.from).abs(), other.side(arms.to).abs())
+  (
+    100 * (arms.from.x * beyond + arms.to.x * before) / (before + beyond),
+    100 * (arms.from.y * beyond + arms.to.y * before) / (before + beyond),
+  )
+}
+
+// The knot should spread across the floor, with at most one row to spare, and sit in its middle.
+fn lopsidedness(rows: [Coordinate]) -> Int {
   spread = (rows.max() else 0) - (rows.min() else 0)
-  max(dots_per_side - 2 - spread, 0)
+  off_center = rows.sum(row => row - dots_per_side / 2).abs()
+  max(dots_per_side - 2 - spread, 0) + off_center / 5
 }
 
 // Partners need more room than others do, for their joined hands.

@@ -1,9 +1,11 @@
 import ./board { Board }
-import ./opening
+import ./scoreboard { Scoreboard }
+import ./session
 
 view Page() {
   <main class="dark">
     <header><h1>"Untangle " <span>"Your Own Team"</span></h1></header>
-    <div class="stage"><Board knot={opening.tie(1)}/></div>
+    <Scoreboard/>
+    <div class="stage"><Board knot={session.game.knot}/></div>
   </main>
 }

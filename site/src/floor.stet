@@ -1,9 +1,11 @@
 // The floor of dots, and its geometry. Everything here is a whole number, so nothing is rounded.
+import json { Json }
 
 pub const dots_per_side = 9
 
 pub type Coordinate = Int where 0 <= it < dots_per_side
 pub data Dot { x: Coordinate, y: Coordinate }
+pub Dot is Json
 
 // Returns none for a place that's off the floor.
 pub fn dot_at(x: Int, y: Int) -> Dot? { Dot { x: try Coordinate.of(x), y: try Coordinate.of(y) } }

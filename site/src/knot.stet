@@ -2,6 +2,7 @@
 //
 // Pair 0 is the joined arms of person 0 and person 1, and so on round the ring. Who holds whose
 // hand isn't stored anywhere, so no step can make a hand let go.
+import json { Json }
 import ./floor { Dot, Segment, distance_squared }
 
 pub const ring_size = 12
@@ -15,6 +16,7 @@ pub type Pair = Int where 0 <= it < ring_size
 pub type Places = [Dot; ring_size]
 
 pub data Step { person: Person, to: Dot }
+pub Step is Json
 
 pub type Refusal =
   | standing_still

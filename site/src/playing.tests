@@ -1,0 +1,25 @@
+// Helpers for the page tests, which play on knot 1. Its people stand at these columns and rows:
+//
+//     Ada 4,5   Ben 6,1    Cleo 7,5   Dev 4,1    Elsa 7,2   Femi 8,4
+//     Gus 4,3   Hana 5,7   Ivo 0,7    June 3,4   Kai 4,8    Lola 0,5
+import json
+import test_tabs { BrowserTab, css, open_blank_tab, wait }
+import ./knot { Step }
+
+// Opens a saved game between two people, in which these steps have been taken.
+pub fn resume(steps: List<Step>) -> BrowserTab {
+  tab = open_blank_tab()
+  tab.store(:local, "game", `{"setup":{"knot":1},"steps":` + json.encode(steps) + "}")
+  tab.visit("/")
+  wait(2s)
+  tab
+}
+
+// Blue's count and then Orange's.
+pub fn totals(tab: BrowserTab) -> Text { tab.texts(css(".total strong")).join(" to ") }
+
+// Where the person is drawn, once they've come to rest.
+pub fn place_of(tab: BrowserTab, person: Int) -> Text? {
+  wait(1s)
+  tab.attribute(css("#person-{person}"), "transform")
+}

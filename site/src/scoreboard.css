@@ -1,0 +1,21 @@
+.scoreboard { grid-area: scores; display: grid; grid-template-columns: repeat(2, minmax(0, 1fr)); gap: .6rem }
+
+.team {
+  position: relative;
+  display: grid;
+  grid-template-columns: 1fr auto;
+  align-items: center;
+  padding: .6rem .7rem .5rem;
+  border: 2px solid transparent;
+  border-radius: 16px;
+  background: color-mix(in oklab, var(--team) 15%, #211533);
+  transition: border-color .3s, box-shadow .3s;
+}
+
+.to-move { border-color: var(--team); box-shadow: 0 0 22px -6px var(--team) }
+
+h2 { grid-column: 1 / -1; margin: 0; font: 700 .95rem/1.2 var(--font-sans); color: color-mix(in oklab, var(--team) 70%, white) }
+.total { margin: 0; font: 2.5rem/1.2 var(--font-heading); font-variant-numeric: lining-nums; letter-spacing: -.04em; white-space: nowrap }
+ul { margin: 0; padding: 0; font-size: .8rem; color: #d8cde8 }
+li { display: flex; align-items: center; gap: .15rem; margin: 0; white-space: nowrap }
+svg { width: 1.2rem }

@@ -1,0 +1,30 @@
+// Each team's count of crossings, and the turns that are left.
+import ./figures { Bead, Burst }
+import ./game { team_on_turn, turns_per_game }
+import ./score { Team, score_of }
+import ./session
+
+live score = score_of(session.game.knot)
+
+pub view Scoreboard() {
+  <section class="scoreboard" aria-label="Score">
+    for team in Team.all { <TeamCard team={team}/> }
+  </section>
+}
+
+view TeamCard(team: Team) {
+  <div class="team {team.name}" class.to-move={session.game.mover() == team}>
+    <h2>{team.title}</h2>
+    <p class="total"><strong>{@score.against(team)}</strong></p>
+    <ul aria-label="Crossings against {team.title}">
+      <li>
+        <svg viewBox="-20 -20 40 40" aria-hidden="true"><Burst team={team}/></svg>
+        "{@score.snarls(team)} all {team.name}"
+      </li>
+      <li>
+        <svg viewBox="-16 -16 32 32" aria-hidden="true"><Bead/></svg>
+        "{@score.shared} shared"
+      </li>
+    </ul>
+  </div>
+}

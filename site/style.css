@@ -29,6 +29,7 @@ main {
 
 main > header { grid-area: header; display: flex; align-items: start; gap: .25rem }
 .stage { grid-area: stage; position: relative; align-self: start }
+.panel { grid-area: panel; display: flex; flex-direction: column; gap: 1rem }
 
 h1 { margin: 0 auto 0 0; font: 700 2.4rem/1 var(--font-heading); color: #fff6e6 }
 h1 span { display: block; font-size: .56em; line-height: 1.5; font-style: italic; color: var(--gold) }

@@ -1,4 +1,5 @@
 import ./board { Board }
+import ./caller { Caller }
 import ./scoreboard { Scoreboard }
 import ./session
 
@@ -6,6 +7,7 @@ view Page() {
   <main class="dark">
     <header><h1>"Untangle " <span>"Your Own Team"</span></h1></header>
     <Scoreboard/>
-    <div class="stage"><Board knot={session.game.knot}/></div>
+    <div class="stage"><Board/></div>
+    <div class="panel"><Caller/></div>
   </main>
 }

@@ -1,26 +1,49 @@
 // The floor, with the knot on it.
 import ./cast { guest, name_of }
 import ./figures { Arms, CrossingMark, Head }
-import ./floor { dots_per_side }
-import ./knot { Knot, Person, is_in_pair, ring_size }
+import ./floor { Dot, dot_at, dots_per_side }
+import ./guides { NameTag, NoEntry, Reach, Targets, Trail }
+import ./hand
+import ./knot { Person, is_in_pair, next, ring_size }
 import ./point { dot_spacing }
 import ./pose { Pose }
-import ./score { Crossing, crossings }
+import ./score { crossings }
+import ./session
 
-pub view Board(knot: Knot) {
-  live pose = Pose(knot)
-  live crossed = crossings(knot)
+const margin = 60.0
+const width = F64(dots_per_side - 1) * dot_spacing + 2.0 * margin
 
-  <svg class="board" viewBox="-60 -60 920 920" role="group" aria-label="The floor">
+live pose = Pose(hand.preview)
+live crossed = crossings(hand.preview)
+
+pub view Board() {
+  <svg
+    class="board"
+    class.is-open={session.is_players_turn}
+    viewBox="{-margin} {-margin} {width} {width}"
+    role="group"
+    aria-label="The floor"
+    on.pointerdown={if event.button == 0 { hand.pointer_down(event.id, dot_under(event)) }}
+    on.pointermove={hand.pointer_move(event.id, dot_under(event))}
+    on.pointerleave={hand.pointer_move(event.id, none)}
+    on.pointerup={hand.pointer_up(event.id)}
+    on.pointercancel={hand.pointer_cancel(event.id)}
+  >
     <Dots/>
+    <Chalk/>
     for pair in 0..ring_size { <Arms pair={pair} pose={@pose}/> }
-    for person in 0..ring_size {
-      <Figure person={person} pose={@pose} crossed={@crossed}/>
-    }
-    for mark in @pose.marks(@crossed) key (mark.crossing.first, mark.crossing.second) {
-      <CrossingMark mark={mark}/>
-    }
+    if hand.held is some(person) { <Targets knot={session.game.knot} person={person}/> }
+    for person in 0..ring_size { <Figure person={person}/> }
+    <Labels/>
   </svg>
+}
+
+fn dot_under(event: PointerEvent) -> Dot? {
+  dot_at(try nearest_row(event.x / event.width), try nearest_row(event.y / event.height))
+}
+
+fn nearest_row(fraction: F64) -> Int? {
+  ((fraction * width - margin) / dot_spacing).round().to_int()
 }
 
 view Dots() {
@@ -31,20 +54,56 @@ view Dots() {
   }
 }
 
-view Figure(person: Person, pose: Pose, crossed: List<Crossing>) {
-  at = pose.points[person]
-  lean = pose.lean(person)
-  tangles = crossed.count(it => is_in_pair(person, it.first) or is_in_pair(person, it.second))
+view Chalk() {
+  if hand.held is some(person) {
+    <Reach knot={session.game.knot} person={person}/>
+  } else if session.game.turns.last() is some(turn) {
+    <Trail from={turn.before.places[turn.step.person]} to={turn.step.to}/>
+  }
+}
+
+view Figure(person: Person) {
+  at = @pose.points[person]
+  lean = @pose.lean(person)
+  is_resting = session.game.resting() == person
+  tangles = @crossed.count(it => is_in_pair(person, it.first) or is_in_pair(person, it.second))
 
   <g
     id="person-{person}"
     class="person"
+    class.is-held={hand.held == person}
+    class.is-resting={is_resting}
     transform="translate({at.x} {at.y})"
     role="img"
     aria-label={name_of(person)}
   >
-    <g transform="translate({lean.x} {lean.y}) scale(1.15)">
-      <Head guest={guest(person)} tangles={tangles} is_resting={false}/>
+    <circle class="halo" r="46"/>
+    <g transform="translate({lean.x} {lean.y})">
+      <g class="body"><Head guest={guest(person)} tangles={tangles} is_resting={is_resting}/></g>
+      if is_resting {
+        <text class="snore" x="24" y="-26">"z"<tspan dy="-9">"z"</tspan></text>
+      }
     </g>
   </g>
+}
+
+view Labels() {
+  <g class="labels" aria-hidden="true">
+    for person in mentioned() { <NameTag person={person} at={@pose.points[person]}/> }
+    for mark in @pose.marks(@crossed) key (mark.crossing.first, mark.crossing.second) {
+      <CrossingMark mark={mark}/>
+    }
+    if hand.intent is some(step) and hand.refusal is not none { <NoEntry dot={step.to}/> }
+  </g>
+}
+
+// Only the people whom the caller is talking about wear name tags, since twelve would hide the
+// arms.
+fn mentioned() -> List<Person> {
+  match hand.refusal {
+    some(:taken(occupant)) => [occupant]
+    some(:overstretched(pair)) => [pair, next(pair)]
+    some(:on_arms(person, pair)) => [person, pair, next(pair)]
+    else => if (hand.held else session.game.resting()) is some(person) { [person] } else { [] }
+  }
 }

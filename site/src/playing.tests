@@ -23,3 +23,20 @@ pub fn place_of(tab: BrowserTab, person: Int) -> Text? {
   wait(1s)
   tab.attribute(css("#person-{person}"), "transform")
 }
+
+pub fn turn(tab: BrowserTab) -> Text { tab.texts(css(".caller h2, .caller small")).join(", ") }
+pub fn call(tab: BrowserTab) -> Text { tab.texts(css(".caller p")).join("") }
+
+// This aims a little off the dot, as a person would.
+pub fn hover(tab: BrowserTab, dot: (Int, Int)) {
+  tab.point_at(css(".board"), F64(dot.0 * 100 - 20), F64(dot.1 * 100 + 20))
+}
+
+pub fn drag(tab: BrowserTab, from: (Int, Int), to: (Int, Int)) {
+  hover(tab, from)
+  tab.pointer_down()
+  hover(tab, to)
+  tab.pointer_up()
+}
+
+pub fn click_dot(tab: BrowserTab, dot: (Int, Int)) { drag(tab, dot, dot) }

@@ -19,3 +19,14 @@ h2 { grid-column: 1 / -1; margin: 0; font: 700 .95rem/1.2 var(--font-sans); colo
 ul { margin: 0; padding: 0; font-size: .8rem; color: #d8cde8 }
 li { display: flex; align-items: center; gap: .15rem; margin: 0; white-space: nowrap }
 svg { width: 1.2rem }
+
+.change {
+  position: absolute;
+  inset: -.6rem .6rem auto auto;
+  padding: 0 .6rem;
+  border-radius: 1rem;
+  font-size: 1.1rem;
+  font-weight: 700;
+  color: var(--ink);
+  background: var(--team);
+}

@@ -1,10 +1,11 @@
-// Each team's count of crossings, and the turns that are left.
+// Each team's count of crossings, which follows a step that's being tried.
 import ./figures { Bead, Burst }
 import ./game { team_on_turn, turns_per_game }
+import ./hand
 import ./score { Team, score_of }
 import ./session
 
-live score = score_of(session.game.knot)
+live score = score_of(hand.preview)
 
 pub view Scoreboard() {
   <section class="scoreboard" aria-label="Score">
@@ -13,9 +14,14 @@ pub view Scoreboard() {
 }
 
 view TeamCard(team: Team) {
+  change = @score.against(team) - score_of(session.game.knot).against(team)
+
   <div class="team {team.name}" class.to-move={session.game.mover() == team}>
     <h2>{team.title}</h2>
     <p class="total"><strong>{@score.against(team)}</strong></p>
+    if change != 0 {
+      <span class="change">"{if change > 0 { "+" } else { "−" }}{change.abs()}"</span>
+    }
     <ul aria-label="Crossings against {team.title}">
       <li>
         <svg viewBox="-20 -20 40 40" aria-hidden="true"><Burst team={team}/></svg>

@@ -1,0 +1,33 @@
+// Like the caller at a barn dance, this says whose turn it is and what has just happened.
+import ./cast { name_of }
+import ./game { turns_per_game }
+import ./hand
+import ./session
+import ./words
+
+live objection: Text? = match (hand.intent, hand.refusal) {
+  (some(step), some(reason)) => words.refusal(step.person, reason)
+  (some(_), none) => none
+  (none, _) => hand.complaint
+}
+
+fn headline() -> Text { "{session.game.mover().title}'s turn" }
+
+fn commentary() -> Text {
+  game = session.game
+  if hand.intent is some(step) {
+    return "If {name_of(step.person)} steps here, {words.effect(game.knot, hand.preview, game.mover())}"
+  }
+
+  if hand.held is some(person) { return "Take {name_of(person)} to one of the ringed dots." }
+  turn = game.turns.last() else return "Twelve guests have joined hands, and nobody may let go."
+  "{name_of(turn.step.person)} has stepped. {words.effect(turn.before, game.knot, game.mover().rival)}"
+}
+
+pub view Caller() {
+  <section class="caller {session.game.mover().name}" role="status">
+    <h2>{headline()}</h2>
+    <small>"Turn {min(session.game.turns.size + 1, turns_per_game)} of {turns_per_game}"</small>
+    <p class.objection={@objection is not none}>{@objection else commentary()}</p>
+  </section>
+}

@@ -1,0 +1,44 @@
+// Chalk marks on the floor, which show where someone may step and where someone has been.
+import ./cast { name_of }
+import ./floor { Dot }
+import ./game { steps_of }
+import ./knot { Knot, Person }
+import ./point { Point, point_of }
+
+pub view Reach(knot: Knot, person: Person) {
+  home = point_of(knot.places[person])
+
+  <circle class="reach" cx={home.x} cy={home.y} r="250"/>
+  <circle class="home" cx={home.x} cy={home.y} r="24"/>
+}
+
+pub view Targets(knot: Knot, person: Person) {
+  for step in steps_of(knot, person) key (step.to.x, step.to.y) {
+    <circle class="target" cx={point_of(step.to).x} cy={point_of(step.to).y} r="14"/>
+  }
+}
+
+pub view Trail(from: Dot, to: Dot) {
+  (start, end) = (point_of(from), point_of(to))
+
+  <g class="trail" transform="translate({start.x} {start.y}) rotate({(end - start).degrees()})">
+    <circle class="home" r="24"/>
+    for stride in 0..((end - start).length() / 26.0).to_int_clamped(0, 9) {
+      <ellipse cx={stride * 26} cy={if stride % 2 == 0 { -8 } else { 8 }} rx="9" ry="4.5"/>
+    }
+  </g>
+}
+
+pub view NoEntry(dot: Dot) {
+  <g class="no-entry" transform="translate({point_of(dot).x} {point_of(dot).y})">
+    <circle r="17"/>
+    <path d="M-7 -7 7 7 M-7 7 7 -7"/>
+  </g>
+}
+
+// A tag hangs below its owner, unless they're at the bottom of the floor.
+pub view NameTag(person: Person, at: Point) {
+  <text class="name" x={at.x} y={at.y + if at.y > 770.0 { -42.0 } else { 54.0 }}>
+    {name_of(person)}
+  </text>
+}

@@ -1,0 +1,104 @@
+// The player's hand: who has been picked up, and which dot they're aimed at. A drag and a pair of
+// taps are the same gesture, since the step is always taken when the pointer lifts.
+import ./floor { Dot, distance_squared }
+import ./knot { Person, Refusal, Step, longest_step_squared }
+import ./session
+import ./words
+
+// A press that picks someone up and never leaves their dot is a tap, which keeps them in hand.
+data Press { pointer: Int, is_first_tap: Bool }
+
+pub var held: Person? = none
+pub var complaint: Text? = none
+var aim: Dot? = none
+var press: Press? = none
+
+pub live intent = intended_step()
+
+pub live refusal: Refusal? = if @intent is some(step) {
+  session.game.knot.refusal(step)
+} else {
+  none
+}
+
+// The knot as it would be if the player let go now.
+pub live preview = if @intent is some(step) and @refusal is none {
+  session.game.knot.after(step)
+} else {
+  session.game.knot
+}
+
+fn intended_step() -> Step? {
+  step = Step { person: try @held, to: try @aim }
+  if step.to == session.game.knot.places[step.person] { none } else { step }
+}
+
+pub fn put_down() {
+  @held = none
+  @complaint = none
+  @aim = none
+  @press = none
+}
+
+fn pick_up(person: Person) {
+  put_down()
+  if session.game.resting() == person { @complaint = words.resting(person) } else { @held = person }
+}
+
+// Someone whose step is refused stays in hand, so that another dot can be tried.
+fn take_step(step: Step) {
+  if session.game.knot.refusal(step) is some(reason) {
+    @complaint = words.refusal(step.person, reason)
+    @aim = none
+  } else {
+    put_down()
+    session.play(step)
+  }
+}
+
+pub fn pointer_down(pointer: Int, dot: Dot?) {
+  if not session.is_players_turn or is_other_pointer(pointer) { return }
+  pressed = dot else {
+    put_down()
+    return
+  }
+
+  if session.game.knot.person_at(pressed) is some(person) and @held != person {
+    pick_up(person)
+    if @held is not none { @press = Press { pointer, is_first_tap: true } }
+  } else if @held is not none {
+    @complaint = none
+    @aim = pressed
+    @press = Press { pointer, is_first_tap: false }
+  }
+}
+
+pub fn pointer_move(pointer: Int, dot: Dot?) {
+  person = @held else return
+  if is_other_pointer(pointer) { return }
+  @aim = if @press is not none or (dot is some(near) and invites_step(person, near)) {
+    dot
+  } else {
+    none
+  }
+
+  if @press is not none and @intent is not none { @press = Press { pointer, is_first_tap: false } }
+}
+
+// A pointer that's only passing over is ignored, unless it's on an empty dot within a step.
+fn invites_step(person: Person, dot: Dot) -> Bool {
+  knot = session.game.knot
+  knot.person_at(dot) is none and distance_squared(knot.places[person], dot) <= longest_step_squared
+}
+
+pub fn pointer_up(pointer: Int) {
+  if is_other_pointer(pointer) { return }
+  ended = @press.take() else return
+  if @intent is some(step) { take_step(step) } else if not ended.is_first_tap { put_down() }
+}
+
+pub fn pointer_cancel(pointer: Int) {
+  if not is_other_pointer(pointer) { put_down() }
+}
+
+fn is_other_pointer(pointer: Int) -> Bool { @press is some(press) and press.pointer != pointer }

@@ -1,0 +1,101 @@
+import test_tabs { css }
+import ./playing { call, click_dot, drag, hover, place_of, resume, totals, turn }
+import ./samples { step }
+
+with test_tabs
+
+test "dragging someone takes a step and passes the turn" {
+  tab = resume([])
+  expect turn(tab) == "Blue's turn, Turn 1 of 20"
+  drag(tab, (0, 5), (2, 6))
+  expect place_of(tab, 11) == "translate(200 600)" and totals(tab) == "6 to 8"
+  expect call(tab) == "Lola has stepped. Blue falls from 8 to 6, and Orange falls from 9 to 8."
+  expect turn(tab) == "Orange's turn, Turn 2 of 20"
+  tab.reload()
+  expect totals(tab) == "6 to 8" and turn(tab) == "Orange's turn, Turn 2 of 20"
+}
+
+test "two clicks take a step, and hovering in between only previews it" {
+  tab = resume([])
+  click_dot(tab, (7, 2))
+  expect call(tab) == "Take Elsa to one of the ringed dots."
+  hover(tab, (5, 2))
+  expect call(tab) == "If Elsa steps here, Blue rises from 8 to 9, and Orange falls from 9 to 8."
+  expect tab.texts(css(".change")) == ["+1", "−1"] and tab.count(css(".mark .burst.blue")) == 4
+  hover(tab, (0, 0))
+  expect totals(tab) == "8 to 9" and tab.count(css(".change")) == 0
+  click_dot(tab, (5, 2))
+  expect totals(tab) == "9 to 8" and turn(tab) == "Orange's turn, Turn 2 of 20"
+}
+
+test "the ringed dots are the ones that can be stepped to" {
+  // Ivo must stay within five dots of Hana, off Lola's blue arms, and clear of the dot (1, 5),
+  // which is on her orange ones.
+  tab = resume([])
+  click_dot(tab, (0, 7))
+  expect tab.count(css(".target")) == 6
+  for x in [100, 200] {
+    for y in [600, 700, 800] { expect tab.count(css(".target[cx='{x}'][cy='{y}']")) == 1 }
+  }
+}
+
+test "a refused step says why, and costs no turn" {
+  (from, to, reason) = each(
+    ((0, 7), (3, 7), "That's too far. Ivo can only step one arm's length."),
+    ((0, 7), (0, 8), "Hana and Ivo couldn't reach each other, and hands never let go."),
+    ((0, 7), (1, 5), "That would put Ivo on the arms of Lola and Ada."),
+    ((5, 7), (4, 6), "That would put Ada on the arms of Gus and Hana."),
+    ((3, 4), (4, 5), "Ada is already standing there."),
+  )
+  tab = resume([])
+  drag(tab, from, to)
+  expect call(tab) == reason
+  expect turn(tab) == "Blue's turn, Turn 1 of 20" and totals(tab) == "8 to 9"
+}
+
+test "whoever has just moved can't be picked up" {
+  tab = resume([step(1, 6, 3)])
+  drag(tab, (6, 3), (6, 1))
+  expect call(tab) == "Ben has just moved, and sits this turn out. Pick someone else."
+  expect place_of(tab, 1) == "translate(600 300)"
+}
+
+test "a second click, or a drag back to the start, puts someone down" {
+  tab = resume([])
+  click_dot(tab, (7, 2))
+  click_dot(tab, (7, 2))
+  expect tab.count(css(".target")) == 0
+  tab.pointer_down()
+  hover(tab, (5, 2))
+  expect tab.count(css(".target")) > 0
+  hover(tab, (7, 2))
+  tab.pointer_up()
+  expect tab.count(css(".target")) == 0 and turn(tab) == "Blue's turn, Turn 1 of 20"
+}
+
+test "a drag that ends off the floor takes no step" {
+  tab = resume([])
+  drag(tab, (7, 2), (9, 2))
+  expect place_of(tab, 4) == "translate(700 200)" and turn(tab) == "Blue's turn, Turn 1 of 20"
+}
+
+test "an interrupted touch takes no step" {
+  tab = resume([])
+  tab.finger_down(css(".board"), 700.0, 200.0)
+  tab.finger_move(css(".board"), 500.0, 200.0)
+  expect totals(tab) == "9 to 8"
+  tab.cancel_touch()
+  expect totals(tab) == "8 to 9" and turn(tab) == "Blue's turn, Turn 1 of 20"
+}
+
+test "a second finger doesn't disturb a drag" {
+  tab = resume([])
+  tab.finger_down(css(".board"), 700.0, 200.0)
+  tab.finger_move(css(".board"), 500.0, 200.0)
+  tab.finger_down(css(".board"), 0.0, 500.0, finger: 2)
+  tab.finger_move(css(".board"), 200.0, 600.0, finger: 2)
+  tab.finger_up(finger: 2)
+  expect turn(tab) == "Blue's turn, Turn 1 of 20"
+  tab.finger_up()
+  expect place_of(tab, 4) == "translate(500 200)" and place_of(tab, 11) == "translate(0 500)"
+}

@@ -1,0 +1,31 @@
+// The sentences that the page says about a game.
+import ./cast { name_of }
+import ./knot { Knot, Pair, Person, Refusal, next }
+import ./score { Team, score_of }
+
+pub fn resting(person: Person) -> Text {
+  "{name_of(person)} has just moved, and sits this turn out. Pick someone else."
+}
+
+pub fn refusal(person: Person, reason: Refusal) -> Text {
+  match reason {
+    :standing_still => "{name_of(person)} has to take a step."
+    :too_far => "That's too far. {name_of(person)} can only step one arm's length."
+    :taken(occupant) => "{name_of(occupant)} is already standing there."
+    :overstretched(pair) => "{partners(pair)} couldn't reach each other, and hands never let go."
+    :on_arms(trapped, pair) => "That would put {name_of(trapped)} on the arms of {partners(pair)}."
+  }
+}
+
+fn partners(pair: Pair) -> Text { "{name_of(pair)} and {name_of(next(pair))}" }
+
+// What a step does to each team's crossings, starting with the team that takes it.
+pub fn effect(before: Knot, after: Knot, mover: Team) -> Text {
+  "{change(before, after, mover)}, and {change(before, after, mover.rival)}."
+}
+
+fn change(before: Knot, after: Knot, team: Team) -> Text {
+  (was, now) = (score_of(before).against(team), score_of(after).against(team))
+  if now == was { return "{team.title} stays at {now}" }
+  "{team.title} {if now < was { "falls" } else { "rises" }} from {was} to {now}"
+}

@@ -5,15 +5,14 @@ import ./floor { Dot, dot_at, dots_per_side }
 import ./guides { NameTag, NoEntry, Reach, Targets, Trail }
 import ./hand
 import ./knot { Person, is_in_pair, next, ring_size }
+import ./motion
 import ./point { dot_spacing }
-import ./pose { Pose }
 import ./score { crossings }
 import ./session
 
 const margin = 60.0
 const width = F64(dots_per_side - 1) * dot_spacing + 2.0 * margin
 
-live pose = Pose(hand.preview)
 live crossed = crossings(hand.preview)
 
 pub view Board() {
@@ -31,7 +30,7 @@ pub view Board() {
   >
     <Dots/>
     <Chalk/>
-    for pair in 0..ring_size { <Arms pair={pair} pose={@pose}/> }
+    for pair in 0..ring_size { <Arms pair={pair} pose={motion.pose}/> }
     if hand.held is some(person) { <Targets knot={session.game.knot} person={person}/> }
     for person in 0..ring_size { <Figure person={person}/> }
     <Labels/>
@@ -63,8 +62,8 @@ view Chalk() {
 }
 
 view Figure(person: Person) {
-  at = @pose.points[person]
-  lean = @pose.lean(person)
+  at = motion.pose.points[person]
+  lean = motion.pose.lean(person)
   is_resting = session.game.resting() == person
   tangles = @crossed.count(it => is_in_pair(person, it.first) or is_in_pair(person, it.second))
 
@@ -89,8 +88,10 @@ view Figure(person: Person) {
 
 view Labels() {
   <g class="labels" aria-hidden="true">
-    for person in mentioned() { <NameTag person={person} at={@pose.points[person]}/> }
-    for mark in @pose.marks(@crossed) key (mark.crossing.first, mark.crossing.second) {
+    for person in mentioned() {
+      <NameTag person={person} at={motion.pose.points[person]}/>
+    }
+    for mark in motion.pose.marks(@crossed) key (mark.crossing.first, mark.crossing.second) {
       <CrossingMark mark={mark}/>
     }
     if hand.intent is some(step) and hand.refusal is not none { <NoEntry dot={step.to}/> }

@@ -1,4 +1,4 @@
-import test_tabs { css }
+import test_tabs { css, wait }
 import ./playing { call, click_dot, drag, hover, place_of, resume, totals, turn }
 import ./samples { step }
 
@@ -21,6 +21,7 @@ test "two clicks take a step, and hovering in between only previews it" {
   expect call(tab) == "Take Elsa to one of the ringed dots."
   hover(tab, (5, 2))
   expect call(tab) == "If Elsa steps here, Blue rises from 8 to 9, and Orange falls from 9 to 8."
+  wait(1s)
   expect tab.texts(css(".change")) == ["+1", "−1"] and tab.count(css(".mark .burst.blue")) == 4
   hover(tab, (0, 0))
   expect totals(tab) == "8 to 9" and tab.count(css(".change")) == 0

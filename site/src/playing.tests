@@ -11,6 +11,7 @@ pub fn resume(steps: List<Step>) -> BrowserTab {
   tab = open_blank_tab()
   tab.store(:local, "game", `{"setup":{"knot":1},"steps":` + json.encode(steps) + "}")
   tab.visit("/")
+  tab.set_frame_rate(10)
   wait(2s)
   tab
 }

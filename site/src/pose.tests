@@ -20,3 +20,17 @@ test "someone leans away from an arm that nearly touches them" {
   pose.points[10] = Point { x: 400.0, y: 130.0 }
   expect (pose.lean(10) - Point { y: 10.0 }).length() < 0.001
 }
+
+test "someone who's pulled too far stops when their arms are straight" {
+  // Person 11 stands five dots from where person 0 can get to.
+  var pose = Pose(square())
+  pose.points[11] = Point { x: 100.0, y: 550.0 }
+  expect pose.straining(0, Point { x: 100.0 }).points[0] == Point { x: 100.0, y: 50.0 }
+}
+
+test "a glide ends exactly on its goal" {
+  var pose = Pose(square()).toward(Pose(twisted()), 0.5)
+  expect pose.points[0] == Point { x: 250.0, y: 50.0 }
+  for _ in 0..10 { pose = pose.toward(Pose(twisted()), 0.5) }
+  expect pose == Pose(twisted())
+}

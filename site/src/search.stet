@@ -107,12 +107,12 @@ fn likely_answers(knot: Knot, step: Step, team: Team, replies: Size) -> List<Ste
   }
 }
 
-// The largest lead comes first, and among equal leads, the one with the fewest crossings of its
-// own.
+// The largest lead comes first, and among equal leads, the one that snarls the rival most. Players
+// who tidy up instead soon have almost no knot left to play with.
 fn ranked(knot: Knot, steps: [Step], team: Team) -> List<Step> {
   claim every step: Step { result.has(step) == steps.has(step) }
 
   var scored = steps.map(step => (step, score_of(knot.after(step))))
-  scored.sort_by(((_, score)) => (-score.lead(team), score.against(team)))
+  scored.sort_by(((_, score)) => (-score.lead(team), -score.against(team.rival)))
   scored.map(((step, _)) => step)
 }

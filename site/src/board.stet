@@ -2,10 +2,11 @@
 import ./cast { guest, name_of }
 import ./figures { Arms, CrossingMark, Head }
 import ./floor { Dot, dot_at, dots_per_side }
-import ./guides { NameTag, NoEntry, Reach, Targets, Trail }
+import ./guides { NameTag, NoEntry, Reach, Targets, Thoughts, Trail }
 import ./hand
 import ./knot { Person, is_in_pair, next, ring_size }
 import ./motion
+import ./opponent { noticed }
 import ./point { dot_spacing }
 import ./score { crossings }
 import ./session
@@ -54,6 +55,13 @@ view Dots() {
 }
 
 view Chalk() {
+  if session.thinker is some(level) {
+    <Thoughts
+      knot={session.game.knot}
+      steps={noticed(session.game, level)}
+      team={session.game.mover()}
+    />
+  }
   if hand.held is some(person) {
     <Reach knot={session.game.knot} person={person}/>
   } else if session.game.turns.last() is some(turn) {

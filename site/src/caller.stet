@@ -11,7 +11,12 @@ live objection: Text? = match (hand.intent, hand.refusal) {
   (none, _) => hand.complaint
 }
 
-fn headline() -> Text { "{session.game.mover().title}'s turn" }
+fn headline() -> Text {
+  if session.thinker is some(level) { return "{level.title} is thinking…" }
+  mover = session.game.mover()
+  whose = if session.setup.is_yours(mover) { "Your" } else { "{mover.title}'s" }
+  if session.game.turns_left() <= 2 { "{whose} last turn" } else { "{whose} turn" }
+}
 
 fn commentary() -> Text {
   game = session.game
@@ -21,7 +26,9 @@ fn commentary() -> Text {
 
   if hand.held is some(person) { return "Take {name_of(person)} to one of the ringed dots." }
   turn = game.turns.last() else return "Twelve guests have joined hands, and nobody may let go."
-  "{name_of(turn.step.person)} has stepped. {words.effect(turn.before, game.knot, game.mover().rival)}"
+  team = game.mover().rival
+  effect = words.effect(turn.before, game.knot, team)
+  "{session.setup.name_of(team)} moved {name_of(turn.step.person)}. {effect}"
 }
 
 pub view Caller() {

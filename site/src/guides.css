@@ -17,3 +17,7 @@
 }
 
 @keyframes appear { from { opacity: 0 } }
+
+.thoughts path { fill: var(--team); stroke: var(--team); stroke-width: 2.5; opacity: 0; animation: consider 1.2s infinite }
+
+@keyframes consider { 5% { opacity: .55 } 25% { opacity: 0 } }

@@ -2,8 +2,9 @@
 import ./cast { name_of }
 import ./floor { Dot }
 import ./game { steps_of }
-import ./knot { Knot, Person }
+import ./knot { Knot, Person, Step }
 import ./point { Point, point_of }
+import ./score { Team }
 
 pub view Reach(knot: Knot, person: Person) {
   home = point_of(knot.places[person])
@@ -16,6 +17,19 @@ pub view Targets(knot: Knot, person: Person) {
   for step in steps_of(knot, person) key (step.to.x, step.to.y) {
     <circle class="target" cx={point_of(step.to).x} cy={point_of(step.to).y} r="14"/>
   }
+}
+
+// The steps that the page is weighing flicker past, one after another.
+pub view Thoughts(knot: Knot, steps: List<Step>, team: Team) {
+  <g class="thoughts {team.name}">
+    for at, step in steps key at {
+      (from, to) = (point_of(knot.places[step.person]), point_of(step.to))
+      <path
+        d="M{from.x} {from.y} L{to.x} {to.y} m0 -8 a8 8 0 1 0 .1 0"
+        style.animation-delay="{at * 1000 / steps.size}ms"
+      />
+    }
+  </g>
 }
 
 pub view Trail(from: Dot, to: Dot) {

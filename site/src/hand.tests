@@ -9,7 +9,7 @@ test "dragging someone takes a step and passes the turn" {
   expect turn(tab) == "Blue's turn, Turn 1 of 20"
   drag(tab, (0, 5), (2, 6))
   expect place_of(tab, 11) == "translate(200 600)" and totals(tab) == "6 to 8"
-  expect call(tab) == "Lola has stepped. Blue falls from 8 to 6, and Orange falls from 9 to 8."
+  expect call(tab) == "Blue moved Lola. Blue falls from 8 to 6, and Orange falls from 9 to 8."
   expect turn(tab) == "Orange's turn, Turn 2 of 20"
   tab.reload()
   expect totals(tab) == "6 to 8" and turn(tab) == "Orange's turn, Turn 2 of 20"

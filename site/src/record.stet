@@ -4,11 +4,25 @@ import json { Json }
 import ./game { Game }
 import ./knot { Step }
 import ./opening { KnotNumber }
+import ./opponent { Level }
+import ./score { Team }
 
-pub data Setup { knot: KnotNumber }
+// With no opponent, two people share the screen.
+pub data Setup { knot: KnotNumber, opponent: Level? = none, your_team: Team = :orange }
 pub data Record { setup: Setup, steps: List<Step> = [] }
 pub Setup is Json
 pub Record is Json
+
+// The level at which the page plays this team, or none if a person plays it.
+pub fn Setup.level_of(self, team: Team) -> Level? {
+  if team == @your_team { none } else { @opponent }
+}
+
+pub fn Setup.is_yours(self, team: Team) -> Bool { @opponent is not none and team == @your_team }
+
+pub fn Setup.name_of(self, team: Team) -> Text {
+  if @is_yours(team) { "You" } else { @level_of(team)?.title else team.title }
+}
 
 pub fn Record.new(setup: Setup, game: Game) -> Record {
   Record { setup, steps: game.turns.map(turn => turn.step) }

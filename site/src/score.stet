@@ -1,10 +1,13 @@
 // The teams, and how crossings count against them.
+import json { Json }
 import ./knot { Knot, Pair, ring_size }
 
 pub table Team | title: Str | rival: Team {
   blue         | "Blue"     | :orange
   orange       | "Orange"   | :blue
 }
+
+pub Team is Json
 
 // The colors alternate round the ring, so everyone wears one sleeve of each.
 pub fn team_of(pair: Pair) -> Team {

@@ -16,6 +16,8 @@
 
 h2 { grid-column: 1 / -1; margin: 0; font: 700 .95rem/1.2 var(--font-sans); color: color-mix(in oklab, var(--team) 70%, white) }
 .total { margin: 0; font: 2.5rem/1.2 var(--font-heading); font-variant-numeric: lining-nums; letter-spacing: -.04em; white-space: nowrap }
+h2 span { color: white }
+.total small { display: block; margin-top: -.2rem; font: .8rem/1.2 var(--font-sans); letter-spacing: 0; color: #d8cde8 }
 ul { margin: 0; padding: 0; font-size: .8rem; color: #d8cde8 }
 li { display: flex; align-items: center; gap: .15rem; margin: 0; white-space: nowrap }
 svg { width: 1.2rem }

@@ -17,8 +17,16 @@ view TeamCard(team: Team) {
   change = @score.against(team) - score_of(session.game.knot).against(team)
 
   <div class="team {team.name}" class.to-move={session.game.mover() == team}>
-    <h2>{team.title}</h2>
-    <p class="total"><strong>{@score.against(team)}</strong></p>
+    <h2>
+      {team.title}
+      if session.setup.opponent is not none { <span>" · {session.setup.name_of(team)}"</span> }
+    </h2>
+    <p class="total">
+      <strong>{@score.against(team)}</strong>
+      <small>
+        if @score.against(team) == 1 { "crossing" } else { "crossings" }
+      </small>
+    </p>
     if change != 0 {
       <span class="change">"{if change > 0 { "+" } else { "−" }}{change.abs()}"</span>
     }

@@ -1,17 +1,36 @@
 // The game that's being played. Each tab plays its own, and a reload resumes the last one saved.
 import storage
+import worker
 import ./knot { Step }
+import ./opponent { Level, choose }
 import ./record { Record, Setup }
 
-live saved = storage.slot("game", Record { setup: Setup { knot: 1 } })
+// The search is quick, so the page waits for long enough that its turn can be followed.
+const pause_for_thought = 1200ms
+const pause_before_opening = 2400ms
+
+live saved = storage.slot("game", Record { setup: Setup { knot: 1, opponent: :crafty } })
 
 pub var setup = @saved.value.setup
 pub var game = @saved.value.replay()
 
 pub live outcome = @game.outcome()
-pub live is_players_turn = @outcome is none
+pub live thinker: Level? = if @outcome is none { @setup.level_of(@game.mover()) } else { none }
+pub live is_players_turn = @outcome is none and @thinker is none
 
 pub fn play(step: Step) {
   @game.play(step)
   @saved.set(Record(@setup, @game))
+}
+
+task take_pages_turn {
+  restart on @game, @thinker
+
+  level = @thinker else return
+  position = @game
+  await sleep(if position.turns.is_empty() { pause_before_opening } else { pause_for_thought })
+
+  // If no worker can be started, the page does its own thinking.
+  choice = await worker.run(() => choose(position, level)) else choose(position, level)
+  if choice is some(step) { play(step) }
 }

@@ -1,5 +1,5 @@
-import test_tabs { css, open_blank_tab }
-import ./playing { place_of, resume, totals }
+import test_tabs { css, open_blank_tab, open_tab, wait }
+import ./playing { call, drag, place_of, resume, totals, turn }
 import ./samples { step }
 
 with test_tabs
@@ -20,4 +20,22 @@ test "a save that can't be read gives a fresh game" {
   tab.store(:local, "game", `{"setup":{"knot":0}}`)
   tab.visit("/")
   expect totals(tab) == "8 to 9"
+}
+
+test "the page opens the game, and answers each of your steps once" {
+  tab = open_tab("/")
+  tab.set_frame_rate(4)
+  expect tab.texts(css(".team h2")) == ["Blue · Crafty", "Orange · You"]
+  wait(3s)
+  expect call(tab) == "Crafty moved Gus. Blue falls from 8 to 6, and Orange falls from 9 to 8."
+  drag(tab, (7, 2), (5, 2))
+  expect call(tab) == "You moved Elsa. Orange falls from 8 to 7, and Blue rises from 6 to 7."
+  wait(4s)
+  expect turn(tab) == "Your turn, Turn 4 of 20" and totals(tab) == "4 to 6"
+}
+
+test "you can't step while the page is thinking" {
+  tab = open_tab("/")
+  drag(tab, (7, 2), (5, 2))
+  expect turn(tab) == "Crafty is thinking…, Turn 1 of 20" and totals(tab) == "8 to 9"
 }

@@ -17,6 +17,8 @@
 .is-open .is-resting { cursor: not-allowed }
 
 .halo { fill: transparent; transition: fill .15s }
+.person { outline: none }
+.person:focus-visible .halo { stroke: #7443c9; stroke-width: 5 }
 .body { scale: 1.15; transition: scale .15s }
 .is-held .body { scale: 1.35 }
 .is-held .halo { fill: #8a5cd644 }

@@ -1,5 +1,5 @@
 // The floor, with the knot on it.
-import ./cast { guest, name_of }
+import ./cast { guest }
 import ./figures { Arms, CrossingMark, Head }
 import ./floor { Dot, dot_at, dots_per_side }
 import ./guides { NameTag, NoEntry, Reach, Targets, Thoughts, Trail }
@@ -10,6 +10,7 @@ import ./opponent { noticed }
 import ./point { dot_spacing }
 import ./score { crossings }
 import ./session
+import ./words
 
 const margin = 60.0
 const width = F64(dots_per_side - 1) * dot_spacing + 2.0 * margin
@@ -81,8 +82,11 @@ view Figure(person: Person) {
     class.is-held={hand.held == person}
     class.is-resting={is_resting}
     transform="translate({at.x} {at.y})"
-    role="img"
-    aria-label={name_of(person)}
+    role="button"
+    tabindex="0"
+    aria-label={words.whereabouts(session.game.knot, person)}
+    aria-disabled={is_resting or not session.is_players_turn}
+    on.keydown={press_key(person, event)}
   >
     <circle class="halo" r="46"/>
     <g transform="translate({lean.x} {lean.y})">
@@ -92,6 +96,20 @@ view Figure(person: Person) {
       }
     </g>
   </g>
+}
+
+fn press_key(person: Person, event: KeyEvent) {
+  if event.alt or event.ctrl or event.meta { return }
+  match event.key {
+    "ArrowLeft" => hand.nudge(person, -1, 0)
+    "ArrowRight" => hand.nudge(person, 1, 0)
+    "ArrowUp" => hand.nudge(person, 0, -1)
+    "ArrowDown" => hand.nudge(person, 0, 1)
+    "Enter" | " " => if not event.repeat { hand.confirm(person) }
+    else => return
+  }
+
+  event.prevent_default()
 }
 
 view Labels() {

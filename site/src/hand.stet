@@ -1,6 +1,6 @@
 // The player's hand: who has been picked up, and which dot they're aimed at. A drag and a pair of
 // taps are the same gesture, since the step is always taken when the pointer lifts.
-import ./floor { Dot, distance_squared }
+import ./floor { Dot, distance_squared, dot_at }
 import ./knot { Person, Refusal, Step, longest_step_squared }
 import ./session
 import ./words
@@ -87,8 +87,11 @@ pub fn pointer_move(pointer: Int, dot: Dot?) {
 
 // A pointer that's only passing over is ignored, unless it's on an empty dot within a step.
 fn invites_step(person: Person, dot: Dot) -> Bool {
-  knot = session.game.knot
-  knot.person_at(dot) is none and distance_squared(knot.places[person], dot) <= longest_step_squared
+  session.game.knot.person_at(dot) is none and is_within_step(person, dot)
+}
+
+fn is_within_step(person: Person, dot: Dot) -> Bool {
+  distance_squared(session.game.knot.places[person], dot) <= longest_step_squared
 }
 
 pub fn pointer_up(pointer: Int) {
@@ -102,3 +105,27 @@ pub fn pointer_cancel(pointer: Int) {
 }
 
 fn is_other_pointer(pointer: Int) -> Bool { @press is some(press) and press.pointer != pointer }
+
+// Enter picks someone up, and then takes their step or puts them down.
+pub fn confirm(person: Person) {
+  if not session.is_players_turn { return }
+  if @held != person {
+    pick_up(person)
+  } else if @intent is some(step) {
+    take_step(step)
+  } else {
+    put_down()
+  }
+}
+
+// An arrow key moves the aim by one dot. It may pass over dots that would be refused.
+pub fn nudge(person: Person, right: Int, down: Int) {
+  if not session.is_players_turn { return }
+  if @held != person { pick_up(person) }
+  if @held is none { return }
+  from = @aim else session.game.knot.places[person]
+  if dot_at(from.x + right, from.y + down) is some(dot) and is_within_step(person, dot) {
+    @complaint = none
+    @aim = dot
+  }
+}

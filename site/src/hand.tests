@@ -100,3 +100,15 @@ test "a second finger doesn't disturb a drag" {
   tab.finger_up()
   expect place_of(tab, 4) == "translate(500 200)" and place_of(tab, 11) == "translate(0 500)"
 }
+
+test "the arrow keys aim within a step's reach, and Enter takes the step" {
+  tab = resume([])
+  tab.focus("Elsa, column 8, row 3, orange arm to Dev, blue arm to Femi")
+  for key in ["left", "left", "left", "up", "down"] { tab.press(key) }
+  expect totals(tab) == "9 to 8" and turn(tab) == "Blue's turn, Turn 1 of 20"
+  tab.press("enter")
+  expect place_of(tab, 4) == "translate(500 200)" and turn(tab) == "Orange's turn, Turn 2 of 20"
+  tab.press("right")
+  tab.press("enter")
+  expect call(tab) == "Elsa has just moved, and sits this turn out. Pick someone else."
+}

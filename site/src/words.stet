@@ -1,7 +1,14 @@
 // The sentences that the page says about a game.
 import ./cast { name_of }
-import ./knot { Knot, Pair, Person, Refusal, next }
-import ./score { Team, score_of }
+import ./knot { Knot, Pair, Person, Refusal, next, previous }
+import ./score { Team, score_of, team_of }
+
+pub fn whereabouts(knot: Knot, person: Person) -> Text {
+  dot = knot.places[person]
+  left = "{team_of(previous(person)).name} arm to {name_of(previous(person))}"
+  right = "{team_of(person).name} arm to {name_of(next(person))}"
+  "{name_of(person)}, column {dot.x + 1}, row {dot.y + 1}, {left}, {right}"
+}
 
 pub fn resting(person: Person) -> Text {
   "{name_of(person)} has just moved, and sits this turn out. Pick someone else."

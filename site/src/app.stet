@@ -1,13 +1,14 @@
 import ./board { Board }
 import ./caller { Caller }
+import ./controls { GameButtons }
 import ./scoreboard { Scoreboard }
 import ./session
 
 view Page() {
-  <main class="dark">
+  <main class="dark" on.keydown={controls.press_key(event)}>
     <header><h1>"Untangle " <span>"Your Own Team"</span></h1></header>
     <Scoreboard/>
     <div class="stage"><Board/></div>
-    <div class="panel"><Caller/></div>
+    <div class="panel"><Caller/><GameButtons/></div>
   </main>
 }

@@ -2,7 +2,7 @@
 import ./cast { guest }
 import ./figures { Arms, CrossingMark, Head }
 import ./floor { Dot, dot_at, dots_per_side }
-import ./guides { NameTag, NoEntry, Reach, Targets, Thoughts, Trail }
+import ./guides { GoldRing, NameTag, NoEntry, Reach, Targets, Thoughts, Trail }
 import ./hand
 import ./knot { Person, is_in_pair, next, ring_size }
 import ./motion
@@ -65,6 +65,7 @@ view Chalk() {
   }
   if hand.held is some(person) {
     <Reach knot={session.game.knot} person={person}/>
+    if hand.hinted is some(dot) { <GoldRing dot={dot}/> }
   } else if session.game.turns.last() is some(turn) {
     <Trail from={turn.before.places[turn.step.person]} to={turn.step.to}/>
   }

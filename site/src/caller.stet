@@ -13,6 +13,7 @@ live objection: Text? = match (hand.intent, hand.refusal) {
 
 fn headline() -> Text {
   if session.thinker is some(level) { return "{level.title} is thinking…" }
+  if hand.hinted is not none { return "Try the gold ring" }
   mover = session.game.mover()
   whose = if session.setup.is_yours(mover) { "Your" } else { "{mover.title}'s" }
   if session.game.turns_left() <= 2 { "{whose} last turn" } else { "{whose} turn" }

@@ -19,6 +19,10 @@ pub view Targets(knot: Knot, person: Person) {
   }
 }
 
+pub view GoldRing(dot: Dot) {
+  <circle class="hinted" cx={point_of(dot).x} cy={point_of(dot).y} r="52"/>
+}
+
 // The steps that the page is weighing flicker past, one after another.
 pub view Thoughts(knot: Knot, steps: List<Step>, team: Team) {
   <g class="thoughts {team.name}">

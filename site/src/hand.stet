@@ -10,6 +10,7 @@ data Press { pointer: Int, is_first_tap: Bool }
 
 pub var held: Person? = none
 pub var complaint: Text? = none
+pub var hinted: Dot? = none
 var aim: Dot? = none
 var press: Press? = none
 
@@ -35,6 +36,7 @@ fn intended_step() -> Step? {
 
 pub fn put_down() {
   @held = none
+  @hinted = none
   @complaint = none
   @aim = none
   @press = none
@@ -43,6 +45,12 @@ pub fn put_down() {
 fn pick_up(person: Person) {
   put_down()
   if session.game.resting() == person { @complaint = words.resting(person) } else { @held = person }
+}
+
+pub fn suggest(step: Step) {
+  pick_up(step.person)
+  @aim = step.to
+  @hinted = step.to
 }
 
 // Someone whose step is refused stays in hand, so that another dot can be tried.

@@ -1,6 +1,7 @@
 // The game that's being played. Each tab plays its own, and a reload resumes the last one saved.
 import storage
 import worker
+import ./game { team_on_turn }
 import ./knot { Step }
 import ./opponent { Level, choose }
 import ./record { Record, Setup }
@@ -18,10 +19,23 @@ pub live outcome = @game.outcome()
 pub live thinker: Level? = if @outcome is none { @setup.level_of(@game.mover()) } else { none }
 pub live is_players_turn = @outcome is none and @thinker is none
 
+pub live last_players_turn = List
+  .filled_by(@game.turns.size, turn => turn)
+  .last_where(turn => @setup.level_of(team_on_turn(turn)) is none)
+
 pub fn play(step: Step) {
   @game.play(step)
-  @saved.set(Record(@setup, @game))
+  save()
 }
+
+// Takes back a person's last step, and the page's answer to it.
+pub fn undo() {
+  turn = @last_players_turn else return
+  @game = @game.rewound(turn)
+  save()
+}
+
+fn save() { @saved.set(Record(@setup, @game)) }
 
 task take_pages_turn {
   restart on @game, @thinker

@@ -1,0 +1,55 @@
+import test_tabs { css, open_tab, wait }
+import ./playing { click_dot, hover, place_of, resume, totals, turn }
+import ./samples { step }
+
+with test_tabs
+
+test "a hint rings a good step, and leaves you to take it" {
+  tab = resume([])
+  tab.click("Hint")
+  expect tab.count(css(".hinted[cx='500'][cy='500']")) == 1
+  expect turn(tab) == "Try the gold ring, Turn 1 of 20"
+  click_dot(tab, (5, 5))
+  expect place_of(tab, 6) == "translate(500 500)" and turn(tab) == "Orange's turn, Turn 2 of 20"
+  expect tab.count(css(".hinted")) == 0
+}
+
+test "Escape turns down a hint" {
+  tab = resume([])
+  tab.press("h")
+  expect totals(tab) == "6 to 8"
+  tab.press("escape")
+  expect totals(tab) == "8 to 9" and turn(tab) == "Blue's turn, Turn 1 of 20"
+}
+
+test "between two people, Undo takes back one step, and that's saved" {
+  tab = resume([step(6, 5, 5), step(4, 5, 2)])
+  tab.click("Undo")
+  tab.reload()
+  expect totals(tab) == "6 to 8" and turn(tab) == "Orange's turn, Turn 2 of 20"
+  tab.click("Undo")
+  expect totals(tab) == "8 to 9" and tab.is_disabled("Undo")
+}
+
+test "against the page, Undo goes back to your turn, whether or not the page has answered" {
+  tab = open_tab("/")
+  tab.set_frame_rate(4)
+  wait(3s)
+  expect tab.is_disabled("Undo")
+  tab.press("h")
+  tab.press("enter")
+  wait(each(500ms, 1205ms, 3s))
+  tab.press("u")
+  wait(3s)
+  expect totals(tab) == "6 to 8" and turn(tab) == "Your turn, Turn 2 of 20"
+}
+
+test "Undo in the middle of a drag ends the drag" {
+  tab = resume([step(6, 5, 5)])
+  hover(tab, (7, 2))
+  tab.pointer_down()
+  hover(tab, (5, 2))
+  tab.press("u")
+  tab.pointer_up()
+  expect totals(tab) == "8 to 9" and turn(tab) == "Blue's turn, Turn 1 of 20"
+}

@@ -27,9 +27,15 @@ main {
   background: none;
 }
 
-main > header { grid-area: header; display: flex; align-items: start; gap: .25rem }
+main > header { grid-area: header; display: flex; flex-wrap: wrap; align-items: start; gap: .4rem }
 .stage { grid-area: stage; position: relative; align-self: start }
 .panel { grid-area: panel; display: flex; flex-direction: column; gap: 1rem }
+
+dialog { background: #281a3e }
+dialog::backdrop { background: #120a1dbb }
+dialog h2 { font-size: 1.4rem }
+
+button.primary { color: var(--ink); background: var(--gold); font-weight: 700 }
 
 h1 { margin: 0 auto 0 0; font: 700 2.4rem/1 var(--font-heading); color: #fff6e6 }
 h1 span { display: block; font-size: .56em; line-height: 1.5; font-style: italic; color: var(--gold) }

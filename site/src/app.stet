@@ -1,14 +1,16 @@
 import ./board { Board }
 import ./caller { Caller }
-import ./controls { GameButtons }
+import ./controls { GameButtons, RulesButton, Sheets }
+import ./rules_sheet { ShortRules }
 import ./scoreboard { Scoreboard }
 import ./session
 
 view Page() {
   <main class="dark" on.keydown={controls.press_key(event)}>
-    <header><h1>"Untangle " <span>"Your Own Team"</span></h1></header>
+    <header><h1>"Untangle " <span>"Your Own Team"</span></h1><RulesButton/><ShortRules/></header>
     <Scoreboard/>
     <div class="stage"><Board/></div>
     <div class="panel"><Caller/><GameButtons/></div>
+    <Sheets/>
   </main>
 }

@@ -2,17 +2,24 @@
 import icons { Icon }
 import widgets/shortcuts { Command }
 import ./hand
+import ./lobby { Lobby }
 import ./opponent { choose }
+import ./record { Setup }
+import ./rules_sheet { FullRules }
 import ./session
 
-type Order = hint | undo | put_down
+type Order = hint | undo | put_down | show(Sheet) | start(Setup)
+type Sheet = lobby | rules
 
 const commands: List<Command<Order>> = [
   Command { id: Order.put_down, label: "Put someone down", keys: "escape" },
   Command { id: Order.hint, label: "Hint", keys: "h" },
   Command { id: Order.undo, label: "Undo", keys: "u" },
+  Command { id: Order.show(:lobby), label: "New game", keys: "n" },
+  Command { id: Order.show(:rules), label: "How to play", keys: "?" },
 ]
 
+var sheet: Sheet? = none
 var listener = shortcuts.Listener()
 
 pub fn press_key(event: KeyEvent) {
@@ -22,9 +29,12 @@ pub fn press_key(event: KeyEvent) {
 // Every order ends any gesture first, since the game may be about to change under it.
 fn obey(order: Order) {
   hand.put_down()
+  @sheet = none
   match order {
     :hint => give_hint()
     :undo => session.undo()
+    :show(wanted) => @sheet = wanted
+    :start(setup) => session.start(setup)
     :put_down => {}
   }
 }
@@ -44,5 +54,24 @@ pub view GameButtons() {
     <button disabled={session.last_players_turn is none} on.click={obey(:undo)}>
       <Icon name={icons.undo_2}/>"Undo"
     </button>
+    <button on.click={obey(:show(:lobby))}><Icon name={icons.shuffle}/>"New game"</button>
   </div>
+}
+
+pub view RulesButton() {
+  <button class="ghost" on.click={obey(:show(:rules))}>
+    <Icon name={icons.book_open}/>"Rules"
+  </button>
+}
+
+pub view Sheets() {
+  if @sheet == :lobby {
+    <Lobby
+      suggested={session.setup.with_next_knot()}
+      on.start={obey(:start(value))}
+      on.close={@sheet = none}
+    />
+  } else if @sheet == :rules {
+    <FullRules on.close={@sheet = none}><shortcuts.Sheet commands={commands}/></FullRules>
+  }
 }

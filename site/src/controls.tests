@@ -53,3 +53,12 @@ test "Undo in the middle of a drag ends the drag" {
   tab.pointer_up()
   expect totals(tab) == "8 to 9" and turn(tab) == "Blue's turn, Turn 1 of 20"
 }
+
+test "the rules open and close, and keys do nothing to the game behind them" {
+  tab = resume([step(6, 5, 5)])
+  tab.click("Rules")
+  expect tab.is_visible("Nobody may end up on another pair's arms.")
+  tab.press("u")
+  tab.click("Back to the floor")
+  expect tab.count(css("dialog")) == 0 and totals(tab) == "6 to 8"
+}

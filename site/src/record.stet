@@ -3,7 +3,7 @@
 import json { Json }
 import ./game { Game }
 import ./knot { Step }
-import ./opening { KnotNumber }
+import ./opening { KnotNumber, knot_count }
 import ./opponent { Level }
 import ./score { Team }
 
@@ -23,6 +23,8 @@ pub fn Setup.is_yours(self, team: Team) -> Bool { @opponent is not none and team
 pub fn Setup.name_of(self, team: Team) -> Text {
   if @is_yours(team) { "You" } else { @level_of(team)?.title else team.title }
 }
+
+pub fn Setup.with_next_knot(self) -> Setup { Setup { ..self, knot: @knot % knot_count + 1 } }
 
 pub fn Record.new(setup: Setup, game: Game) -> Record {
   Record { setup, steps: game.turns.map(turn => turn.step) }

@@ -1,8 +1,9 @@
 // The game that's being played. Each tab plays its own, and a reload resumes the last one saved.
 import storage
 import worker
-import ./game { team_on_turn }
+import ./game { Game, team_on_turn }
 import ./knot { Step }
+import ./opening
 import ./opponent { Level, choose }
 import ./record { Record, Setup }
 
@@ -22,6 +23,12 @@ pub live is_players_turn = @outcome is none and @thinker is none
 pub live last_players_turn = List
   .filled_by(@game.turns.size, turn => turn)
   .last_where(turn => @setup.level_of(team_on_turn(turn)) is none)
+
+pub fn start(chosen: Setup) {
+  @setup = chosen
+  @game = Game(opening.tie(@setup.knot))
+  save()
+}
 
 pub fn play(step: Step) {
   @game.play(step)

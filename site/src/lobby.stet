@@ -1,0 +1,77 @@
+// The form that sets up a new game. Nothing changes until it's sent.
+import widgets/dialog { Dialog }
+import ./opening { KnotNumber, knot_count }
+import ./opponent { Level }
+import ./record { Setup }
+import ./score { Team }
+
+table terms(team: Team) -> Str {
+  :blue   => "Steps first, and starts one crossing ahead."
+  :orange => "Takes the last step, which is easier."
+}
+
+pub view Lobby(suggested: Setup, on.start: Setup, on.close) {
+  var opponent = suggested.opponent
+  var your_team = suggested.your_team
+  var number: KnotNumber? = suggested.knot
+
+  fn start() {
+    knot = @number else return
+    on.start(Setup { knot, opponent: @opponent, your_team: @your_team })
+  }
+
+  <Dialog aria-label="Set up a game" on.close={on.close()}>
+    <form on.submit={start()}>
+      <h2>"A new game"</h2>
+      <fieldset>
+        <legend>"Play against"</legend>
+        for level in Level.all {
+          <Choice
+            group="opponent"
+            title={level.title}
+            detail={level.summary}
+            is_chosen={@opponent == level}
+            on.choose={@opponent = level}
+          />
+        }
+        <Choice
+          group="opponent"
+          title="A friend"
+          detail="Take turns at this screen."
+          is_chosen={@opponent is none}
+          on.choose={@opponent = none}
+        />
+      </fieldset>
+      <fieldset disabled={@opponent is none}>
+        <legend>"Your team"</legend>
+        for team in Team.all {
+          <div class={team.name}>
+            <Choice
+              group="team"
+              title={team.title}
+              detail={terms(team)}
+              is_chosen={@your_team == team}
+              on.choose={@your_team = team}
+            />
+          </div>
+        }
+      </fieldset>
+      <label>
+        "Knot, from 1 to {knot_count}"
+        <input inputmode="numeric" value={edit @number}/>
+      </label>
+      <footer>
+        <button type="button" on.click={on.close()}>"Cancel"</button>
+        <button class="primary" disabled={@number is none}>"Join hands"</button>
+      </footer>
+    </form>
+  </Dialog>
+}
+
+view Choice(group: Literal, title: Str, detail: Str, is_chosen: Bool, on.choose) {
+  <label class="choice">
+    <input type="radio" name={group} checked={is_chosen} on.change={on.choose()}/>
+    <strong>{title}</strong>
+    <small>{detail}</small>
+  </label>
+}

@@ -1,0 +1,42 @@
+import test_tabs { BrowserTab, css, wait }
+import ./playing { call, place_of, resume, totals, turn }
+import ./samples { step }
+
+with test_tabs
+
+fn choose(tab: BrowserTab, title: Str) { tab.click(css(".choice strong", text: title)) }
+
+test "a new game has the opponent, team and knot that were chosen, even after a reload" {
+  tab = resume([step(6, 5, 5)])
+  tab.click("New game")
+  choose(tab, "Playful")
+  choose(tab, "Blue")
+  tab.type("Knot, from 1 to 100", "3")
+  tab.click("Join hands")
+  tab.reload()
+  expect tab.texts(css(".team h2")) == ["Blue · You", "Orange · Playful"]
+  wait(3s)
+  expect turn(tab) == "Your turn, Turn 1 of 20" and place_of(tab, 0) == "translate(400 200)"
+}
+
+test "a knot that doesn't exist can't be started, and canceling keeps the game" {
+  tab = resume([step(6, 5, 5)])
+  tab.click("New game")
+  choose(tab, "Ruthless")
+  tab.type("Knot, from 1 to 100", each("", "0", "101", "huh"))
+  expect tab.is_disabled("Join hands")
+  tab.click("Cancel")
+  wait(3s)
+  expect turn(tab) == "Orange's turn, Turn 2 of 20" and totals(tab) == "6 to 8"
+}
+
+test "a new game drops the step that the page was thinking about" {
+  tab = test_tabs.open_tab("/")
+  tab.set_frame_rate(4)
+  tab.click("New game")
+  choose(tab, "Ruthless")
+  tab.type("Knot, from 1 to 100", "1")
+  tab.click("Join hands")
+  wait(6s)
+  expect turn(tab) == "Your turn, Turn 2 of 20" and call(tab).starts_with("Ruthless moved Ivo.")
+}

@@ -1,0 +1,58 @@
+// A chart of both teams' crossings, turn by turn, over a row of pips for the twenty turns.
+import ./game { team_on_turn, turns_per_game }
+import ./score { Score, Team, score_of }
+import ./session
+
+const turn_width = 17
+const plot_height = 120
+
+live scores: List<Score> =
+  session.game.turns.map(turn => score_of(turn.before)) + [score_of(session.game.knot)]
+
+// The scale is a whole number of fives.
+live top =
+  5 * (@scores.map(it => max(it.against(:blue), it.against(:orange))).max() else 1).ceil_div(5)
+
+fn height_of(count: Int) -> Int { plot_height - count * plot_height / @top }
+
+pub view Timeline() {
+  <section class="timeline">
+    <h2>"Crossings, turn by turn" <span>"Knot {session.setup.knot}"</span></h2>
+    <svg viewBox="-22 -8 372 156" role="img" aria-label={Team.all.map(in_words).join(" ")}>
+      for count in 0..=@top by 5 {
+        <path class="rule" d="M0 {height_of(count)} H{turns_per_game * turn_width}"/>
+        <text x="-8" y={height_of(count) + 4}>{count}</text>
+      }
+      for turn in 0..turns_per_game {
+        <circle
+          class="pip {team_on_turn(turn).name}"
+          class.played={turn < session.game.turns.size}
+          cx={(turn + 1) * turn_width}
+          cy={plot_height + 18}
+          r="5"
+        />
+      }
+      for team in Team.all { <Line team={team}/> }
+    </svg>
+  </section>
+}
+
+view Line(team: Team) {
+  now = session.game.turns.size
+
+  <g class="line {team.name}">
+    <polyline points={corners(team)}/>
+    <circle cx={now * turn_width} cy={height_of(@scores[now].against(team))} r="3"/>
+  </g>
+}
+
+fn corners(team: Team) -> Text {
+  List
+    .filled_by(@scores.size, turn => "{turn * turn_width},{height_of(@scores[turn].against(team))}")
+    .join(" ")
+}
+
+fn in_words(team: Team) -> Text {
+  counts = @scores.map(it => "{it.against(team)}")
+  "{team.title}: {counts.join(", ")}."
+}

@@ -14,6 +14,7 @@
 
 .blue { --team: var(--blue) }
 .orange { --team: var(--orange) }
+.level { --team: var(--gold) }
 
 body { min-height: 100dvh; background: radial-gradient(circle at 35% 30%, #3d2760, #1b1129 75%) #1b1129 }
 

@@ -1,15 +1,20 @@
 import ./board { Board }
 import ./caller { Caller }
 import ./controls { GameButtons, RulesButton, Sheets }
+import ./finale { Finale }
 import ./rules_sheet { ShortRules }
 import ./scoreboard { Scoreboard }
+import ./session
 import ./timeline { Timeline }
 
 view Page() {
   <main class="dark" on.keydown={controls.press_key(event)}>
     <header><h1>"Untangle " <span>"Your Own Team"</span></h1><RulesButton/><ShortRules/></header>
     <Scoreboard/>
-    <div class="stage"><Board/></div>
+    <div class="stage">
+      <Board/>
+      if session.outcome is some(outcome) { <Finale outcome={outcome}/> }
+    </div>
     <div class="panel"><Caller/><GameButtons/><Timeline/></div>
     <Sheets/>
   </main>

@@ -30,3 +30,8 @@
 .snore { font-size: 26px; font-weight: 700; fill: #7443c9; animation: snore 1.4s ease-in-out infinite alternate }
 
 @keyframes snore { to { translate: 3px -5px; opacity: .6 } }
+
+.is-dancing .body { animation: dance .7s 8 ease-in-out }
+.is-dancing .person:nth-child(odd) .body { animation-direction: reverse }
+
+@keyframes dance { 25% { rotate: -12deg; translate: 0 -5px } 75% { rotate: 12deg; translate: 0 -5px } }

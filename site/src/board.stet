@@ -21,6 +21,7 @@ pub view Board() {
   <svg
     class="board"
     class.is-open={session.is_players_turn}
+    class.is-dancing={session.shows_ending}
     viewBox="{-margin} {-margin} {width} {width}"
     role="group"
     aria-label="The floor"
@@ -33,7 +34,7 @@ pub view Board() {
     <Dots/>
     <Chalk/>
     for pair in 0..ring_size { <Arms pair={pair} pose={motion.pose}/> }
-    if hand.held is some(person) { <Targets knot={session.game.knot} person={person}/> }
+    if hand.held is some(person) { <Targets knot={session.shown.knot} person={person}/> }
     for person in 0..ring_size { <Figure person={person}/> }
     <Labels/>
   </svg>
@@ -58,15 +59,15 @@ view Dots() {
 view Chalk() {
   if session.thinker is some(level) {
     <Thoughts
-      knot={session.game.knot}
-      steps={noticed(session.game, level)}
-      team={session.game.mover()}
+      knot={session.shown.knot}
+      steps={noticed(session.shown, level)}
+      team={session.shown.mover()}
     />
   }
   if hand.held is some(person) {
-    <Reach knot={session.game.knot} person={person}/>
+    <Reach knot={session.shown.knot} person={person}/>
     if hand.hinted is some(dot) { <GoldRing dot={dot}/> }
-  } else if session.game.turns.last() is some(turn) {
+  } else if session.shown.turns.last() is some(turn) {
     <Trail from={turn.before.places[turn.step.person]} to={turn.step.to}/>
   }
 }
@@ -74,7 +75,7 @@ view Chalk() {
 view Figure(person: Person) {
   at = motion.pose.points[person]
   lean = motion.pose.lean(person)
-  is_resting = session.game.resting() == person
+  is_resting = session.shown.resting() == person and not session.shows_ending
   tangles = @crossed.count(it => is_in_pair(person, it.first) or is_in_pair(person, it.second))
 
   <g
@@ -85,7 +86,7 @@ view Figure(person: Person) {
     transform="translate({at.x} {at.y})"
     role="button"
     tabindex="0"
-    aria-label={words.whereabouts(session.game.knot, person)}
+    aria-label={words.whereabouts(session.shown.knot, person)}
     aria-disabled={is_resting or not session.is_players_turn}
     on.keydown={press_key(person, event)}
   >
@@ -132,6 +133,6 @@ fn mentioned() -> List<Person> {
     some(:taken(occupant)) => [occupant]
     some(:overstretched(pair)) => [pair, next(pair)]
     some(:on_arms(person, pair)) => [person, pair, next(pair)]
-    else => if (hand.held else session.game.resting()) is some(person) { [person] } else { [] }
+    else => if (hand.held else session.shown.resting()) is some(person) { [person] } else { [] }
   }
 }

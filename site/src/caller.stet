@@ -12,15 +12,20 @@ live objection: Text? = match (hand.intent, hand.refusal) {
 }
 
 fn headline() -> Text {
+  if session.outcome is some(outcome) {
+    return if session.shows_ending { words.verdict(outcome, session.setup) } else { "Looking back" }
+  }
+
   if session.thinker is some(level) { return "{level.title} is thinking…" }
   if hand.hinted is not none { return "Try the gold ring" }
-  mover = session.game.mover()
+  mover = session.shown.mover()
   whose = if session.setup.is_yours(mover) { "Your" } else { "{mover.title}'s" }
-  if session.game.turns_left() <= 2 { "{whose} last turn" } else { "{whose} turn" }
+  if session.shown.turns_left() <= 2 { "{whose} last turn" } else { "{whose} turn" }
 }
 
 fn commentary() -> Text {
-  game = session.game
+  game = session.shown
+  if session.shows_ending { return words.final_count(game.knot) }
   if hand.intent is some(step) {
     return "If {name_of(step.person)} steps here, {words.effect(game.knot, hand.preview, game.mover())}"
   }
@@ -32,10 +37,19 @@ fn commentary() -> Text {
   "{session.setup.name_of(team)} moved {name_of(turn.step.person)}. {effect}"
 }
 
+fn progress() -> Text {
+  played = session.shown.turns.size
+  if session.outcome is none {
+    "Turn {played + 1} of {turns_per_game}"
+  } else {
+    "After turn {played}"
+  }
+}
+
 pub view Caller() {
-  <section class="caller {session.game.mover().name}" role="status">
+  <section class="caller {session.spotlight?.name else "level"}" role="status">
     <h2>{headline()}</h2>
-    <small>"Turn {min(session.game.turns.size + 1, turns_per_game)} of {turns_per_game}"</small>
+    <small>{progress()}</small>
     <p class.objection={@objection is not none}>{@objection else commentary()}</p>
   </section>
 }

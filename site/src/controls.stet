@@ -48,9 +48,15 @@ fn give_hint() {
 
 pub view GameButtons() {
   <div class="game-buttons">
-    <button disabled={not session.is_players_turn} on.click={obey(:hint)}>
-      <Icon name={icons.lightbulb}/>"Hint"
-    </button>
+    if session.outcome is none {
+      <button disabled={not session.is_players_turn} on.click={obey(:hint)}>
+        <Icon name={icons.lightbulb}/>"Hint"
+      </button>
+    } else {
+      <button class="primary" on.click={obey(:start(session.setup.with_next_knot()))}>
+        "Next knot"
+      </button>
+    }
     <button disabled={session.last_players_turn is none} on.click={obey(:undo)}>
       <Icon name={icons.undo_2}/>"Undo"
     </button>

@@ -26,7 +26,7 @@ pub live refusal: Refusal? = if @intent is some(step) {
 pub live preview = if @intent is some(step) and @refusal is none {
   session.game.knot.after(step)
 } else {
-  session.game.knot
+  session.shown.knot
 }
 
 fn intended_step() -> Step? {

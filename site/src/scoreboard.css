@@ -12,7 +12,7 @@
   transition: border-color .3s, box-shadow .3s;
 }
 
-.to-move { border-color: var(--team); box-shadow: 0 0 22px -6px var(--team) }
+.is-lit { border-color: var(--team); box-shadow: 0 0 22px -6px var(--team) }
 
 h2 { grid-column: 1 / -1; margin: 0; font: 700 .95rem/1.2 var(--font-sans); color: color-mix(in oklab, var(--team) 70%, white) }
 .total { margin: 0; font: 2.5rem/1.2 var(--font-heading); font-variant-numeric: lining-nums; letter-spacing: -.04em; white-space: nowrap }

@@ -14,9 +14,9 @@ pub view Scoreboard() {
 }
 
 view TeamCard(team: Team) {
-  change = @score.against(team) - score_of(session.game.knot).against(team)
+  change = @score.against(team) - score_of(session.shown.knot).against(team)
 
-  <div class="team {team.name}" class.to-move={session.game.mover() == team}>
+  <div class="team {team.name}" class.is-lit={session.spotlight == team}>
     <h2>
       {team.title}
       if session.setup.opponent is not none { <span>" · {session.setup.name_of(team)}"</span> }

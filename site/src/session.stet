@@ -6,6 +6,7 @@ import ./knot { Step }
 import ./opening
 import ./opponent { Level, choose }
 import ./record { Record, Setup }
+import ./score { Team, score_of }
 
 // The search is quick, so the page waits for long enough that its turn can be followed.
 const pause_for_thought = 1200ms
@@ -15,8 +16,20 @@ live saved = storage.slot("game", Record { setup: Setup { knot: 1, opponent: :cr
 
 pub var setup = @saved.value.setup
 pub var game = @saved.value.replay()
+var looking_back_to: Size? = none
+
+// The game as the page shows it, which is an earlier state while someone looks back.
+pub live shown = if @looking_back_to is some(turn) { @game.rewound(turn) } else { @game }
+pub live shows_ending = @outcome is not none and @shown.turns.size == @game.turns.size
 
 pub live outcome = @game.outcome()
+
+pub live spotlight: Team? = if @shows_ending {
+  score_of(@game.knot).cleaner()
+} else {
+  @shown.mover()
+}
+
 pub live thinker: Level? = if @outcome is none { @setup.level_of(@game.mover()) } else { none }
 pub live is_players_turn = @outcome is none and @thinker is none
 
@@ -25,6 +38,7 @@ pub live last_players_turn = List
   .last_where(turn => @setup.level_of(team_on_turn(turn)) is none)
 
 pub fn start(chosen: Setup) {
+  @looking_back_to = none
   @setup = chosen
   @game = Game(opening.tie(@setup.knot))
   save()
@@ -38,9 +52,12 @@ pub fn play(step: Step) {
 // Takes back a person's last step, and the page's answer to it.
 pub fn undo() {
   turn = @last_players_turn else return
+  @looking_back_to = none
   @game = @game.rewound(turn)
   save()
 }
+
+pub fn look_back_to(turn: Size) { @looking_back_to = turn }
 
 fn save() { @saved.set(Record(@setup, @game)) }
 

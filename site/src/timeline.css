@@ -11,3 +11,6 @@ text { font-size: 11px; text-anchor: end; fill: #c3b5d9 }
 .line { fill: var(--team); stroke: var(--team); stroke-width: 2.5; stroke-linecap: round; stroke-linejoin: round }
 .line.blue { stroke-width: 5 }
 polyline { fill: none }
+
+label { display: flex; align-items: center; gap: .75rem; font-size: .85rem; white-space: nowrap }
+input { flex: 1 }

@@ -26,7 +26,7 @@ pub view Timeline() {
       for turn in 0..turns_per_game {
         <circle
           class="pip {team_on_turn(turn).name}"
-          class.played={turn < session.game.turns.size}
+          class.played={turn < session.shown.turns.size}
           cx={(turn + 1) * turn_width}
           cy={plot_height + 18}
           r="5"
@@ -34,11 +34,23 @@ pub view Timeline() {
       }
       for team in Team.all { <Line team={team}/> }
     </svg>
+    if session.outcome is not none {
+      <label>
+        "Look back"
+        <input
+          type="range"
+          min="0"
+          max={session.game.turns.size}
+          value={session.shown.turns.size}
+          on.input={session.look_back_to(value)}
+        />
+      </label>
+    }
   </section>
 }
 
 view Line(team: Team) {
-  now = session.game.turns.size
+  now = session.shown.turns.size
 
   <g class="line {team.name}">
     <polyline points={corners(team)}/>

@@ -1,6 +1,8 @@
 // The sentences that the page says about a game.
 import ./cast { name_of }
+import ./game { Outcome }
 import ./knot { Knot, Pair, Person, Refusal, next, previous }
+import ./record { Setup }
 import ./score { Team, score_of, team_of }
 
 pub fn whereabouts(knot: Knot, person: Person) -> Text {
@@ -35,4 +37,17 @@ fn change(before: Knot, after: Knot, team: Team) -> Text {
   (was, now) = (score_of(before).against(team), score_of(after).against(team))
   if now == was { return "{team.title} stays at {now}" }
   "{team.title} {if now < was { "falls" } else { "rises" }} from {was} to {now}"
+}
+
+pub fn verdict(outcome: Outcome, setup: Setup) -> Text {
+  match outcome {
+    :won(team) if setup.is_yours(team) => "You win!"
+    :won(team) => "{setup.name_of(team)} wins!"
+    :drawn => "A dead heat!"
+  }
+}
+
+pub fn final_count(knot: Knot) -> Text {
+  blue = score_of(knot).against(:blue).with_noun("crossing", "crossings")
+  "Blue ends with {blue}, and Orange with {score_of(knot).against(:orange)}."
 }

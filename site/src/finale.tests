@@ -1,0 +1,65 @@
+import test_tabs { css, open_tab, wait }
+import ./knot { Step }
+import ./playing { call, place_of, resume, totals, turn }
+import ./samples { step }
+
+with test_tabs
+
+// These leave Blue with 6 crossings and Orange with 7.
+fn nineteen_steps() -> List<Step> {
+  [
+    step(1, 5, 1), step(4, 5, 3), step(5, 7, 2), step(1, 6, 2), step(4, 6, 3), step(5, 8, 4),
+    step(0, 5, 5), step(5, 6, 5), step(4, 8, 4), step(0, 3, 5), step(5, 8, 5), step(2, 7, 3),
+    step(1, 5, 4), step(0, 1, 5), step(1, 3, 5), step(2, 6, 5), step(1, 2, 4), step(7, 3, 7),
+    step(5, 8, 3),
+  ]
+}
+
+test "the last step decides the game" {
+  (last, verdict, counts) = each(
+    (step(1, 4, 4), "Orange wins!", "Blue ends with 7 crossings, and Orange with 5."),
+    (step(8, 0, 8), "Blue wins!", "Blue ends with 6 crossings, and Orange with 7."),
+    (step(4, 8, 2), "A dead heat!", "Blue ends with 6 crossings, and Orange with 6."),
+  )
+  tab = resume(nineteen_steps() + [last])
+  expect turn(tab) == "{verdict}, After turn 20" and call(tab) == counts
+}
+
+test "nobody can step once the game is over, but its last step can be undone" {
+  tab = resume(nineteen_steps() + [step(1, 4, 4)])
+  tab.press_in(css("#person-8"), "down")
+  tab.press("enter")
+  tab.press("h")
+  expect place_of(tab, 8) == "translate(0 700)" and tab.count(css(".target")) == 0
+  tab.click("Undo")
+  expect turn(tab) == "Orange's last turn, Turn 20 of 20"
+}
+
+test "a finished game can be looked back over, and the next one starts afresh" {
+  tab = resume(nineteen_steps() + [step(1, 4, 4)])
+  tab.type("Look back", "2")
+  expect turn(tab) == "Looking back, After turn 2" and totals(tab) == "10 to 9"
+  expect call(tab) == "Orange moved Elsa. Orange stays at 9, and Blue rises from 8 to 10."
+  expect place_of(tab, 4) == "translate(500 300)" and tab.count(css(".change")) == 0
+  tab.click("Next knot")
+  expect tab.is_visible("Knot 2")
+  for _ in 0..3 {
+    tab.press("h")
+    tab.press("enter")
+  }
+
+  expect turn(tab) == "Orange's turn, Turn 4 of 20"
+}
+
+test "a whole game against the page ends after ten steps of yours" {
+  set_time_limit(120s)
+  tab = open_tab("/")
+  tab.set_frame_rate(2)
+  for _ in 0..10 {
+    wait(3s)
+    tab.click("Hint")
+    tab.press("enter")
+  }
+
+  expect totals(tab) == "9 to 7" and turn(tab) == "You win!, After turn 20"
+}

@@ -129,10 +129,10 @@ view Labels() {
 // Only the people whom the caller is talking about wear name tags, since twelve would hide the
 // arms.
 fn mentioned() -> List<Person> {
-  match hand.refusal {
-    some(:taken(occupant)) => [occupant]
-    some(:overstretched(pair)) => [pair, next(pair)]
-    some(:on_arms(person, pair)) => [person, pair, next(pair)]
+  match hand.objection {
+    some(:refused(_, :taken(occupant))) => [occupant]
+    some(:refused(_, :overstretched(pair))) => [pair, next(pair)]
+    some(:refused(_, :on_arms(person, pair))) => [person, pair, next(pair)]
     else => if (hand.held else session.shown.resting()) is some(person) { [person] } else { [] }
   }
 }

@@ -5,12 +5,6 @@ import ./hand
 import ./session
 import ./words
 
-live objection: Text? = match (hand.intent, hand.refusal) {
-  (some(step), some(reason)) => words.refusal(step.person, reason)
-  (some(_), none) => none
-  (none, _) => hand.complaint
-}
-
 fn headline() -> Text {
   if session.outcome is some(outcome) {
     return if session.shows_ending { words.verdict(outcome, session.setup) } else { "Looking back" }
@@ -26,6 +20,7 @@ fn headline() -> Text {
 fn commentary() -> Text {
   game = session.shown
   if session.shows_ending { return words.final_count(game.knot) }
+  if hand.objection is some(objection) { return words.explain(objection) }
   if hand.intent is some(step) {
     return "If {name_of(step.person)} steps here, {words.effect(game.knot, hand.preview, game.mover())}"
   }
@@ -50,6 +45,6 @@ pub view Caller() {
   <section class="caller {session.spotlight?.name else "level"}" role="status">
     <h2>{headline()}</h2>
     <small>{progress()}</small>
-    <p class.objection={@objection is not none}>{@objection else commentary()}</p>
+    <p class.objection={hand.objection is not none}>{commentary()}</p>
   </section>
 }

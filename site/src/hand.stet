@@ -3,14 +3,14 @@
 import ./floor { Dot, distance_squared, dot_at }
 import ./knot { Person, Refusal, Step, longest_step_squared }
 import ./session
-import ./words
+import ./words { Objection }
 
 // A press that picks someone up and never leaves their dot is a tap, which keeps them in hand.
 data Press { pointer: Int, is_first_tap: Bool }
 
 pub var held: Person? = none
-pub var complaint: Text? = none
 pub var hinted: Dot? = none
+var complaint: Objection? = none
 var aim: Dot? = none
 var press: Press? = none
 
@@ -20,6 +20,13 @@ pub live refusal: Refusal? = if @intent is some(step) {
   session.game.knot.refusal(step)
 } else {
   none
+}
+
+// What's wrong with the step that's being aimed, or else with the last thing that was tried.
+pub live objection: Objection? = match (@intent, @refusal) {
+  (some(step), some(reason)) => :refused(step.person, reason)
+  (some(_), none) => none
+  (none, _) => @complaint
 }
 
 // The knot as it would be if the player let go now.
@@ -44,7 +51,7 @@ pub fn put_down() {
 
 fn pick_up(person: Person) {
   put_down()
-  if session.game.resting() == person { @complaint = words.resting(person) } else { @held = person }
+  if session.game.resting() == person { @complaint = :resting(person) } else { @held = person }
 }
 
 pub fn suggest(step: Step) {
@@ -56,7 +63,7 @@ pub fn suggest(step: Step) {
 // Someone whose step is refused stays in hand, so that another dot can be tried.
 fn take_step(step: Step) {
   if session.game.knot.refusal(step) is some(reason) {
-    @complaint = words.refusal(step.person, reason)
+    @complaint = :refused(step.person, reason)
     @aim = none
   } else {
     put_down()

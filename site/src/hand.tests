@@ -1,4 +1,5 @@
 import test_tabs { css, wait }
+import ./cast
 import ./playing { call, click_dot, drag, hover, place_of, resume, totals, turn }
 import ./samples { step }
 
@@ -51,6 +52,8 @@ test "a refused step says why, and costs no turn" {
   tab = resume([])
   drag(tab, from, to)
   expect call(tab) == reason
+  named = cast.Guest.all.map(guest => guest.title).filter(name => reason.contains(name))
+  expect tab.texts(css(".name")).sorted().join(" ") == named.join(" ")
   expect turn(tab) == "Blue's turn, Turn 1 of 20" and totals(tab) == "8 to 9"
 }
 

@@ -5,6 +5,8 @@ import ./knot { Knot, Pair, Person, Refusal, next, previous }
 import ./record { Setup }
 import ./score { Team, score_of, team_of }
 
+pub type Objection = resting(Person) | refused(Person, Refusal)
+
 pub fn whereabouts(knot: Knot, person: Person) -> Text {
   dot = knot.places[person]
   left = "{team_of(previous(person)).name} arm to {name_of(previous(person))}"
@@ -12,11 +14,14 @@ pub fn whereabouts(knot: Knot, person: Person) -> Text {
   "{name_of(person)}, column {dot.x + 1}, row {dot.y + 1}, {left}, {right}"
 }
 
-pub fn resting(person: Person) -> Text {
-  "{name_of(person)} has just moved, and sits this turn out. Pick someone else."
+pub fn explain(objection: Objection) -> Text {
+  match objection {
+    :resting(who) => "{name_of(who)} has just moved, and sits this turn out. Pick someone else."
+    :refused(who, reason) => refusal(who, reason)
+  }
 }
 
-pub fn refusal(person: Person, reason: Refusal) -> Text {
+fn refusal(person: Person, reason: Refusal) -> Text {
   match reason {
     :standing_still => "{name_of(person)} has to take a step."
     :too_far => "That's too far. {name_of(person)} can only step one arm's length."

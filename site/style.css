@@ -7,6 +7,7 @@
   --orange: #ff8438;
   --ink: #2b1b3d;
   --gold: #ffd35c;
+  --gutter: clamp(.75rem, 10dvh - 3.25rem, 1.75rem);
   --radius: 12px;
   --font-sans: ui-rounded, "Nunito", "Avenir Next", "Segoe UI", "Liberation Sans", sans-serif;
   --font-heading: "Iowan Old Style", Georgia, "DejaVu Serif", serif;
@@ -22,7 +23,7 @@ body { min-height: 100dvh; background: radial-gradient(circle at 35% 30%, #3d276
 main {
   display: grid;
   grid-template: "stage header" auto "stage scores" auto "stage panel" 1fr / minmax(0, max(100dvh - 3.5rem, 20rem)) 24rem;
-  gap: 1rem 2.25rem;
+  gap: var(--gutter) 2.25rem;
   justify-content: center;
   padding: 1.5rem;
   background: none;
@@ -30,7 +31,7 @@ main {
 
 main > header { grid-area: header; display: flex; flex-wrap: wrap; align-items: start; gap: .4rem }
 .stage { grid-area: stage; position: relative; align-self: start }
-.panel { grid-area: panel; display: flex; flex-direction: column; gap: 1rem }
+.panel { grid-area: panel; position: relative; display: flex; flex-direction: column; gap: var(--gutter) }
 
 dialog { background: #281a3e }
 dialog::backdrop { background: #120a1dbb }
@@ -41,7 +42,13 @@ button.primary { color: var(--ink); background: var(--gold); font-weight: 700 }
 h1 { margin: 0 auto 0 0; font: 700 2.4rem/1 var(--font-heading); color: #fff6e6 }
 h1 span { display: block; font-size: .56em; line-height: 1.5; font-style: italic; color: var(--gold) }
 
-@media (max-width: 52rem), (orientation: portrait) {
+@media (min-width: 100rem) {
+  :root { font-size: max(100%, 2dvh) }
+}
+
+@media (max-width: 46rem), (orientation: portrait) {
+  :root { --gutter: .75rem }
+  .panel { margin-top: .4rem }
   main { grid-template: "header" "scores" "stage" "panel" / minmax(0, 40rem); gap: .75rem; padding: .75rem .6rem 2rem }
   main > header { align-items: center }
   h1 { font-size: 1.6rem }

@@ -11,3 +11,21 @@ test "the floor shows twelve people, six pairs of each color and a mark for each
   expect tab.count(css(".mark .burst.blue")) == 3 and tab.count(css(".mark .burst.orange")) == 4
   expect tab.count(css(".mark .bead")) == 5
 }
+
+test "the floor is square and fits the window, on a phone either way up and on a laptop" {
+  set_time_limit(120s)
+  (width, height) = each((340, 700), (844, 390), (1366, 650))
+  tab = open_tab("/")
+  tab.resize(width, height)
+  floor = tab.bounding_box(css(".board"))
+  expect (floor.width - floor.height).abs() < 1.0 and floor.y + floor.height <= F64(height)
+  expect not tab.overflows_horizontally(css("html"))
+    and not tab.overflows_horizontally(css(".team"))
+}
+
+test "the page survives being used at random" {
+  set_time_limit(240s)
+  tab = open_tab("/")
+  tab.set_frame_rate(4)
+  tab.run_random_steps(40)
+}

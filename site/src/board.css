@@ -17,7 +17,9 @@
 .is-open .is-resting { cursor: not-allowed }
 
 .halo { fill: transparent; transition: fill .15s }
-.person { outline: none }
+
+/* The look fades whatever is disabled, which would show the sleeves through a resting head. */
+.person { opacity: 1; outline: none; cursor: default }
 .person:focus-visible .halo { stroke: #7443c9; stroke-width: 5 }
 .body { scale: 1.15; transition: scale .15s }
 .is-held .body { scale: 1.35 }

@@ -1,4 +1,4 @@
-.reach { fill: #8a5cd614; stroke: #8a5cd666; stroke-width: 2.5; stroke-dasharray: 3 10; stroke-linecap: round }
+.reach { fill: #8a5cd62b }
 .home { fill: none; stroke: #b3946a; stroke-width: 2.5; stroke-dasharray: 6 6.5 }
 .target { fill: #fff9; stroke: #7443c9; stroke-width: 4 }
 .hinted { fill: #ffd35c66; stroke: #e0a100; stroke-width: 7 }

@@ -2,14 +2,23 @@
 import ./cast { name_of }
 import ./floor { Dot }
 import ./game { steps_of }
-import ./knot { Knot, Person, Step }
-import ./point { Point, point_of }
+import ./knot { Knot, Person, Step, next, previous }
+import ./point { Point, dot_spacing, point_of }
 import ./score { Team }
 
+const arm_length = 2.5 * dot_spacing
+
+// The part of the floor that's within one arm of this person, and within two of both partners.
 pub view Reach(knot: Knot, person: Person) {
   home = point_of(knot.places[person])
 
-  <circle class="reach" cx={home.x} cy={home.y} r="250"/>
+  for side, partner in [previous(person), next(person)] key side {
+    at = point_of(knot.places[partner])
+    <clipPath id="partner-{side}"><circle cx={at.x} cy={at.y} r={2.0 * arm_length}/></clipPath>
+  }
+  <g clip-path="url(#partner-0)">
+    <circle class="reach" cx={home.x} cy={home.y} r={arm_length} clip-path="url(#partner-1)"/>
+  </g>
   <circle class="home" cx={home.x} cy={home.y} r="24"/>
 }
 
@@ -48,7 +57,7 @@ pub view Trail(from: Dot, to: Dot) {
 }
 
 pub view NoEntry(dot: Dot) {
-  <g class="no-entry" transform="translate({point_of(dot).x} {point_of(dot).y})">
+  <g class="no-entry" transform="translate({point_of(dot).x + 30.0} {point_of(dot).y - 30.0})">
     <circle r="17"/>
     <path d="M-7 -7 7 7 M-7 7 7 -7"/>
   </g>

@@ -32,3 +32,9 @@ svg { width: 1.2rem }
   color: var(--ink);
   background: var(--team);
 }
+
+@media (max-width: 24rem) {
+  .team { padding-inline: .45rem }
+  ul, .total small { font-size: .72rem }
+  .total { font-size: 2.1rem }
+}

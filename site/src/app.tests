@@ -12,6 +12,14 @@ test "the floor shows twelve people, six pairs of each color and a mark for each
   expect tab.count(css(".mark .bead")) == 5
 }
 
+test "a pair of arms is drawn between its two people" {
+  // Ivo at (0, 7) and June at (3, 4) are pair 8. Half of the way between them is 212.13.
+  tab = open_tab("/")
+  wait(2s)
+  sleeves = ".arms.blue[transform='translate(150 550) rotate(-45)'] .sleeve[d*=' 212.13']"
+  expect tab.count(css(sleeves)) == 2
+}
+
 test "the floor is square and fits the window, on a phone either way up and on a laptop" {
   set_time_limit(120s)
   (width, height) = each((340, 700), (844, 390), (1366, 650))

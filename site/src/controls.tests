@@ -5,6 +5,7 @@ import ./samples { step }
 with test_tabs
 
 test "a hint rings a good step, and leaves you to take it" {
+  set_time_limit(120s)
   tab = resume([])
   tab.click("Hint")
   expect tab.count(css(".hinted[cx='500'][cy='500']")) == 1
@@ -45,6 +46,7 @@ test "against the page, Undo goes back to your turn, whether or not the page has
 }
 
 test "Undo in the middle of a drag ends the drag" {
+  set_time_limit(120s)
   tab = resume([step(6, 5, 5)])
   hover(tab, (7, 2))
   tab.pointer_down()

@@ -62,4 +62,11 @@ test "a whole game against the page ends after ten steps of yours" {
   }
 
   expect totals(tab) == "9 to 7" and turn(tab) == "You win!, After turn 20"
+  expect tab.count(css(".finale i")) > 0
+}
+
+test "the page's win is announced by name, with no confetti" {
+  tab = resume(nineteen_steps(), setup: `{"knot":1,"opponent":"ruthless","your_team":"blue"}`)
+  expect turn(tab) == "Ruthless wins!, After turn 20"
+  expect tab.count(css(".finale.orange")) == 1 and tab.count(css(".finale i")) == 0
 }

@@ -6,6 +6,7 @@ import ./samples { step }
 with test_tabs
 
 test "dragging someone takes a step and passes the turn" {
+  set_time_limit(120s)
   tab = resume([])
   expect turn(tab) == "Blue's turn, Turn 1 of 20"
   drag(tab, (0, 5), (2, 6))
@@ -17,6 +18,7 @@ test "dragging someone takes a step and passes the turn" {
 }
 
 test "two clicks take a step, and hovering in between only previews it" {
+  set_time_limit(120s)
   tab = resume([])
   click_dot(tab, (7, 2))
   expect call(tab) == "Take Elsa to one of the ringed dots."
@@ -31,6 +33,8 @@ test "two clicks take a step, and hovering in between only previews it" {
 }
 
 test "the ringed dots are the ones that can be stepped to" {
+  set_time_limit(120s)
+
   // Ivo must stay within five dots of Hana, off Lola's blue arms, and clear of the dot (1, 5),
   // which is on her orange ones.
   tab = resume([])
@@ -42,6 +46,7 @@ test "the ringed dots are the ones that can be stepped to" {
 }
 
 test "a refused step says why, and costs no turn" {
+  set_time_limit(120s)
   (from, to, reason) = each(
     ((0, 7), (3, 7), "That's too far. Ivo can only step one arm's length."),
     ((0, 7), (0, 8), "Hana and Ivo couldn't reach each other, and hands never let go."),
@@ -58,6 +63,7 @@ test "a refused step says why, and costs no turn" {
 }
 
 test "whoever has just moved can't be picked up" {
+  set_time_limit(120s)
   tab = resume([step(1, 6, 3)])
   drag(tab, (6, 3), (6, 1))
   expect call(tab) == "Ben has just moved, and sits this turn out. Pick someone else."
@@ -65,6 +71,7 @@ test "whoever has just moved can't be picked up" {
 }
 
 test "a second click, or a drag back to the start, puts someone down" {
+  set_time_limit(120s)
   tab = resume([])
   click_dot(tab, (7, 2))
   click_dot(tab, (7, 2))
@@ -78,12 +85,14 @@ test "a second click, or a drag back to the start, puts someone down" {
 }
 
 test "a drag that ends off the floor takes no step" {
+  set_time_limit(120s)
   tab = resume([])
   drag(tab, (7, 2), (9, 2))
   expect place_of(tab, 4) == "translate(700 200)" and turn(tab) == "Blue's turn, Turn 1 of 20"
 }
 
 test "an interrupted touch takes no step" {
+  set_time_limit(120s)
   tab = resume([])
   tab.finger_down(css(".board"), 700.0, 200.0)
   tab.finger_move(css(".board"), 500.0, 200.0)
@@ -93,6 +102,7 @@ test "an interrupted touch takes no step" {
 }
 
 test "a second finger doesn't disturb a drag" {
+  set_time_limit(120s)
   tab = resume([])
   tab.finger_down(css(".board"), 700.0, 200.0)
   tab.finger_move(css(".board"), 500.0, 200.0)

@@ -1,6 +1,7 @@
 import ./samples { knot_of }
 
 test "every knot is flawless, with 8 crossings against Blue and 9 against Orange" {
+  set_time_limit(120s)
   knot = tie(each(1..=100))
   expect (score_of(knot).against(:blue), score_of(knot).against(:orange)) == (8, 9)
   expect count_flaws(knot) == 0

@@ -6,10 +6,10 @@ import json
 import test_tabs { BrowserTab, css, open_blank_tab, wait }
 import ./knot { Step }
 
-// Opens a saved game between two people, in which these steps have been taken.
-pub fn resume(steps: List<Step>) -> BrowserTab {
+// Opens a saved game in which these steps have been taken. It's between two people by default.
+pub fn resume(steps: List<Step>, setup: Str = `{"knot":1}`) -> BrowserTab {
   tab = open_blank_tab()
-  tab.store(:local, "game", `{"setup":{"knot":1},"steps":` + json.encode(steps) + "}")
+  tab.store(:local, "game", `{"setup":` + setup + `,"steps":` + json.encode(steps) + "}")
   tab.visit("/")
   tab.set_frame_rate(10)
   wait(2s)

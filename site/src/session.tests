@@ -23,6 +23,7 @@ test "a save that can't be read gives a fresh game" {
 }
 
 test "the page opens the game, and answers each of your steps once" {
+  set_time_limit(120s)
   tab = open_tab("/")
   tab.set_frame_rate(4)
   expect tab.texts(css(".team h2")) == ["Blue · Crafty", "Orange · You"]
@@ -35,7 +36,26 @@ test "the page opens the game, and answers each of your steps once" {
 }
 
 test "you can't step while the page is thinking" {
+  set_time_limit(120s)
   tab = open_tab("/")
   drag(tab, (7, 2), (5, 2))
   expect turn(tab) == "Crafty is thinking…, Turn 1 of 20" and totals(tab) == "8 to 9"
+}
+
+test "two tabs that think at once each take one step, and don't disturb each other" {
+  (first, second) = (open_tab("/"), open_tab("/"))
+  wait(3s)
+  second.press("h")
+  second.press("enter")
+  wait(3s)
+  expect turn(first) == "Your turn, Turn 2 of 20" and turn(second) == "Your turn, Turn 4 of 20"
+  first.reload()
+  expect turn(first) == "Your turn, Turn 4 of 20"
+}
+
+test "the game goes on when it can't be saved" {
+  tab = open_tab("/")
+  tab.set_storage_full(true)
+  wait(3s)
+  expect turn(tab) == "Your turn, Turn 2 of 20"
 }

@@ -44,6 +44,8 @@ pub fn Game.play(edit self, step: Step) {
 
 // The game as it stood after this many turns.
 pub fn Game.rewound(self, turn_count: Size) -> Game {
+  claim result.turns == @turns[..min(turn_count, @turns.size)]
+
   undone = @turns.get(turn_count) else return self
   Game { knot: undone.before, turns: @turns[..turn_count] }
 }

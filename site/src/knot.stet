@@ -151,3 +151,9 @@ fn is_on_arms(places: Places, person: Person, pair: Pair) -> Bool {
 pub proof fn no_dot_is_shared(knot: Knot, a: Person, b: Person) {
   claim a == b or knot.places[a] != knot.places[b]
 }
+
+// In every knot, each person has one pair of arms that ends at them and one that starts there.
+pub proof fn hands_never_let_go(knot: Knot, person: Person) {
+  claim knot.arms(previous(person)).to == knot.places[person]
+  claim knot.arms(person).from == knot.places[person]
+}

@@ -45,7 +45,6 @@ proof fn ends_are_on_both_sides(a: Segment, part_a: Int, b: Segment, part_b: Int
 
   // The meeting point is on a's line, and its side is a weighted sum of the sides of b's ends.
   prove (whole - part_b) * a.side(b.from) + part_b * a.side(b.to) == 0
-  prove a.side(b.from) != a.side(b.to)
 
   signs_differ(whole - part_b, a.side(b.from), part_b, a.side(b.to))
 }

@@ -28,8 +28,6 @@ pub fn crossings(knot: Knot) -> List<Crossing> {
 
   var found = List<Crossing>()
   for first in 0..ring_size {
-    invariant is_listed_up_to(found, knot, first, 0)
-
     arms = knot.arms(first)
     for second in first + 1..ring_size {
       invariant is_listed_up_to(found, knot, first, second)

@@ -29,7 +29,6 @@ pub fn best_step(knot: Knot, steps: [Step], team: Team, replies: Size) -> Step? 
   var best = try candidates.first()
   var best_lead: Bound = -beyond_any_lead
   for at, step in candidates {
-    invariant candidates.has(best)
     invariant every margin in -66..=66 {
       if margin <= best_lead {
         secures(knot, best, team, replies, margin)
@@ -73,13 +72,10 @@ fn lead_after(knot: Knot, step: Step, team: Team, replies: Size, low: Bound, hig
     secures(knot, step, team, replies, margin) == every answer in answers {
       not secures(after, answer, team.rival, replies - 1, 1 - margin)
     }
-  } by {
-    unfold secures(knot, step, team, replies, margin) 1
   }
 
   var worst = high
   for at, answer in answers {
-    invariant low <= worst <= high
     invariant every margin in low + 1..=high {
       (worst >= margin) == every earlier in answers[..at] {
         not secures(after, earlier, team.rival, replies - 1, 1 - margin)

@@ -12,6 +12,7 @@ test "the chart has each team's count after every turn" {
   // Zero is at 120, and each crossing is 12 higher.
   expect tab.attribute(css(".blue > polyline"), "points") == "0,24 17,48 34,36 51,72"
   expect tab.attribute(css(".orange > polyline"), "points") == "0,12 17,24 34,36 51,48"
+  expect tab.count(css(".line.blue circle[cx='51'][cy='72']")) == 1
   expect tab.count(css(".played.blue")) == 2 and tab.count(css(".played.orange")) == 1
   expect tab.count(css(".pip")) == 20
 }

@@ -14,6 +14,9 @@ pub table Level | title: Str | replies: Size | summary: Str {
 
 pub Level is Json
 
+// Each level looks as far ahead as its summary says.
+claim (Level.playful.replies, Level.crafty.replies, Level.ruthless.replies) == (0, 1, 2)
+
 const playful_notices_one_in = 5
 
 // Returns none only if the game is over.
@@ -46,6 +49,11 @@ pub fn noticed(game: Game, level: Level) -> List<Step> {
   spec all = open_steps(game.knot, game.resting())
   claim level == :playful or result == all
   claim result.is_empty() == all.is_empty() and every step in result { all.has(step) }
+
+  // Playful notices every fifth step, as its summary says.
+  claim if level == :playful {
+    result.size == (all.size + 4) / 5 and every at in 0..result.size { result[at] == all[5 * at] }
+  }
 
   steps = open_steps(game.knot, game.resting())
   if level != :playful { return steps }

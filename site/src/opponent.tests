@@ -1,4 +1,5 @@
 import ./opening
+import ./samples { square }
 import ./score { score_of }
 
 fn play_out(number: opening.KnotNumber, blue: Level, orange: Level) -> Game {
@@ -23,4 +24,11 @@ test "on the last turn, Ruthless takes the largest lead and fears no answer" {
   leads =
     open_steps(game.knot, game.resting()).map(step => score_of(game.knot.after(step)).lead(:orange))
   expect leads.max() == score_of(game.knot.after(chosen)).lead(:orange)
+}
+
+test "Playful notices one step in five, and the others notice them all" {
+  game = Game(square())
+  all = open_steps(square(), none)
+  expect noticed(game, :playful) == all.chunks(5).map(five => five[0])
+  expect noticed(game, :crafty) == all and noticed(game, :ruthless) == all
 }

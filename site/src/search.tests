@@ -1,3 +1,4 @@
+import ./opening
 import ./samples { step, twisted }
 
 // Minimax with no pruning and no sorting.
@@ -28,3 +29,14 @@ test "a step is worth taking if it only clears one's own arms, or only snarls th
 }
 
 test "with no steps there's no choice" { expect best_step(twisted(), [], :blue, 2) is none }
+
+test "of the steps with the largest lead, the one that snarls the rival most is taken" {
+  (knot, team) = (opening.tie(each(1..=5)), each(Team.blue, Team.orange))
+  steps = open_steps(knot, none)
+  chosen = score_of(knot.after(best_step(knot, steps, team, 0) else panic("there are steps")))
+  for other in steps.map(other => score_of(knot.after(other))) {
+    if other.lead(team) == chosen.lead(team) {
+      expect other.against(team.rival) <= chosen.against(team.rival)
+    }
+  }
+}

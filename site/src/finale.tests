@@ -1,7 +1,7 @@
 import test_tabs { css, open_tab, wait }
 import ./knot { Step }
 import ./playing { call, place_of, resume, totals, turn }
-import ./samples { step }
+import ./samples { play_out, step }
 
 with test_tabs
 
@@ -49,6 +49,16 @@ test "a finished game can be looked back over, and the next one starts afresh" {
   }
 
   expect turn(tab) == "Orange's turn, Turn 4 of 20"
+}
+
+test "after knot 100, the next knot is knot 1" {
+  set_time_limit(120s)
+  finished = play_out(100, :playful, :playful)
+  tab = resume(finished.turns.map(played => played.step), setup: `{"knot":100}`)
+  expect tab.is_visible("Knot 100")
+  tab.click("Next knot")
+  expect tab.is_visible("Knot 1") and place_of(tab, 1) == "translate(600 100)"
+  expect turn(tab) == "Blue's turn, Turn 1 of 20"
 }
 
 test "a whole game against the page ends after ten steps of yours" {

@@ -40,3 +40,12 @@ test "a new game drops the step that the page was thinking about" {
   wait(6s)
   expect turn(tab) == "Your turn, Turn 2 of 20" and call(tab).starts_with("Ruthless moved Ivo.")
 }
+
+test "the form suggests the next knot, with the same players" {
+  (number, suggestion) = each((1, "2"), (99, "100"), (100, "1"))
+  tab = resume([], setup: `{"opponent":"playful","your_team":"blue","knot":` + "{number}}")
+  tab.click("New game")
+  tab.click("Join hands")
+  expect tab.is_visible("Knot {suggestion}")
+  expect tab.texts(css(".team h2")) == ["Blue · You", "Orange · Playful"]
+}

@@ -1,15 +1,5 @@
-import ./opening
-import ./samples { square }
+import ./samples { play_out, square }
 import ./score { score_of }
-
-fn play_out(number: opening.KnotNumber, blue: Level, orange: Level) -> Game {
-  var game = Game(opening.tie(number))
-  while choose(game, if game.mover() == :blue { blue } else { orange }) is some(step) {
-    game.play(step)
-  }
-
-  game
-}
 
 test "Crafty beats Playful over a game on each side" {
   number = each(1..=4)

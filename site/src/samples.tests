@@ -1,6 +1,9 @@
-// Knots that are simple enough to work out on squared paper.
+// Knots that are simple enough to work out on squared paper, and whole games.
 import ./floor { Coordinate, Dot }
+import ./game { Game }
 import ./knot { Knot, Person, Step, ring_size }
+import ./opening
+import ./opponent { Level, choose }
 
 pub fn step(person: Person, x: Coordinate, y: Coordinate) -> Step {
   Step { person, to: Dot { x, y } }
@@ -31,4 +34,13 @@ pub fn twisted() -> Knot {
   knot_of([
     (4, 0), (5, 2), (3, 2), (6, 0), (8, 2), (6, 5), (8, 5), (5, 4), (3, 7), (5, 7), (2, 4), (4, 3),
   ])
+}
+
+pub fn play_out(number: opening.KnotNumber, blue: Level, orange: Level) -> Game {
+  var game = Game(opening.tie(number))
+  while choose(game, if game.mover() == :blue { blue } else { orange }) is some(step) {
+    game.play(step)
+  }
+
+  game
 }

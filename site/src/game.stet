@@ -1,7 +1,7 @@
 // A game: whose turn it is, who may be moved, and who wins.
 import ./floor { Dot, dots_per_side }
 import ./knot { Knot, Person, Step, ring_size }
-import ./score { Team, crossings, score_of }
+import ./score { Score, Team, crossings, score_of }
 
 pub const turns_per_game = 20
 
@@ -11,13 +11,39 @@ pub type Game { pub readonly knot: Knot, pub readonly turns: List<Turn> = [] }
   claim @turns.size <= 20
   // Nobody is moved twice running.
   claim every later in 1..@turns.size { @turns[later].step.person != @turns[later - 1].step.person }
+  // Each turn was legal, and led to the knot that follows it.
+  claim every later in 1..@turns.size { leads_to(@turns[later - 1], @turns[later].before) }
+  claim if @turns.last() is some(latest) { leads_to(latest, @knot) }
+
+spec fn leads_to(turn: Turn, knot: Knot) -> Bool {
+  turn.before.allows(turn.step) and knot == turn.before.after(turn.step)
+}
 
 pub type Outcome = won(Team) | drawn
 
-pub fn Game.new(knot: Knot) -> Game { Game { knot } }
+pub fn Game.new(knot: Knot) -> Game {
+  claim result.knot == knot and result.turns.is_empty()
+
+  Game { knot }
+}
+
+// The knot that the first so many steps led to.
+pub spec fn knot_after(game: Game, turn_count: Int) -> Knot {
+  require 0 <= turn_count <= game.turns.size
+
+  if turn_count == 0 { return opening_of(game) }
+  turn = game.turns[turn_count - 1]
+  turn.before.after(turn.step)
+}
+
+pub spec fn opening_of(game: Game) -> Knot {
+  if game.turns.is_empty() { game.knot } else { game.turns[0].before }
+}
 
 // Turns are numbered from 0, so Blue steps first and Orange last.
 pub fn team_on_turn(turn: Int) -> Team {
+  claim if turn == 0 { result == :blue }
+
   if turn % 2 == 0 { :blue } else { :orange }
 }
 
@@ -37,6 +63,10 @@ pub fn Game.play(edit self, step: Step) {
   claim @knot == (old @knot).after(step)
   claim @turns == old @turns + [Turn { before: old @knot, step }]
   claim @mover() == (old @mover()).rival and @resting() == step.person
+  claim opening_of(self) == opening_of(old self)
+
+  // Undoing the step gives back the game as it was.
+  claim @rewound(old @turns.size) == old self
 
   after = @knot.after(step)
   @turns.push(Turn { before: replace(edit @knot, after), step })
@@ -45,9 +75,21 @@ pub fn Game.play(edit self, step: Step) {
 // The game as it stood after this many turns.
 pub fn Game.rewound(self, turn_count: Size) -> Game {
   claim result.turns == @turns[..min(turn_count, @turns.size)]
+  claim result.knot == knot_after(self, min(turn_count, @turns.size))
+  claim opening_of(result) == opening_of(self)
 
   undone = @turns.get(turn_count) else return self
   Game { knot: undone.before, turns: @turns[..turn_count] }
+}
+
+// The score at the start, and then after each turn.
+pub fn Game.scores(self) -> List<Score> {
+  claim result.size == @turns.size + 1
+  claim every turn_count in 0..=@turns.size {
+    result[turn_count] == score_of(knot_after(self, turn_count))
+  }
+
+  @turns.map(turn => score_of(turn.before)) + [score_of(@knot)]
 }
 
 // This is none while the game goes on. If nobody could step at all, the game would end early.

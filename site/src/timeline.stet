@@ -1,13 +1,12 @@
 // A chart of both teams' crossings, turn by turn, over a row of pips for the twenty turns.
 import ./game { team_on_turn, turns_per_game }
-import ./score { Score, Team, score_of }
+import ./score { Team }
 import ./session
 
 const turn_width = 17
 const plot_height = 120
 
-live scores: List<Score> =
-  session.game.turns.map(turn => score_of(turn.before)) + [score_of(session.game.knot)]
+live scores = session.game.scores()
 
 // The scale is a whole number of fives.
 live top =

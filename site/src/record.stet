@@ -1,7 +1,7 @@
 // A game as it's saved. Only the steps are kept, and they're played through the rules again on
 // loading, so a damaged record can't make an illegal game.
 import json { Json }
-import ./game { Game }
+import ./game { Game, knot_after, opening_of }
 import ./knot { Step }
 import ./opening { KnotNumber, knot_count }
 import ./opponent { Level }
@@ -41,11 +41,46 @@ pub fn Record.new(setup: Setup, game: Game) -> Record {
 }
 
 pub fn Record.replay(self) -> Game {
+  claim opening_of(result) == opening.tie(@setup.knot)
+
+  // The steps are taken in order, and only an illegal one stops them.
+  claim follows(result, @steps)
+  claim if @steps.get(result.turns.size) is some(skipped) { not result.allows(skipped) }
+
   var game = Game(opening.tie(@setup.knot))
-  for step in @steps {
+  for at, step in @steps {
+    invariant game.turns.size == at and follows(game, @steps)
+
     if not game.allows(step) { break }
     game.play(step)
   }
 
   game
+}
+
+// Whether the game's steps are the first of these.
+spec fn follows(game: Game, steps: [Step]) -> Bool {
+  game.turns.size <= steps.size
+    and every at in 0..game.turns.size { game.turns[at].step == steps[at] }
+}
+
+pub proof fn a_record_reads_back(record: Record) {
+  claim json.try_decode<Record>(json.encode(record)) == record
+}
+
+pub proof fn a_record_replays_its_game(setup: Setup, game: Game) {
+  require opening_of(game) == opening.tie(setup.knot)
+  claim Record(setup, game).replay() == game
+
+  replayed = Record(setup, game).replay()
+  same_steps_tie_the_same_knots(game, replayed, replayed.turns.size)
+}
+
+proof fn same_steps_tie_the_same_knots(a: Game, b: Game, turn_count: Int) {
+  require 0 <= turn_count <= min(a.turns.size, b.turns.size) and opening_of(a) == opening_of(b)
+  require every at in 0..turn_count { a.turns[at].step == b.turns[at].step }
+  claim every at in 0..turn_count { a.turns[at] == b.turns[at] }
+  claim knot_after(a, turn_count) == knot_after(b, turn_count)
+
+  if turn_count > 0 { same_steps_tie_the_same_knots(a, b, turn_count - 1) }
 }

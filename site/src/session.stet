@@ -1,9 +1,8 @@
 // The game that's being played. Each tab plays its own, and a reload resumes the last one saved.
 import storage
 import worker
-import ./game { Game, team_on_turn }
+import ./duel { Duel }
 import ./knot { Step }
-import ./opening
 import ./opponent { Level, choose }
 import ./record { Record, Setup }
 import ./score { Team, score_of }
@@ -14,9 +13,11 @@ const pause_before_opening = 2400ms
 
 live saved = storage.slot("game", Record { setup: Setup { knot: 1, opponent: :crafty } })
 
-pub var setup = @saved.value.setup
-pub var game = @saved.value.replay()
+var duel = Duel.resumed(@saved.value)
 var looking_back_to: Size? = none
+
+pub live setup = @duel.setup
+pub live game = @duel.game
 
 // The game as the page shows it, which is an earlier state while someone looks back.
 pub live shown = if @looking_back_to is some(turn) { @game.rewound(turn) } else { @game }
@@ -33,33 +34,29 @@ pub live spotlight: Team? = if @shows_ending {
 pub live thinker: Level? = if @outcome is none { @setup.level_of(@game.mover()) } else { none }
 pub live is_players_turn = @outcome is none and @thinker is none
 
-pub live last_players_turn = List
-  .filled_by(@game.turns.size, turn => turn)
-  .last_where(turn => @setup.level_of(team_on_turn(turn)) is none)
+pub live last_players_turn = @duel.last_players_turn()
 
 pub fn start(chosen: Setup) {
   @looking_back_to = none
-  @setup = chosen
-  @game = Game(opening.tie(@setup.knot))
+  @duel = Duel(chosen)
   save()
 }
 
 pub fn play(step: Step) {
-  @game.play(step)
+  @duel.play(step)
   save()
 }
 
-// Takes back a person's last step, and the page's answer to it.
 pub fn undo() {
-  turn = @last_players_turn else return
+  if @last_players_turn is none { return }
   @looking_back_to = none
-  @game = @game.rewound(turn)
+  @duel.undo()
   save()
 }
 
 pub fn look_back_to(turn: Size) { @looking_back_to = turn }
 
-fn save() { @saved.set(Record(@setup, @game)) }
+fn save() { @saved.set(@duel.record()) }
 
 task take_pages_turn {
   restart on @game, @thinker

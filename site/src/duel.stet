@@ -1,4 +1,8 @@
 // A game together with who is playing it. This is all that a reload has to bring back.
+
+// This covers all that this file imports too, which is the rules, the openings and the search.
+must not panic
+
 import json
 import ./game { Game, opening_of, team_on_turn }
 import ./knot { Step }

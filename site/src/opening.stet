@@ -45,7 +45,7 @@ fn shuffle(edit rng: random.Rng) -> Knot {
 
     // Now and then a worse knot is kept, which gets the shuffle out of a dead end.
     slack = if rng.below(12) == 0 { 1 } else { 0 }
-    if tried_flaws <= flaws + slack { (knot, flaws) = (tried, tried_flaws) }
+    if tried_flaws - slack <= flaws { (knot, flaws) = (tried, tried_flaws) }
   }
 
   knot
@@ -78,7 +78,7 @@ fn count_flaws(knot: Knot) -> Int {
 }
 
 // Two crossings are hard to tell apart if they're within a third of a dot of each other.
-fn count_bunched(knot: Knot) -> Int {
+fn count_bunched(knot: Knot) -> Size {
   spots = crossings(knot).map(crossing => in_hundredths(knot, crossing))
   var bunched = 0
   for at, (x, y) in spots {
@@ -88,8 +88,12 @@ fn count_bunched(knot: Knot) -> Int {
   bunched
 }
 
+type Hundredths = Int where 0 <= it < 100 * dots_per_side
+
 // Where the crossing is, in hundredths of a dot.
-fn in_hundredths(knot: Knot, crossing: Crossing) -> (Int, Int) {
+fn in_hundredths(knot: Knot, crossing: Crossing) -> (Hundredths, Hundredths) {
+  proved require knot.arms(crossing.first).crosses(knot.arms(crossing.second))
+
   (arms, other) = (knot.arms(crossing.first), knot.arms(crossing.second))
   (before, beyond) = (other.side(arms.from).abs(), other.side(arms.to).abs())
   (

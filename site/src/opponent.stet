@@ -22,6 +22,7 @@ const playful_notices_one_in = 5
 // Returns none only if the game is over.
 pub fn choose(game: Game, level: Level) -> Step? {
   spec replies = min(level.replies, game.turns_left() - 1)
+  claim terminates
   claim (result is none) == (game.outcome() is not none)
   claim if result is some(chosen) { game.allows(chosen) }
 

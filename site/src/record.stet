@@ -41,6 +41,7 @@ pub fn Record.new(setup: Setup, game: Game) -> Record {
 }
 
 pub fn Record.replay(self) -> Game {
+  claim terminates
   claim opening_of(result) == opening.tie(@setup.knot)
 
   // The steps are taken in order, and only an illegal one stops them.

@@ -26,6 +26,8 @@ pub fn crossings(knot: Knot) -> List<Crossing> {
     result.count(listed => listed == crossing) == if is_real(knot, crossing) { 1 } else { 0 }
   }
 
+  claim result.size <= 66
+
   var found = List<Crossing>()
   for first in 0..ring_size {
     arms = knot.arms(first)

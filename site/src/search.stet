@@ -1,6 +1,6 @@
 // The search for a good step. A knot is worth the rival's crossings less one's own, so a step is
 // judged by how it helps one team and hinders the other at once.
-import ./game { open_steps }
+import ./game { open_steps, turns_per_game }
 import ./knot { Knot, Step }
 import ./minimax { secures, secures_less_too }
 import ./score { Team, score_of }
@@ -10,8 +10,11 @@ const beyond_any_lead = 100
 
 type Bound = Int where -beyond_any_lead <= it <= beyond_any_lead
 
+// A search never looks past the end of the game.
+pub type Replies = Int where 0 <= it < turns_per_game
+
 // Of two steps that come out the same, this takes the one that looks better now.
-pub fn best_step(knot: Knot, steps: [Step], team: Team, replies: Size) -> Step? {
+pub fn best_step(knot: Knot, steps: [Step], team: Team, replies: Replies) -> Step? {
   require every step in steps { knot.allows(step) }
   claim (result is none) == steps.is_empty()
   claim if result is some(best) { steps.has(best) }
@@ -53,8 +56,16 @@ pub fn best_step(knot: Knot, steps: [Step], team: Team, replies: Size) -> Step? 
 
 // The lead that the step secures, by minimax with alpha-beta pruning. A lead outside `low..=high`
 // can't change the caller's choice, so it's reported as that limit.
-fn lead_after(knot: Knot, step: Step, team: Team, replies: Size, low: Bound, high: Bound) -> Bound {
+fn lead_after(
+  knot: Knot,
+  step: Step,
+  team: Team,
+  replies: Replies,
+  low: Bound,
+  high: Bound,
+) -> Bound {
   require knot.allows(step) and low <= high
+  decreases replies
   claim low <= result <= high
   claim every margin in low + 1..=high {
     (result >= margin) == secures(knot, step, team, replies, margin)
@@ -91,7 +102,7 @@ fn lead_after(knot: Knot, step: Step, team: Team, replies: Size, low: Bound, hig
 
 // Trying strong answers first lets the search skip more. On the last turn, sorting costs more than
 // it saves.
-fn likely_answers(knot: Knot, step: Step, team: Team, replies: Size) -> List<Step> {
+fn likely_answers(knot: Knot, step: Step, team: Team, replies: Replies) -> List<Step> {
   claim every answer: Step {
     result.has(answer) == (replies > 0 and open_steps(knot, step.person).has(answer))
   }
@@ -106,6 +117,7 @@ fn likely_answers(knot: Knot, step: Step, team: Team, replies: Size) -> List<Ste
 // The largest lead comes first, and among equal leads, the one that snarls the rival most. Players
 // who tidy up instead soon have almost no knot left to play with.
 fn ranked(knot: Knot, steps: [Step], team: Team) -> List<Step> {
+  proved require every step in steps { knot.allows(step) }
   claim every step: Step { result.has(step) == steps.has(step) }
 
   var scored = steps.map(step => (step, score_of(knot.after(step))))

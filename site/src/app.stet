@@ -1,3 +1,5 @@
+must only panic explicitly
+
 import ./board { Board }
 import ./caller { Caller }
 import ./controls { GameButtons, RulesButton, Sheets }

@@ -4,7 +4,7 @@
 must not panic
 
 import json
-import ./game { Game, opening_of, team_on_turn }
+import ./game { Game, Turn, opening_of, team_on_turn }
 import ./knot { Step }
 import ./opening
 import ./record { Record, Setup, a_record_reads_back, a_record_replays_its_game }
@@ -31,12 +31,20 @@ pub proof fn a_saved_duel_comes_back(duel: Duel) {
   a_record_replays_its_game(duel.setup, duel.game)
 }
 
-pub fn Duel.play(edit self, step: Step) {
-  require @game.allows(step)
-  claim @setup == old @setup and @game.knot == (old @game.knot).after(step)
-  claim @game.turns.size == old @game.turns.size + 1
+pub type Chooser = player | page
 
-  @game.play(step)
+// Takes the step if it's legal, and it's the turn of whoever chose it.
+pub fn Duel.offer(edit self, step: Step, chooser: Chooser) {
+  spec is_their_turn = is_players(old @setup, old @game.turns.size) == (chooser == :player)
+  claim @setup == old @setup
+  claim if is_their_turn and old @game.allows(step) {
+    @game.turns == old @game.turns + [Turn { before: old @game.knot, step }]
+  } else {
+    @game == old @game
+  }
+
+  due: Chooser = if @setup.level_of(@game.mover()) is none { :player } else { :page }
+  if chooser == due and @game.allows(step) { @game.play(step) }
 }
 
 // The latest turn that a person took, and not the page.

@@ -1,7 +1,7 @@
 // The player's hand: who has been picked up, and which dot they're aimed at. A drag and a pair of
 // taps are the same gesture, since the step is always taken when the pointer lifts.
 import ./floor { Dot, distance_squared, dot_at }
-import ./knot { Person, Refusal, Step, longest_step_squared }
+import ./knot { Knot, Person, Refusal, Step, longest_step_squared }
 import ./session
 import ./words { Objection }
 
@@ -13,6 +13,10 @@ pub var hinted: Dot? = none
 var complaint: Objection? = none
 var aim: Dot? = none
 var press: Press? = none
+
+// Only someone who may be moved now is ever in hand. So the knot's refusal is the only one to
+// explain, and the game never ignores a step that has been previewed.
+tested claim @held is none or (session.is_players_turn and session.game.resting() != @held)
 
 pub live intent = intended_step()
 
@@ -30,10 +34,10 @@ pub live objection: Objection? = match (@intent, @refusal) {
 }
 
 // The knot as it would be if the player let go now.
-pub live preview = if @intent is some(step) and @refusal is none {
-  session.game.knot.after(step)
-} else {
-  session.shown.knot
+pub live preview = tried(session.shown.knot, @intent)
+
+fn tried(knot: Knot, aimed: Step?) -> Knot {
+  if aimed is some(step) and knot.allows(step) { knot.after(step) } else { knot }
 }
 
 fn intended_step() -> Step? {
@@ -67,7 +71,7 @@ fn take_step(step: Step) {
     @aim = none
   } else {
     put_down()
-    session.play(step)
+    session.offer(step, :player)
   }
 }
 
@@ -133,8 +137,10 @@ pub fn confirm(person: Person) {
   }
 }
 
+pub type Shift = Int where -1 <= it <= 1
+
 // An arrow key moves the aim by one dot. It may pass over dots that would be refused.
-pub fn nudge(person: Person, right: Int, down: Int) {
+pub fn nudge(person: Person, right: Shift, down: Shift) {
   if not session.is_players_turn { return }
   if @held != person { pick_up(person) }
   if @held is none { return }

@@ -53,8 +53,11 @@ spec fn is_listed_up_to(found: [Crossing], knot: Knot, first: Int, second: Int) 
   }
 }
 
+// Twelve pairs can cross in only 66 ways.
+pub type Count = Int where 0 <= it <= 66
+
 // How many crossings there are of each kind.
-pub data Score { all_blue: Size = 0, all_orange: Size = 0, shared: Size = 0 }
+pub data Score { all_blue: Count = 0, all_orange: Count = 0, shared: Count = 0 }
 
 pub fn score_of(knot: Knot) -> Score {
   claim every team: Team {

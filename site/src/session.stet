@@ -1,7 +1,7 @@
 // The game that's being played. Each tab plays its own, and a reload resumes the last one saved.
 import storage
 import worker
-import ./duel { Duel }
+import ./duel { Chooser, Duel }
 import ./knot { Step }
 import ./opponent { Level, choose }
 import ./record { Record, Setup }
@@ -42,8 +42,8 @@ pub fn start(chosen: Setup) {
   save()
 }
 
-pub fn play(step: Step) {
-  @duel.play(step)
+pub fn offer(step: Step, chooser: Chooser) {
+  @duel.offer(step, chooser)
   save()
 }
 
@@ -67,5 +67,5 @@ task take_pages_turn {
 
   // If no worker can be started, the page does its own thinking.
   choice = await worker.run(() => choose(position, level)) else choose(position, level)
-  if choice is some(step) { play(step) }
+  if choice is some(step) { offer(step, :page) }
 }

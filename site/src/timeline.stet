@@ -1,18 +1,27 @@
 // A chart of both teams' crossings, turn by turn, over a row of pips for the twenty turns.
 import ./game { team_on_turn, turns_per_game }
-import ./score { Team }
+import ./score { Score, Team, score_of }
 import ./session
 
 const turn_width = 17
 const plot_height = 120
 
 live scores = session.game.scores()
+live top = scale_for(@scores)
+
+type Scale = Size where it >= 5
 
 // The scale is a whole number of fives.
-live top =
-  5 * (@scores.map(it => max(it.against(:blue), it.against(:orange))).max() else 1).ceil_div(5)
+fn scale_for(scores: [Score]) -> Scale {
+  var scale: Scale = 5
+  for score in scores {
+    for team in Team.all { scale = max(scale, 5 * score.against(team).ceil_div(5)) }
+  }
 
-fn height_of(count: Int) -> Int { plot_height - count * plot_height / @top }
+  scale
+}
+
+fn height_of(count: Size) -> Int { plot_height - count * plot_height / @top }
 
 pub view Timeline() {
   <section class="timeline">
@@ -41,7 +50,7 @@ pub view Timeline() {
           min="0"
           max={session.game.turns.size}
           value={session.shown.turns.size}
-          on.input={session.look_back_to(value)}
+          on.input={if Size.of(value) is some(turn) { session.look_back_to(turn) }}
         />
       </label>
     }
@@ -52,14 +61,14 @@ view Line(team: Team) {
   now = session.shown.turns.size
 
   <g class="line {team.name}">
-    <polyline points={corners(team)}/>
-    <circle cx={now * turn_width} cy={height_of(@scores[now].against(team))} r="3"/>
+    <polyline points={corners(@scores, team)}/>
+    <circle cx={now * turn_width} cy={height_of(score_of(session.shown.knot).against(team))} r="3"/>
   </g>
 }
 
-fn corners(team: Team) -> Text {
+fn corners(scores: [Score], team: Team) -> Text {
   List
-    .filled_by(@scores.size, turn => "{turn * turn_width},{height_of(@scores[turn].against(team))}")
+    .filled_by(scores.size, turn => "{turn * turn_width},{height_of(scores[turn].against(team))}")
     .join(" ")
 }
 

@@ -43,6 +43,7 @@ pub spec fn opening_of(game: Game) -> Knot {
 // Turns are numbered from 0, so Blue steps first and Orange last.
 pub fn team_on_turn(turn: Int) -> Team {
   claim if turn == 0 { result == :blue }
+  claim if turn == 19 { result == :orange }
 
   if turn % 2 == 0 { :blue } else { :orange }
 }
@@ -55,6 +56,10 @@ pub fn Game.turns_left(self) -> Int { turns_per_game - @turns.size }
 pub fn Game.resting(self) -> Person? { @turns.last()?.step.person }
 
 pub fn Game.allows(self, step: Step) -> Bool {
+  // Either team may move anyone but the person who was just moved, for twenty turns.
+  spec was_just_moved = @turns.size > 0 and @turns[@turns.size - 1].step.person == step.person
+  claim result == (@turns.size < 20 and not was_just_moved and @knot.refusal(step) is none)
+
   @turns_left() > 0 and @resting() != step.person and @knot.allows(step)
 }
 

@@ -157,3 +157,16 @@ pub proof fn hands_never_let_go(knot: Knot, person: Person) {
   claim knot.arms(previous(person)).to == knot.places[person]
   claim knot.arms(person).from == knot.places[person]
 }
+
+// This spells out who is in a pair, so that it doesn't depend on the helpers that refuse a step.
+pub proof fn nobody_is_on_another_pairs_arms(knot: Knot, person: Person, first: Person) {
+  spec second = (first + 1) % 12
+  spec arms = Segment { from: knot.places[first], to: knot.places[second] }
+  claim arms.touches(knot.places[person]) == (person == first or person == second)
+}
+
+// Nothing counts as being on a pair's arms unless it's exactly on them.
+pub proof fn a_near_miss_is_allowed(places: Places, person: Person, first: Person) {
+  spec arms = Segment { from: places[first], to: places[(first + 1) % 12] }
+  claim if is_on_arms(places, person, first) { arms.touches(places[person]) }
+}

@@ -1,6 +1,6 @@
 // The teams, and how crossings count against them.
 import json { Json }
-import ./knot { Knot, Pair, ring_size }
+import ./knot { Knot, Pair, Person, previous, ring_size }
 
 pub table Team | title: Str | rival: Team {
   blue         | "Blue"     | :orange
@@ -13,6 +13,9 @@ pub Team is Json
 pub fn team_of(pair: Pair) -> Team {
   if pair % 2 == 0 { :blue } else { :orange }
 }
+
+claim every team: Team { team.rival != team }
+claim every person: Person { team_of(previous(person)) != team_of(person) }
 
 pub data Crossing { first: Pair, second: Pair }
 
@@ -65,6 +68,8 @@ pub fn score_of(knot: Knot) -> Score {
   }
 
   claim result.all_blue + result.all_orange + result.shared == crossings(knot).size
+  claim result.all_blue == crossings(knot).count(crossing => not crossing.involves(:orange))
+  claim result.all_orange == crossings(knot).count(crossing => not crossing.involves(:blue))
 
   var score = Score {}
   for crossing in crossings(knot) {

@@ -51,6 +51,17 @@ test "a finished game can be looked back over, and the next one starts afresh" {
   expect turn(tab) == "Orange's turn, Turn 4 of 20"
 }
 
+test "looking back moves the chart's markers, and changes neither the save nor what Undo undoes" {
+  tab = resume(nineteen_steps() + [step(1, 4, 4)])
+  tab.type("Look back", "2")
+  expect tab.count(css(".line.blue circle[cx='34']")) == 1 and tab.count(css(".played")) == 2
+  marker = tab.attribute(css(".line.blue circle"), "cy") else panic("a circle has a height")
+  expect tab.count(css(".line.blue polyline[points*=' 34,{marker} ']")) == 1
+  if each(false, true) { tab.reload() }
+  tab.click("Undo")
+  expect turn(tab) == "Orange's last turn, Turn 20 of 20" and totals(tab) == "6 to 7"
+}
+
 test "after knot 100, the next knot is knot 1" {
   set_time_limit(120s)
   finished = play_out(100, :playful, :playful)

@@ -125,3 +125,13 @@ test "the arrow keys aim within a step's reach, and Enter takes the step" {
   tab.press("enter")
   expect call(tab) == "Elsa has just moved, and sits this turn out. Pick someone else."
 }
+
+test "a second Enter puts someone down, and the browser's own shortcuts pick nobody up" {
+  tab = resume([])
+  tab.press_in(css("#person-4"), "enter")
+  expect tab.count(css(".is-held")) == 1
+  tab.press("enter")
+  expect tab.count(css(".is-held")) == 0
+  for key in ["ctrl+up", "alt+up", "meta+up"] { tab.press(key) }
+  expect tab.count(css(".is-held")) == 0 and turn(tab) == "Blue's turn, Turn 1 of 20"
+}

@@ -34,3 +34,16 @@ test "a glide ends exactly on its goal" {
   for _ in 0..10 { pose = pose.toward(Pose(twisted()), 0.5) }
   expect pose == Pose(twisted())
 }
+
+test "nobody is drawn beyond their reach, wherever they're pulled" {
+  (pose, person) = (Pose(twisted()), each(0..12))
+  for x in 0..9 {
+    for y in 0..9 {
+      pulled = pose.straining(person, Point { x: F64(x), y: F64(y) } * 100.0)
+      expect (pulled.points[person] - pose.points[person]).length() <= 250.0
+      for pair in 0..12 {
+        expect (pulled.points[pair] - pulled.points[(pair + 1) % 12]).length() <= 500.0
+      }
+    }
+  }
+}

@@ -1,4 +1,7 @@
+import json
 import test_tabs { css, open_blank_tab, open_tab, wait }
+import ./game { Game }
+import ./opening
 import ./playing { call, drag, place_of, resume, totals, turn }
 import ./samples { step }
 
@@ -58,4 +61,30 @@ test "the game goes on when it can't be saved" {
   tab.set_storage_full(true)
   wait(3s)
   expect turn(tab) == "Your turn, Turn 2 of 20"
+}
+
+test "the floor shows whose turn it is, who rests, and where they came from" {
+  tab = resume([step(6, 5, 5), step(4, 5, 2), step(1, 6, 3)])
+  expect tab.texts(css(".is-lit h2")) == ["Orange"]
+  expect tab.attribute(css(".is-resting"), "id") == "person-1"
+  expect tab.attribute(css(".person[aria-disabled='true']"), "id") == "person-1"
+  expect tab.attribute(css(".trail"), "transform") == "translate(600 100) rotate(90)"
+}
+
+test "the keys can't step or ask for a hint while the page is thinking" {
+  tab = open_tab("/")
+  tab.press_in(css("#person-4"), each("left", "enter", "h"))
+  expect tab.count(css(".is-held")) == 0 and turn(tab) == "Crafty is thinking…, Turn 1 of 20"
+}
+
+test "the page plays at the level that was chosen" {
+  set_time_limit(120s)
+  fresh = Game(opening.tie(1))
+  choices = Level.all.filter_map(level => choose(fresh, level))
+  expect Set.of(choices).size == 3
+  level = Level.all[each(0..3)]
+  tab = resume([], setup: json.encode(Setup { knot: 1, opponent: level }))
+  wait(2s)
+  (person, to) = (choices[Int(level)].person, choices[Int(level)].to)
+  expect place_of(tab, person) == "translate({to.x * 100} {to.y * 100})"
 }

@@ -27,6 +27,7 @@ pub proof fn a_saved_duel_comes_back(duel: Duel) {
   claim json.try_decode<Record>(json.encode(duel.record())) is some(loaded)
     and Duel.resumed(loaded) == duel
 
+  // The text gives back the record, and the record gives back the game.
   a_record_reads_back(duel.record())
   a_record_replays_its_game(duel.setup, duel.game)
 }
@@ -77,6 +78,7 @@ pub fn Duel.undo(edit self) {
   // Nobody loses more than one step of their own.
   claim @game.turns.size >= old @game.turns.size - 2
 
+  // The page never has two turns running.
   spec played = @game.turns.size
   prove played < 2 or is_players(@setup, played - 1) or is_players(@setup, played - 2)
 

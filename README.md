@@ -28,19 +28,27 @@ SPEC.md leaves these details open, and this is how they were settled.
 
 - **Hands never let go, and no arm exceeds its reach.** In every knot, nobody shares a dot or stands on another pair's arms. (knot.stet)
 - **The knot refuses a step exactly when** it stands still, goes further than an arm or would break those rules. A step moves nobody else. (knot.stet)
-- **Crossings are exact.** The whole-number tests for "crosses" and "is on" agree with their definitions in fractions. Each crossing is listed once, and counts against just the colors in it. (exactness.stet, score.stet)
-- **The teams alternate, and nobody is moved twice running.** A game has at most twenty turns, and ends exactly when no step is allowed. The winner is the team with fewer crossings. (game.stet)
-- **The opponent weighs both teams' crossings in every choice.** While the game goes on, its answer is a legal step. No step that it noticed is sure of a larger lead, as far ahead as it looks, where a lead is its rival's crossings less its own. Crafty and Ruthless notice every legal step, and Playful only some. (minimax.stet, search.stet, opponent.stet)
+- **Crossings are exact.** The whole-number tests for "crosses" and "is on" agree with their definitions in fractions. Each crossing is listed once, and counts against just the colors in it. The colors alternate round the ring. (exactness.stet, score.stet)
+- **Blue begins, the teams alternate, and nobody is moved twice running.** Any other step that the knot allows can be taken. A game has at most twenty turns, and ends exactly when no step is allowed. The winner is the team with fewer crossings. (game.stet)
+- **A game's history is true.** Each turn was legal, and led to the next. Rewinding gives the turns and the knot as they were, and the scores that are given to the chart are those knots' scores. (game.stet)
+- **A step is played exactly when it's legal and it's the turn of whoever chose it,** a person or the page. Any other leaves the game as it was. That the hand offers its steps as a person's, and the opponent as the page's, is only tested. (duel.stet)
+- **Undo goes back to a person's last turn,** and never takes back more than two steps. (duel.stet)
+- **A saved game comes back as the same game,** with the same players, from the JSON of any game that the page can hold. A record with an illegal step is played up to that step. The proof stops at the text: storing it is only tested, and so is that a later build ties the same knots. (record.stet, duel.stet)
+- **The next knot is one higher, or 1 after 100,** with the same players. (record.stet)
+- **The opponent weighs both teams' crossings in every choice.** While the game goes on, its answer is a legal step. No step that it noticed is sure of a larger lead, as far ahead as it looks, where a lead is its rival's crossings less its own. Playful notices every fifth legal step, and looks at no answer. Crafty and Ruthless notice them all, and look one and two turns further, but never past the last. (minimax.stet, search.stet, opponent.stet)
+- **The rules, the openings and the search never panic.** Replaying a saved game and choosing a step always end, though no proof says how soon. (duel.stet, record.stet, opponent.stet)
+- **The page's own code never overflows, reads out of range or breaks a rule's `require`.** That leaves out the insides of Stet's widgets, storage and worker, and rests on Stet's experimental model of vars and views. (app.stet)
 
-The claims are about calls that return. It isn't proved that the code never panics.
+No proof covers running out of memory, or says what's drawn.
 
 ## What's only tested
 
-- That all 100 knots start at 8 against 9 and are easy to read.
-- Which reason a refusal gives.
-- All of the page: the drawing, the figures and sentences, the chart, dragging, touch and keys, when the page takes its turn, hints, undo, looking back, saving, and fitting the window.
+- Where everyone stands in each of the 100 knots, and that they all differ, start at 8 against 9 and pass the shuffle's own measure of being easy to read.
+- Which reason a refusal gives, and which of two equally good steps the opponent takes.
+- That only someone who may be moved is ever in hand, so a step that's previewed is never ignored. This is a `tested claim`, which is checked after every event in the page's tests.
+- The rest of what the page does: the drawing, the figures and sentences, the chart, dragging, touch and keys, when the page takes its turn and at what level, hints, which rule each button calls, when it saves, and fitting the window. model.tests plays two whole games on the page against a separate, plain model of the rules.
 
-The decorations, such as faces, confetti and the shading of a step's reach, were only looked at.
+The decorations, such as faces, confetti and the shading of a step's reach, were only looked at. No test makes the page think without a worker.
 
 ## The code
 
@@ -48,13 +56,13 @@ It's all in site/src.
 
 | Part | Files |
 |-|-|
-| The rules, with no vars or views | floor, knot, score, game, opening, record, search, opponent |
+| The rules, with no vars or views | floor, knot, score, game, opening, record, duel, search, opponent |
 | Definitions and lemmas for the proofs | exactness, minimax |
 | The page's state | session, hand, motion |
 | Drawing the floor | board, figures, guides, finale, pose, point, cast |
 | Everything around it | app, scoreboard, caller, words, timeline, controls, lobby, rules_sheet |
 
-A saved game is a knot's number and a list of steps, so a change to opening.stet spoils saved games.
+A saved game is a knot's number and a list of steps, so a change to the knots that opening.stet ties would spoil saved games. opening.tests lists them all, and fails if one changes.
 
 The page uses Stet's look, icons, dialogs and shortcuts. It leaves out these parts, which might have fitted:
 

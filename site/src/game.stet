@@ -105,6 +105,10 @@ pub fn Game.outcome(self) -> Outcome? {
     (result == Outcome.won(team)) == (count_against(@knot, team) < count_against(@knot, team.rival))
   }
 
+  // If any step is open, the first of them shows that one is allowed.
+  spec steps = open_steps(@knot, @resting())
+  prove steps.is_empty() or (steps.has(steps[0]) and @allows(steps[0]) == (@turns_left() > 0))
+
   if @turns_left() > 0 and not open_steps(@knot, @resting()).is_empty() { return none }
   if score_of(@knot).cleaner() is some(team) { :won(team) } else { :drawn }
 }

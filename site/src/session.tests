@@ -56,6 +56,15 @@ test "two tabs that think at once each take one step, and don't disturb each oth
   expect turn(first) == "Your turn, Turn 4 of 20"
 }
 
+test "a new game in another tab doesn't take the place of this tab's" {
+  first = resume([step(6, 5, 5), step(4, 5, 2), step(1, 6, 3)])
+  second = open_tab("/")
+  second.click("New game")
+  second.click("Join hands")
+  first.reload()
+  expect turn(first) == "Orange's turn, Turn 4 of 20" and first.is_visible("Knot 1")
+}
+
 test "the game goes on when it can't be saved" {
   tab = open_tab("/")
   tab.set_storage_full(true)

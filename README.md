@@ -22,7 +22,7 @@ SPEC.md leaves these details open, and this is how they were settled.
 - Twenty turns are ten each, and equal counts are a draw. If nobody could step at all, the game would end there.
 - Blue steps first. The last step is a real advantage, so Orange starts one behind, with 9 crossings to Blue's 8. Orange is still the easier side.
 - The page uses no chance, so the same steps on the same knot get the same answers.
-- Each tab plays its own game. A reload resumes whichever was saved last.
+- Each tab keeps its own game through a reload, which also brings in any steps that another tab has since added to that game. A new tab resumes whichever game was played last.
 
 ## What's proved
 
@@ -34,6 +34,7 @@ SPEC.md leaves these details open, and this is how they were settled.
 - **A step is played exactly when it's legal and it's the turn of whoever chose it,** a person or the page. Any other leaves the game as it was. That the hand offers its steps as a person's, and the opponent as the page's, is only tested. (duel.stet)
 - **Undo goes back to a person's last turn,** and never takes back more than two steps. (duel.stet)
 - **A saved game comes back as the same game,** with the same players, from the JSON of any game that the page can hold. A record with an illegal step is played up to that step. The proof stops at the text: storing it is only tested, and so is that a later build ties the same knots. (record.stet, duel.stet)
+- **The record that a reload chooses has this tab's knot, players and steps,** whatever another tab has saved. Keeping the tab's own record up to date is only tested. (record.stet)
 - **The next knot is one higher, or 1 after 100,** with the same players. (record.stet)
 - **The opponent weighs both teams' crossings in every choice.** While the game goes on, its answer is a legal step. No step that it noticed is sure of a larger lead, as far ahead as it looks, where a lead is its rival's crossings less its own. Playful notices every fifth legal step, and looks at no answer. Crafty and Ruthless notice them all, and look one and two turns further, but never past the last. (minimax.stet, search.stet, opponent.stet)
 - **The rules, the openings and the search never panic.** Replaying a saved game and choosing a step always end, though no proof says how soon. (duel.stet, record.stet, opponent.stet)

@@ -40,6 +40,20 @@ pub fn Record.new(setup: Setup, game: Game) -> Record {
   Record { setup, steps: game.turns.map(turn => turn.step) }
 }
 
+// Chooses between a tab's own game, if it has one, and the last that any tab saved.
+pub fn to_resume(own: Record?, latest: Record) -> Record {
+  claim if own is some(kept) { carries_on(result, kept) }
+  claim result == latest or (result == own and not carries_on(latest, result))
+
+  kept = own else return latest
+  if latest.setup == kept.setup and latest.steps.starts_with(kept.steps) { latest } else { kept }
+}
+
+// Whether the later record has the earlier one's knot, its players and every one of its steps.
+spec fn carries_on(later: Record, earlier: Record) -> Bool {
+  later.setup == earlier.setup and every at, step in earlier.steps { later.steps.get(at) == step }
+}
+
 pub fn Record.replay(self) -> Game {
   claim terminates
   claim opening_of(result) == opening.tie(@setup.knot)

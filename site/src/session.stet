@@ -1,19 +1,22 @@
-// The game that's being played. Each tab plays its own, and a reload resumes the last one saved.
+// The game that's being played. Each tab keeps its own, and a new tab resumes the last one played.
 import storage
 import worker
 import ./duel { Chooser, Duel }
 import ./knot { Step }
 import ./opponent { Level, choose }
-import ./record { Record, Setup }
+import ./record { Record, Setup, to_resume }
 import ./score { Team, score_of }
 
 // The search is quick, so the page waits for long enough that its turn can be followed.
 const pause_for_thought = 1200ms
 const pause_before_opening = 2400ms
 
-live saved = storage.slot("game", Record { setup: Setup { knot: 1, opponent: :crafty } })
+const first_game = Record { setup: Setup { knot: 1, opponent: :crafty } }
 
-var duel = Duel.resumed(@saved.value)
+live saved = storage.slot("game", first_game)
+live saved_in_tab = storage.slot("tab-game", first_game, area: :session)
+
+var duel = Duel.resumed(to_resume(@saved_in_tab.found, @saved.value))
 var looking_back_to: Size? = none
 
 pub live setup = @duel.setup
@@ -57,6 +60,13 @@ pub fn undo() {
 pub fn look_back_to(turn: Size) { @looking_back_to = turn }
 
 fn save() { @saved.set(@duel.record()) }
+
+// This also runs when the page opens, since a game that has only been resumed is this tab's too.
+task save_in_tab {
+  restart on @duel
+
+  @saved_in_tab.set(@duel.record())
+}
 
 task take_pages_turn {
   restart on @game, @thinker

@@ -70,6 +70,7 @@ test "the game goes on when it can't be saved" {
   tab.set_storage_full(true)
   wait(3s)
   expect turn(tab) == "Your turn, Turn 2 of 20"
+  expect tab.screen().lines().count(line => line.contains("couldn't be saved")) == 1
 }
 
 test "the floor shows whose turn it is, who rests, and where they came from" {

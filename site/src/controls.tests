@@ -1,8 +1,14 @@
-import test_tabs { css, open_tab, wait }
+import test_tabs { BrowserTab, css, open_tab, wait }
 import ./playing { click_dot, hover, place_of, resume, totals, turn }
 import ./samples { step }
 
 with test_tabs
+
+fn hold(tab: BrowserTab, key: Str, repeats: Size) {
+  tab.key_down(key)
+  for _ in 0..repeats { tab.key_repeat(key) }
+  tab.key_up(key)
+}
 
 test "a hint rings a good step, and leaves you to take it" {
   set_time_limit(120s)
@@ -43,6 +49,12 @@ test "against the page, Undo goes back to your turn, whether or not the page has
   tab.press("u")
   wait(3s)
   expect totals(tab) == "6 to 8" and turn(tab) == "Your turn, Turn 2 of 20"
+}
+
+test "holding U down takes back one step" {
+  tab = resume([step(6, 5, 5), step(4, 5, 2), step(1, 6, 3)])
+  hold(tab, "u", 5)
+  expect turn(tab) == "Blue's turn, Turn 3 of 20"
 }
 
 test "Undo in the middle of a drag ends the drag" {

@@ -57,6 +57,20 @@ test "holding U down takes back one step" {
   expect turn(tab) == "Blue's turn, Turn 3 of 20"
 }
 
+test "a shortcut that's held down does just what one press does" {
+  keys = commands.map(command => "{command.keys}") + ["enter", "space"]
+  key = keys[each(0..keys.size)]
+  screens = [0, 3].map(repeats => {
+    tab = resume([step(6, 5, 5), step(4, 5, 2), step(1, 6, 3)])
+    tab.press_in(css("#person-8"), "right")
+    hold(tab, key, repeats)
+    wait(1s)
+    tab.screen()
+  })
+
+  expect screens[1] == screens[0]
+}
+
 test "Undo in the middle of a drag ends the drag" {
   set_time_limit(120s)
   tab = resume([step(6, 5, 5)])

@@ -22,8 +22,9 @@ const commands: List<Command<Order>> = [
 var sheet: Sheet? = none
 var listener = shortcuts.Listener()
 
+// A key that's held down counts once, since what Undo takes back is gone for good.
 pub fn press_key(event: KeyEvent) {
-  if @listener.press(event, commands) is some(order) { obey(order) }
+  if @listener.press(event, commands) is some(order) and not event.repeat { obey(order) }
 }
 
 // Every order ends any gesture first, since the game may be about to change under it.

@@ -22,7 +22,7 @@ test "a pair of arms is drawn between its two people" {
 
 test "the floor is square and fits the window, on a phone either way up and on a laptop" {
   set_time_limit(120s)
-  (width, height) = each((340, 700), (844, 390), (1366, 650))
+  (width, height) = each((340, 700), (667, 375), (844, 390), (1366, 650))
   tab = open_tab("/")
   tab.resize(width, height)
   floor = tab.bounding_box(css(".board"))

@@ -1,4 +1,5 @@
 import test_tabs { css, open_tab, wait }
+import ./playing
 
 with test_tabs
 
@@ -29,6 +30,27 @@ test "the floor is square and fits the window, on a phone either way up and on a
   expect (floor.width - floor.height).abs() < 1.0 and floor.y + floor.height <= F64(height)
   expect not tab.overflows_horizontally(css("html"))
     and not tab.overflows_horizontally(css(".team"))
+}
+
+test "in a window of any shape, the whole floor and the score can be seen at once" {
+  set_time_limit(240s)
+  tab = playing.resume([])
+  var misfits = List<(Int, Int)>()
+  for width in [320, 390, 480, 544, 568, 667, 736, 740, 844, 900, 1280, 1600, 2560] {
+    for height in [300, 375, 480, 553, 720, 810, 1024, 1590, 2560] {
+      tab.resize(width, height)
+      (floor, score) = (tab.bounding_box(css(".board")), tab.bounding_box(css(".scoreboard")))
+      both = max(floor.y + floor.height, score.y + score.height) - min(floor.y, score.y)
+      fits = (floor.width - floor.height).abs() < 1.0
+        and floor.width >= 0.4 * F64(min(width, height))
+        and both <= F64(height)
+        and not floor.overlaps(score)
+        and not tab.overflows_horizontally(css("html, .team, .game-buttons"))
+      if not fits { misfits.push((width, height)) }
+    }
+  }
+
+  expect misfits == []
 }
 
 test "the page survives being used at random" {

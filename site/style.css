@@ -22,7 +22,7 @@ body { min-height: 100dvh; background: radial-gradient(circle at 35% 30%, #3d276
 /* The floor is as large as the window allows, and everything else goes in a column beside it. */
 main {
   display: grid;
-  grid-template: "stage header" auto "stage scores" auto "stage panel" 1fr / minmax(0, max(100dvh - 3.5rem, 20rem)) 24rem;
+  grid-template: "stage header" auto "stage scores" auto "stage panel" 1fr / minmax(0, calc(100dvh - 3.5rem)) 24rem;
   gap: var(--gutter) 2.25rem;
   justify-content: center;
   padding: 1.5rem;
@@ -46,8 +46,15 @@ h1 span { display: block; font-size: .56em; line-height: 1.5; font-style: italic
   :root { font-size: max(100%, 2dvh) }
 }
 
-@media (max-width: 46rem), (orientation: portrait) {
+@media (max-width: 56rem), (max-height: 26rem) {
+  main { grid-template-columns: minmax(0, calc(100dvh - 1.5rem)) minmax(19rem, 1fr); column-gap: .75rem; max-width: 56rem; margin-inline: auto; padding: .75rem }
+  h1 { font-size: 1.6rem }
+}
+
+/* With no room beside it, the floor goes under the score, and leaves 8rem of the window for that. */
+@media (max-width: 34rem), (orientation: portrait) {
   :root { --gutter: .75rem }
+  .stage { width: min(100%, 100dvh - 8rem); justify-self: center }
   .panel { margin-top: .4rem }
   main { grid-template: "header" "scores" "stage" "panel" / minmax(0, 40rem); gap: .75rem; padding: .75rem .6rem 2rem }
   main > header { align-items: center }

@@ -1,4 +1,4 @@
-.scoreboard { grid-area: scores; display: grid; grid-template-columns: repeat(2, minmax(0, 1fr)); gap: .6rem }
+.scoreboard { grid-area: scores; display: grid; grid-template-columns: repeat(2, minmax(0, 1fr)); gap: .6rem; container-type: inline-size }
 
 .team {
   position: relative;
@@ -33,7 +33,7 @@ svg { width: 1.2rem }
   background: var(--team);
 }
 
-@media (max-width: 24rem) {
+@container (max-width: 22.8rem) {
   .team { padding-inline: .45rem }
   ul, .total small { font-size: .72rem }
   .total { font-size: 2.1rem }

@@ -101,6 +101,16 @@ test "an interrupted touch takes no step" {
   expect totals(tab) == "8 to 9" and turn(tab) == "Blue's turn, Turn 1 of 20"
 }
 
+test "a tap on someone's chin only picks them up, though the finger slips a little" {
+  set_time_limit(120s)
+  tab = resume([])
+  tab.finger_down(css(".board"), 700.0, 240.0)
+  tab.finger_move(css(".board"), 700.0, 253.0)
+  tab.finger_up()
+  expect turn(tab) == "Blue's turn, Turn 1 of 20"
+  expect call(tab) == "Take Elsa to one of the ringed dots."
+}
+
 test "a second finger doesn't disturb a drag" {
   set_time_limit(120s)
   tab = resume([])

@@ -111,6 +111,33 @@ test "a tap on someone's chin only picks them up, though the finger slips a litt
   expect call(tab) == "Take Elsa to one of the ringed dots."
 }
 
+test "a tap that slips toward any other dot does what a still one does" {
+  set_time_limit(120s)
+  tab = resume([])
+  for (x, y) in [(1, 0), (1, 1), (0, 1), (-1, 1), (-1, 0), (-1, -1), (0, -1), (1, -1)] {
+    // The taps pick Elsa up, put her down, pick her up again and take her two dots to the left.
+    for (column, held, stands_in) in [(7, 1, 7), (7, 0, 7), (7, 1, 7), (5, 0, 5)] {
+      tab.point_at(css(".board"), F64(column * 100 + 40 * x), F64(200 + 40 * y))
+      tab.pointer_down()
+      tab.point_at(css(".board"), F64(column * 100 + 58 * x), F64(200 + 58 * y))
+      tab.pointer_up()
+      expect tab.name_of(css("#person-4")).starts_with("Elsa, column {stands_in + 1}, row 3,")
+      expect tab.count(css(".is-held")) == held and tab.count(css(".objection")) == 0
+    }
+
+    tab.press("u")
+  }
+}
+
+test "a short drag, from someone's chin to the edge of the next ring, is still a step" {
+  set_time_limit(120s)
+  tab = resume([])
+  tab.finger_down(css(".board"), 700.0, 240.0)
+  tab.finger_move(css(".board"), 700.0, 286.0)
+  tab.finger_up()
+  expect place_of(tab, 4) == "translate(700 300)" and turn(tab) == "Orange's turn, Turn 2 of 20"
+}
+
 test "a second finger doesn't disturb a drag" {
   set_time_limit(120s)
   tab = resume([])

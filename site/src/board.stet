@@ -1,13 +1,13 @@
 // The floor, with the knot on it.
 import ./cast { guest }
 import ./figures { Arms, CrossingMark, Head }
-import ./floor { Dot, dot_at, dots_per_side }
+import ./floor { dots_per_side }
 import ./guides { GoldRing, NameTag, NoEntry, Reach, Targets, Thoughts, Trail }
 import ./hand
 import ./knot { Person, is_in_pair, next, ring_size }
 import ./motion
 import ./opponent { noticed }
-import ./point { dot_spacing }
+import ./point { Point, dot_spacing }
 import ./score { crossings }
 import ./session
 import ./words
@@ -25,8 +25,8 @@ pub view Board() {
     viewBox="{-margin} {-margin} {width} {width}"
     role="group"
     aria-label="The floor"
-    on.pointerdown={if event.button == 0 { hand.pointer_down(event.id, dot_under(event)) }}
-    on.pointermove={hand.pointer_move(event.id, dot_under(event))}
+    on.pointerdown={if event.button == 0 { hand.pointer_down(event.id, point_under(event)) }}
+    on.pointermove={hand.pointer_move(event.id, point_under(event))}
     on.pointerleave={hand.pointer_move(event.id, none)}
     on.pointerup={hand.pointer_up(event.id)}
     on.pointercancel={hand.pointer_cancel(event.id)}
@@ -40,12 +40,8 @@ pub view Board() {
   </svg>
 }
 
-fn dot_under(event: PointerEvent) -> Dot? {
-  dot_at(try nearest_row(event.x / event.width), try nearest_row(event.y / event.height))
-}
-
-fn nearest_row(fraction: F64) -> Int? {
-  ((fraction * width - margin) / dot_spacing).round().to_int()
+fn point_under(event: PointerEvent) -> Point {
+  Point { x: event.x / event.width * width - margin, y: event.y / event.height * width - margin }
 }
 
 view Dots() {

@@ -2,11 +2,20 @@
 // taps are the same gesture, since the step is always taken when the pointer lifts.
 import ./floor { Dot, distance_squared, dot_at }
 import ./knot { Knot, Person, Refusal, Step, longest_step_squared }
+import ./point { Point, dot_spacing }
 import ./session
 import ./words { Objection }
 
-// A press that picks someone up and never leaves their dot is a tap, which keeps them in hand.
-data Press { pointer: Int, is_first_tap: Bool }
+// No finger is quite still, so a press only becomes a drag once it has gone this far.
+const shortest_drag = 0.3 * dot_spacing
+
+data Press {
+  pointer: Int,
+  // A press that picks someone up and never leaves their dot is a tap, which keeps them in hand.
+  is_first_tap: Bool,
+  // Where the pointer came down, until it has been dragged away from there.
+  still_at: Point?,
+}
 
 pub var held: Person? = none
 pub var hinted: Dot? = none
@@ -75,33 +84,37 @@ fn take_step(step: Step) {
   }
 }
 
-pub fn pointer_down(pointer: Int, dot: Dot?) {
+pub fn pointer_down(pointer: Int, at: Point) {
   if not session.is_players_turn or is_other_pointer(pointer) { return }
-  pressed = dot else {
+  pressed = at.nearest_dot() else {
     put_down()
     return
   }
 
   if session.game.knot.person_at(pressed) is some(person) and @held != person {
     pick_up(person)
-    if @held is not none { @press = Press { pointer, is_first_tap: true } }
+    if @held is not none { @press = Press { pointer, is_first_tap: true, still_at: at } }
   } else if @held is not none {
     @complaint = none
     @aim = pressed
-    @press = Press { pointer, is_first_tap: false }
+    @press = Press { pointer, is_first_tap: false, still_at: at }
   }
 }
 
-pub fn pointer_move(pointer: Int, dot: Dot?) {
+pub fn pointer_move(pointer: Int, at: Point?) {
   person = @held else return
-  if is_other_pointer(pointer) { return }
-  @aim = if @press is not none or (dot is some(near) and invites_step(person, near)) {
-    dot
+  if is_other_pointer(pointer) or (at is some(point) and is_slip(point)) { return }
+  dot = at?.nearest_dot()
+  if @press is some(press) {
+    @aim = dot
+    @press = Press { pointer, is_first_tap: press.is_first_tap and @intent is none, still_at: none }
   } else {
-    none
+    @aim = if dot is some(near) and invites_step(person, near) { dot } else { none }
   }
+}
 
-  if @press is not none and @intent is not none { @press = Press { pointer, is_first_tap: false } }
+fn is_slip(to: Point) -> Bool {
+  @press?.still_at is some(from) and (to - from).length() < shortest_drag
 }
 
 // A pointer that's only passing over is ignored, unless it's on an empty dot within a step.

@@ -1,6 +1,6 @@
-// Places in the picture. These are only for drawing, and no rule depends on them.
+// Places in the picture. These are only for drawing and pointing, and no rule depends on them.
 import math
-import ./floor { Dot }
+import ./floor { Dot, dot_at }
 
 pub const dot_spacing = 100.0
 
@@ -8,6 +8,11 @@ pub data Point { x: F64 = 0.0, y: F64 = 0.0 }
 pub Point is vector
 
 pub fn point_of(dot: Dot) -> Point { Point { x: F64(dot.x), y: F64(dot.y) } * dot_spacing }
+
+// Returns none for a point that's off the floor.
+pub fn Point.nearest_dot(self) -> Dot? {
+  dot_at(try (@x / dot_spacing).round().to_int(), try (@y / dot_spacing).round().to_int())
+}
 
 pub fn Point.length(self) -> F64 { @dot(self).sqrt() }
 pub fn Point.dot(self, other: Point) -> F64 { @x * other.x + @y * other.y }

@@ -91,3 +91,9 @@ test "the page's win is announced by name, with no confetti" {
   expect turn(tab) == "Ruthless wins!, After turn 20"
   expect tab.count(css(".finale.orange")) == 1 and tab.count(css(".finale i")) == 0
 }
+
+test "Orange's banner stays orange when you look back at Blue's turn" {
+  tab = resume(nineteen_steps() + [step(1, 4, 4)])
+  tab.type("Look back", "2")
+  expect tab.attribute(css(".finale"), "class") == "finale orange"
+}

@@ -97,3 +97,12 @@ test "Orange's banner stays orange when you look back at Blue's turn" {
   tab.type("Look back", "2")
   expect tab.attribute(css(".finale"), "class") == "finale orange"
 }
+
+test "the banner has the outcome's color, whichever turn is being shown" {
+  (last, color) = each((step(1, 4, 4), "orange"), (step(8, 0, 8), "blue"), (step(4, 8, 2), "level"))
+  tab = resume(nineteen_steps() + [last])
+  for played in 0..=20 {
+    tab.type("Look back", "{played}")
+    expect tab.attribute(css(".finale"), "class") == "finale {color}"
+  }
+}

@@ -6,7 +6,7 @@ import ./words
 const confetti_count = 70
 
 pub view Finale(outcome: Outcome) {
-  <div class="finale {session.spotlight?.name else "level"}" aria-hidden="true">
+  <div class="finale {if outcome is :won(team) { team.name } else { "level" }}" aria-hidden="true">
     <p>{words.verdict(outcome, session.setup)}</p>
     if outcome is :won(team) and session.setup.level_of(team) is none {
       // Multiplying by numbers that share no factor scatters the pieces well enough.

@@ -28,7 +28,24 @@ def never_answers(request):
     request.server.is_over.wait()
 
 
-FAULTS = [never_answers]
+def stalls_partway(request):
+    request.send("text/javascript", b"// The rest never comes.")
+    request.server.is_over.wait()
+
+
+def is_empty(request):
+    request.send("text/javascript", b"")
+
+
+def is_missing(request):
+    request.send_error(404)
+
+
+def is_another_page(request):
+    request.send("text/html", b"<p>Sign in to use this network.</p>")
+
+
+FAULTS = [never_answers, stalls_partway, is_empty, is_missing, is_another_page]
 
 
 class Request(http.server.SimpleHTTPRequestHandler):

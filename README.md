@@ -5,7 +5,7 @@ Twelve party guests hold hands in one tangled ring, and each pair of joined arms
 Drag someone, or tap them and then a ringed dot. With a keyboard, Tab to someone, aim with the arrows and press Enter. The score shows what a step would do before you take it. There are 100 knots, to play against a friend or against the page at three levels. You can ask for a hint, undo a step, and look back over a finished game.
 
     stet run --watch    # serves the page
-    stet test           # some of the tests need Chromium
+    stet test --scripts # needs Chromium and Python
     stet prove
     stet release        # writes the site to site/dist
 
@@ -47,9 +47,10 @@ No proof covers running out of memory, or says what's drawn.
 - Where everyone stands in each of the 100 knots, and that they all differ, start at 8 against 9 and pass the shuffle's own measure of being easy to read.
 - Which reason a refusal gives, and which of two equally good steps the opponent takes.
 - That only someone who may be moved is ever in hand, so a step that's previewed is never ignored. This is a `tested claim`, which is checked after every event in the page's tests.
+- That the page takes the same step if its worker is missing, broken or silent for five seconds. (test/worker.py)
 - The rest of what the page does: the drawing, the figures and sentences, the chart, dragging, touch and keys, when the page takes its turn and at what level, hints, which rule each button calls, when it saves, and fitting the window. model.tests plays two whole games on the page against a separate, plain model of the rules.
 
-The decorations, such as faces, confetti and the shading of a step's reach, were only looked at. No test makes the page think without a worker.
+The decorations, such as faces, confetti and the shading of a step's reach, were only looked at.
 
 ## The code
 

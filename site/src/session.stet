@@ -11,6 +11,9 @@ import ./score { Team, score_of }
 const pause_for_thought = 1200ms
 const pause_before_opening = 2400ms
 
+// A search takes a fraction of this, so a worker that's silent for longer has probably not loaded.
+const longest_wait_for_worker = 5s
+
 const first_game = Record { setup: Setup { knot: 1, opponent: :crafty } }
 
 live saved = storage.slot("game", first_game)
@@ -75,7 +78,15 @@ task take_pages_turn {
   position = @game
   await sleep(if position.turns.is_empty() { pause_before_opening } else { pause_for_thought })
 
-  // If no worker can be started, the page does its own thinking.
-  choice = await worker.run(() => choose(position, level)) else choose(position, level)
+  // If no worker answers, the page does its own thinking.
+  answer = await race(
+    () => await worker.run(() => choose(position, level)),
+    () => {
+      await sleep(longest_wait_for_worker)
+      none
+    },
+  )
+
+  choice = answer else choose(position, level)
   if choice is some(step) { offer(step, :page) }
 }

@@ -27,7 +27,7 @@ SPEC.md leaves these details open, and this is how they were settled.
 ## What's proved
 
 - **Hands never let go, and no arm exceeds its reach.** In every knot, nobody shares a dot or stands on another pair's arms. (knot.stet)
-- **The knot refuses a step exactly when** it stands still, goes further than an arm or would break those rules. A step moves nobody else. (knot.stet)
+- **The knot refuses a step exactly when** it stands still, goes further than an arm or would break those rules. The reason that it gives is true. A step moves nobody else. (knot.stet)
 - **Crossings are exact.** The whole-number tests for "crosses" and "is on" agree with their definitions in fractions. Each crossing is listed once, and counts against just the colors in it. The colors alternate round the ring. (exactness.stet, score.stet)
 - **Blue begins, the teams alternate, and nobody is moved twice running.** Any other step that the knot allows can be taken. A game has at most twenty turns, and ends exactly when no step is allowed. The winner is the team with fewer crossings. (game.stet)
 - **A game's history is true.** Each turn was legal, and led to the next. Rewinding gives the turns and the knot as they were, and the scores that are given to the chart are those knots' scores. (game.stet)
@@ -45,7 +45,7 @@ No proof covers running out of memory, or says what's drawn.
 ## What's only tested
 
 - Where everyone stands in each of the 100 knots, and that they all differ, start at 8 against 9 and pass the shuffle's own measure of being easy to read.
-- Which reason a refusal gives, and which of two equally good steps the opponent takes.
+- Which of two equally good steps the opponent takes.
 - That only someone who may be moved is ever in hand, so a step that's previewed is never ignored. This is a `tested claim`, which is checked after every event in the page's tests.
 - That the page takes the same step if its worker is missing, broken or silent for five seconds. (test/worker.py)
 - The rest of what the page does: the drawing, the figures and sentences, the chart, dragging, touch and keys, when the page takes its turn and at what level, hints, which rule each button calls, when it saves, and fitting the window. model.tests plays two whole games on the page against a separate, plain model of the rules.

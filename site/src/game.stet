@@ -50,7 +50,12 @@ pub fn team_on_turn(turn: Int) -> Team {
 
 pub fn Game.mover(self) -> Team { team_on_turn(@turns.size) }
 
-pub fn Game.turns_left(self) -> Int { turns_per_game - @turns.size }
+pub fn Game.turns_left(self) -> Int {
+  // The opponent's claim relies on this, for where its search has to stop.
+  claim @turns.size + result == 20
+
+  turns_per_game - @turns.size
+}
 
 // The person who was just moved sits out the next turn.
 pub fn Game.resting(self) -> Person? { @turns.last()?.step.person }
@@ -123,6 +128,8 @@ pub fn open_steps(knot: Knot, resting: Person?) -> List<Step> {
     result.has(step) == (resting != step.person and knot.allows(step))
   }
 
+  claim has_no_repeats(result)
+
   var steps = List<Step>()
   for person in 0..ring_size {
     invariant every step: Step {
@@ -139,6 +146,8 @@ pub fn steps_of(knot: Knot, person: Person) -> List<Step> {
   claim every step: Step {
     result.has(step) == (step.person == person and knot.allows(step))
   }
+
+  claim has_no_repeats(result)
 
   // An arm's length is under three dots, so only the nearest columns and rows need trying.
   home = knot.places[person]
@@ -160,4 +169,10 @@ pub fn steps_of(knot: Knot, person: Person) -> List<Step> {
   }
 
   steps
+}
+
+spec fn has_no_repeats(steps: [Step]) -> Bool {
+  every later in 0..steps.size {
+    every earlier in 0..later { steps[earlier] != steps[later] }
+  }
 }

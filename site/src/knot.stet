@@ -65,6 +65,7 @@ pub type Knot { pub readonly places: Places }
 // Returns none if standing there would break a rule.
 pub fn Knot.at(places: Places) -> Knot? {
   claim (result is not none) == (all_can_reach(places) and all_stand_clear(places))
+  claim if result is some(knot) { knot.places == places }
 
   for person in 0..ring_size {
     if find_fault(places, person) is not none { return none }
@@ -86,6 +87,17 @@ pub fn Knot.refusal(self, step: Step) -> Refusal? {
       and is_within_arms(from, step.to, 1)
       and all_can_reach(after)
       and all_stand_clear(after))
+
+  // The reason that the player is given is true.
+  claim if result is some(reason) {
+    match reason {
+      :standing_still => step.to == from
+      :too_far => not is_within_arms(from, step.to, 1)
+      :taken(occupant) => occupant != step.person and @places[occupant] == step.to
+      :overstretched(pair) => not is_within_arms(after[pair], after[next(pair)], 2)
+      :on_arms(person, pair) => is_on_arms(after, person, pair)
+    }
+  }
 
   home = @places[step.person]
   if step.to == home { return :standing_still }

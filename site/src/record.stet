@@ -22,7 +22,12 @@ pub fn Setup.level_of(self, team: Team) -> Level? {
   if team == @your_team { none } else { @opponent }
 }
 
-pub fn Setup.is_yours(self, team: Team) -> Bool { @opponent is not none and team == @your_team }
+pub fn Setup.is_yours(self, team: Team) -> Bool {
+  // The page only says "you" of the team that it's playing against.
+  claim result == (@level_of(team.rival) is not none)
+
+  @opponent is not none and team == @your_team
+}
 
 pub fn Setup.name_of(self, team: Team) -> Text {
   if @is_yours(team) { "You" } else { @level_of(team)?.title else team.title }

@@ -28,7 +28,7 @@ SPEC.md leaves these details open, and this is how they were settled.
 
 - **Hands never let go, and no arm exceeds its reach.** In every knot, nobody shares a dot or stands on another pair's arms. (knot.stet)
 - **The knot refuses a step exactly when** it stands still, goes further than an arm or would break those rules. The reason that it gives is true. A step moves nobody else. (knot.stet)
-- **Crossings are exact.** The whole-number tests for "crosses" and "is on" agree with their definitions in fractions. Each crossing is listed once, and counts against just the colors in it. The colors alternate round the ring. (exactness.stet, score.stet)
+- **Crossings are exact.** The whole-number tests for "crosses" and "is on" agree with their definitions in fractions, and two pairs whose arms meet between their ends always count as crossed. Each crossing is listed once, and counts against just the colors in it. The colors alternate round the ring. (exactness.stet, score.stet)
 - **Blue begins, the teams alternate, and nobody is moved twice running.** Any other step that the knot allows can be taken. A game has at most twenty turns, and ends exactly when no step is allowed. The winner is the team with fewer crossings. (game.stet)
 - **A game's history is true.** Each turn was legal, and led to the next. Rewinding gives the turns and the knot as they were, and the scores that are given to the chart are those knots' scores. (game.stet)
 - **A step is played exactly when it's legal and it's the turn of whoever chose it,** a person or the page. Any other leaves the game as it was. That the hand offers its steps as a person's, and the opponent as the page's, is only tested. (duel.stet)

@@ -73,10 +73,11 @@ proof fn an_overlap_covers_an_end(a: Segment, part_a: Int, b: Segment, part_b: I
     or a == b
     or (a.from == b.to and a.to == b.from)
 
-  ends_are_in_line(a, part_a, b, part_b, whole)
+  // All four ends are on one line.
   ends_are_in_line(b, part_b, a, part_a, whole)
+  ends_are_in_line(a, part_a, b, part_b, whole)
 
-  // All four ends are on one line, so one coordinate puts them in order.
+  // So one coordinate puts them in order.
   prove (a.from.x == a.to.x) == (b.from.x == b.to.x)
   is_between_ends(rank(a, a.from), rank(a, a.to), part_a, whole)
   is_between_ends(rank(b, b.from), rank(b, b.to), part_b, whole)

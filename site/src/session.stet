@@ -88,5 +88,5 @@ task take_pages_turn {
   )
 
   choice = answer else choose(position, level)
-  if choice is some(step) { offer(step, :page) }
+  offer(choice else panic("the page only thinks while the game goes on"), :page)
 }

@@ -11,6 +11,13 @@ Drag someone, or tap them and then a ringed dot. With a keyboard, Tab to someone
 
 It's written in Stet, whose pages are experimental. It has been tried only in Chromium.
 
+## Questions for the owner
+
+- **Should Orange start further behind?** When the page plays itself on all 100 knots, Orange wins 59 to Blue's 11 at Crafty, and 61 to 2 at Ruthless. The rest are drawn. A larger handicap would mean new knots, which would spoil saved games.
+- **Should blue on blue count twice against Blue?** It counts once. Counting each pair's color would change the totals, but never the winner, since shared crossings cancel out either way.
+- **Should a team with no legal step pass?** The game ends there, short of twenty turns. No such knot is known, but none is ruled out, and a search found one that leaves just one step.
+- **Should more games be kept?** Undo has no Redo, a new game replaces its tab's old one, and only the last game played outlasts its tab. A browser that's killed may also lose its last minute of steps.
+
 ## The rules
 
 SPEC.md leaves these details open, and this is how they were settled.
@@ -22,6 +29,7 @@ SPEC.md leaves these details open, and this is how they were settled.
 - Twenty turns are ten each, and equal counts are a draw. If nobody could step at all, the game would end there.
 - Blue steps first. The last step is a real advantage, so Orange starts one behind, with 9 crossings to Blue's 8. Orange is still the easier side.
 - The page uses no chance, so the same steps on the same knot get the same answers.
+- A press is a tap until it has moved three tenths of a dot. A shortcut that's held down counts once.
 - Each tab keeps its own game through a reload, which also brings in any steps that another tab has since added to that game. A new tab resumes whichever game was played last.
 
 ## What's proved
@@ -48,13 +56,13 @@ No proof covers running out of memory, or says what's drawn.
 - Which of two equally good steps the opponent takes.
 - That only someone who may be moved is ever in hand, so a step that's previewed is never ignored. This is a `tested claim`, which is checked after every event in the page's tests.
 - That the page takes the same step if its worker is missing, broken or silent for five seconds. (test/worker.py)
-- The rest of what the page does: the drawing, the figures and sentences, the chart, dragging, touch and keys, when the page takes its turn and at what level, hints, which rule each button calls, when it saves, and fitting the window. model.tests plays two whole games on the page against a separate, plain model of the rules.
+- The rest of what the page does: the drawing, the figures and sentences, the chart, dragging, touch and keys, when the page takes its turn and at what level, hints, which rule each button calls, when it saves, and fitting windows from 320 wide and 300 tall. model.tests plays two whole games on the page against a separate, plain model of the rules.
 
 The decorations, such as faces, confetti and the shading of a step's reach, were only looked at.
 
 ## The code
 
-It's all in site/src.
+It's all in site/src, apart from one script in test/.
 
 | Part | Files |
 |-|-|

@@ -2,7 +2,7 @@
 
 Twelve party guests hold hands in one tangled ring, and each pair of joined arms is blue or orange. Two teams take turns to move one guest a step. After twenty turns, the team with fewer crossings wins.
 
-Drag someone, or tap them and then a ringed dot. With a keyboard, Tab to someone, aim with the arrows and press Enter. The score shows what a step would do before you take it. There are 100 knots, to play against a friend or against the page at three levels. You can ask for a hint, undo a step, and look back over a finished game.
+Drag someone, or tap them and then a ringed dot. With a keyboard, Tab to someone, aim with the arrows and press Enter. The score shows what a step would do before you take it. There are 100 knots, to play against a friend or against the page at three levels. You can ask for a hint, undo a step, and look back over a finished game. A match plays one knot twice, with the teams swapped, and a book keeps your best match on each knot.
 
     stet run --watch    # serves the page
     stet test --scripts # needs Chromium and Python
@@ -11,26 +11,43 @@ Drag someone, or tap them and then a ringed dot. With a keyboard, Tab to someone
 
 It's written in Stet, whose pages are experimental. It has been tried only in Chromium.
 
-## Questions for the owner
-
-- **Should Orange start further behind?** When the page plays itself on all 100 knots, Orange wins 59 to Blue's 11 at Crafty, and 61 to 2 at Ruthless. The rest are drawn. A larger handicap would mean new knots, which would spoil saved games.
-- **Should blue on blue count twice against Blue?** It counts once. Counting each pair's color would change the totals, but never the winner, since shared crossings cancel out either way.
-- **Should a team with no legal step pass?** The game ends there, short of twenty turns. No such knot is known, but none is ruled out, and a search found one that leaves just one step.
-- **Should more games be kept?** Undo has no Redo, a new game replaces its tab's old one, and only the last game played outlasts its tab. A browser that's killed may also lose its last minute of steps.
-
 ## The rules
 
-SPEC.md leaves these details open, and this is how they were settled.
+These must always hold:
+
+1. In a match, each player has each team once, from the same opening, and the winner has fewer crossings over both legs.
+2. The book shows only results that were really played to the end, and a star only for a win without help.
+3. A best result never gets worse and a star is never lost, whatever is undone, replayed, reloaded or played in another tab.
+
+SPEC.md leaves the details below open, and this is how they were settled.
+
+### A game
 
 - The floor is 9 dots by 9, and an arm is 2½ dots long. "Within arm's reach" is kept in both its senses: a step is at most one arm, and partners stay within two.
 - Either team may move anyone but the person who was just moved. There's no passing.
 - A step is refused if it leaves anyone on another pair's arms, whether that's the person who steps or a bystander. "On" means exactly on the line between two partners. People are drawn leaning away from a near miss.
 - A crossing counts once against each color in it. So blue on blue is one against Blue, and blue on orange is one against each. Three pairs that meet at a point make three crossings.
-- Twenty turns are ten each, and equal counts are a draw. If nobody could step at all, the game would end there.
+- Twenty turns are ten each, and equal counts are a draw. If nobody could step at all, the game or the leg would end there.
 - Blue steps first. The last step is a real advantage, so Orange starts one behind, with 9 crossings to Blue's 8. Orange is still the easier side.
 - The page uses no chance, so the same steps on the same knot get the same answers.
 - A press is a tap until it has moved three tenths of a dot. A shortcut that's held down counts once.
-- Each tab keeps its own game through a reload, which also brings in any steps that another tab has since added to that game. A new tab resumes whichever game was played last.
+- Each tab keeps its own game through a reload, which also brings in any steps that another tab has since added to that game. A new tab resumes whichever game was played last. No other unfinished game is kept, and there's no Redo.
+- A hint names the guest, and says how to take the step.
+
+### A match
+
+- A match is two legs, each an ordinary game from the same opening. The players swap teams for the second, and "Your team" means the first leg's. Friends are Player 1, who is Blue first, and Player 2.
+- A player's total is their team's crossings on the floor, plus, in the second leg, their first team's final count. The lower total wins, and equal totals are a dead heat.
+- The first leg has no winner, and the page waits for "Second leg". After that, Undo never reaches into the first.
+- Look back covers both legs of a finished match, with the totals as they stood. "Next knot" starts another match, with the teams as this one began.
+- Reloads and tabs treat a match as they do a game. A first visit, and anything saved before there were matches, is one game.
+
+### The book
+
+- For each level and knot, the book has your best finished match. Single games and friends' matches aren't entered. All tabs share one book, which outlasts them.
+- A match is entered when its last step is taken. Its ending says if it set a new best, as a first result always does, or earned a star that the knot didn't have.
+- A star is for a match won with no hint given and no step undone, in either leg. The best margin and the star may come from different matches.
+- Help is saved with the match, so a reload or a new tab remembers it. Two tabs that have one match open each count their own help, until a reload brings in the other's steps and its help with them.
 
 ## What's proved
 

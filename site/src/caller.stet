@@ -11,7 +11,7 @@ fn headline() -> Text {
   }
 
   if session.thinker is some(level) { return "{level.title} is thinking…" }
-  if hand.hinted is not none { return "Try the gold ring" }
+  if hand.hinted is not none and hand.held is some(person) { return "Hint: move {name_of(person)}" }
   mover = session.shown.mover()
   whose = if session.setup.is_yours(mover) { "Your" } else { "{mover.title}'s" }
   if session.shown.turns_left() <= 2 { "{whose} last turn" } else { "{whose} turn" }
@@ -22,9 +22,12 @@ fn commentary() -> Text {
   if session.shows_ending { return words.final_count(game.knot) }
   if hand.objection is some(objection) { return words.explain(objection) }
   if hand.intent is some(step) {
-    return "If {name_of(step.person)} steps here, {words.effect(game.knot, hand.preview, game.mover())}"
+    effect = words.effect(game.knot, hand.preview, game.mover())
+    if step.to == hand.hinted { return "To step, tap the gold ring or press Enter. {effect}" }
+    return "If {name_of(step.person)} steps here, {effect}"
   }
 
+  if hand.hinted is not none { return "To take that step, tap the gold ring." }
   if hand.held is some(person) { return "Take {name_of(person)} to one of the ringed dots." }
   turn = game.turns.last() else return "Twelve guests have joined hands, and nobody may let go."
   team = game.mover().rival

@@ -1,5 +1,5 @@
 import test_tabs { BrowserTab, css, open_tab, wait }
-import ./playing { click_dot, hover, place_of, resume, totals, turn }
+import ./playing { call, click_dot, hover, place_of, resume, totals, turn }
 import ./samples { step }
 
 with test_tabs
@@ -15,10 +15,22 @@ test "a hint rings a good step, and leaves you to take it" {
   tab = resume([])
   tab.click("Hint")
   expect tab.count(css(".hinted[cx='500'][cy='500']")) == 1
-  expect turn(tab) == "Try the gold ring, Turn 1 of 20"
+  expect turn(tab) == "Hint: move Gus, Turn 1 of 20"
   click_dot(tab, (5, 5))
   expect place_of(tab, 6) == "translate(500 500)" and turn(tab) == "Orange's turn, Turn 2 of 20"
   expect tab.count(css(".hinted")) == 0
+}
+
+test "a hint says how to take its step, and offers Enter only while Enter would take it" {
+  tab = resume([])
+  tab.click("Hint")
+  effect = "Blue falls from 8 to 6, and Orange falls from 9 to 8."
+  expect call(tab) == "To step, tap the gold ring or press Enter. {effect}"
+  tab.press("up")
+  expect not call(tab).contains("Enter")
+  tab.press("up")
+  tab.press("left")
+  expect call(tab) == "To take that step, tap the gold ring."
 }
 
 test "Escape turns down a hint" {

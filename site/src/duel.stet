@@ -1,74 +1,170 @@
-// A game together with who is playing it. This is all that a reload has to bring back.
+// A game or a match, together with who is playing it. This is all that a reload has to bring back.
 
 // This covers all that this file imports too, which is the rules, the openings and the search.
 must not panic
 
 import json
-import ./game { Game, Turn, opening_of, team_on_turn }
-import ./knot { Step }
+import ./game { Game, Outcome, Turn, count_against, opening_of, team_on_turn }
+import ./knot { Knot, Step }
 import ./opening
-import ./record { Record, Setup, a_record_reads_back, a_record_replays_its_game }
+import ./opponent { Level }
+import ./record { Record, Setup, a_record_reads_back, its_steps_replay_a_game, replay, steps_in }
+import ./score { Team, score_of }
 
-pub type Duel { pub readonly setup: Setup, pub readonly game: Game }
+pub type Duel {
+  pub readonly setup: Setup,
+  // The game or the leg that's on the floor. The methods here take and give its teams.
+  pub readonly game: Game,
+  // This is none until a match's second leg begins.
+  pub readonly first_leg: Game? = none,
+}
   // The game began from the knot whose number will be saved with it.
   claim opening_of(@game) == opening.tie(@setup.knot)
+  // Only a match has a second leg. The first began from the same knot, and was played to its end.
+  claim if @first_leg is some(first) {
+    @setup.is_match and opening_of(first) == opening_of(@game) and first.outcome() is not none
+  }
 
 pub fn Duel.new(setup: Setup) -> Duel {
-  claim result.setup == setup and result.game.turns.is_empty()
+  claim result.setup == setup and result.game.turns.is_empty() and result.first_leg is none
 
   Duel { setup, game: Game(opening.tie(setup.knot)) }
 }
 
-pub fn Duel.resumed(record: Record) -> Duel { Duel { setup: record.setup, game: record.replay() } }
+pub fn Duel.resumed(record: Record) -> Duel {
+  start = opening.tie(record.setup.knot)
+  duel = Duel { setup: record.setup, game: replay(start, record.steps) }
+  if record.second_leg is some(steps) and duel.is_between_legs() {
+    return Duel { ..duel, game: replay(start, steps), first_leg: duel.game }
+  }
 
-pub fn Duel.record(self) -> Record { Record(@setup, @game) }
+  duel
+}
+
+pub fn Duel.record(self) -> Record {
+  Record {
+    setup: @setup,
+    steps: steps_in(@first_leg else @game),
+    second_leg: if @first_leg is none { none } else { steps_in(@game) },
+  }
+}
 
 pub proof fn a_saved_duel_comes_back(duel: Duel) {
   claim json.try_decode<Record>(json.encode(duel.record())) is some(loaded)
     and Duel.resumed(loaded) == duel
 
-  // The text gives back the record, and the record gives back the game.
+  // The text gives back the record, and the record gives back each leg.
   a_record_reads_back(duel.record())
-  a_record_replays_its_game(duel.setup, duel.game)
+  its_steps_replay_a_game(duel.game)
+  if duel.first_leg is some(first) { its_steps_replay_a_game(first) }
+}
+
+// The team that this team's player began with. The players swap for a match's second leg.
+pub fn Duel.first_team(self, team: Team) -> Team {
+  if @first_leg is none { team } else { team.rival }
+}
+
+pub fn Duel.level_of(self, team: Team) -> Level? { @setup.level_of(@first_team(team)) }
+pub fn Duel.is_yours(self, team: Team) -> Bool { @setup.is_yours(@first_team(team)) }
+pub fn Duel.name_of(self, team: Team) -> Text { @setup.name_of(@first_team(team)) }
+
+// The crossings against this team's player in all, were this the knot on the floor.
+pub fn Duel.total(self, team: Team, floor: Knot) -> Int {
+  claim result == count_against(floor, team) + carried_over(self, team)
+
+  on_floor = score_of(floor).against(team)
+  first = @first_leg else return on_floor
+  on_floor + score_of(first.knot).against(@first_team(team))
+}
+
+// The final count of the other team in the first leg, which this team's player had then.
+spec fn carried_over(duel: Duel, team: Team) -> Int {
+  if duel.first_leg is some(first) { count_against(first.knot, team.rival) } else { 0 }
+}
+
+// How many fewer crossings this team's player has in all than their rival.
+fn Duel.lead(self, team: Team) -> Int { @total(team.rival, @game.knot) - @total(team, @game.knot) }
+
+// This is none until the game is over, or both legs of a match are.
+pub fn Duel.outcome(self) -> Outcome? {
+  claim if not @setup.is_match { result == @game.outcome() }
+  claim if @setup.is_match {
+    (result is not none) == (@first_leg is not none and @game.outcome() is not none)
+  }
+
+  claim result is none or every team: Team {
+    (result == Outcome.won(team))
+      == (count_against(@game.knot, team) + carried_over(self, team)
+        < count_against(@game.knot, team.rival) + carried_over(self, team.rival))
+  }
+
+  if @game.outcome() is none or @is_between_legs() { return none }
+  if @lead(:blue) > 0 { :won(:blue) } else if @lead(:orange) > 0 { :won(:orange) } else { :drawn }
+}
+
+pub fn Duel.is_between_legs(self) -> Bool {
+  @setup.is_match and @first_leg is none and @game.outcome() is not none
+}
+
+pub fn Duel.start_second_leg(edit self) {
+  claim @setup == old @setup
+  claim if old @setup.is_match and old @first_leg is none and old @game.outcome() is not none {
+    @first_leg == old @game
+      and @game.turns.is_empty()
+      and @game.knot == opening_of(old @game)
+      // Each player now has the team that the other had.
+      and every team: Team {
+        @level_of(team) == (old self).level_of(team.rival)
+          and @name_of(team) == (old self).name_of(team.rival)
+      }
+  } else {
+    self == old self
+  }
+
+  if @is_between_legs() {
+    self = Duel { ..self, game: @game.rewound(0), first_leg: @game }
+  }
 }
 
 pub type Chooser = player | page
 
 // Takes the step if it's legal, and it's the turn of whoever chose it.
 pub fn Duel.offer(edit self, step: Step, chooser: Chooser) {
-  spec is_their_turn = is_players(old @setup, old @game.turns.size) == (chooser == :player)
-  claim @setup == old @setup
+  spec is_their_turn = is_players(old self, old @game.turns.size) == (chooser == :player)
+  claim @setup == old @setup and @first_leg == old @first_leg
   claim if is_their_turn and old @game.allows(step) {
     @game.turns == old @game.turns + [Turn { before: old @game.knot, step }]
   } else {
     @game == old @game
   }
 
-  due: Chooser = if @setup.level_of(@game.mover()) is none { :player } else { :page }
+  due: Chooser = if @level_of(@game.mover()) is none { :player } else { :page }
   if chooser == due and @game.allows(step) { @game.play(step) }
 }
 
-// The latest turn that a person took, and not the page.
+// The latest turn of this game or leg that a person took, and not the page.
 pub fn Duel.last_players_turn(self) -> Size? {
-  claim if result is some(turn) { turn < @game.turns.size and is_players(@setup, turn) }
+  claim if result is some(turn) { turn < @game.turns.size and is_players(self, turn) }
   claim every turn in 0..@game.turns.size {
-    if is_players(@setup, turn) { result is some(latest) and turn <= latest }
+    if is_players(self, turn) { result is some(latest) and turn <= latest }
   }
 
   for turn in reverse 0..@game.turns.size {
-    if @setup.level_of(team_on_turn(turn)) is none { return turn }
+    if @level_of(team_on_turn(turn)) is none { return turn }
   }
 
   none
 }
 
-spec fn is_players(setup: Setup, turn: Size) -> Bool {
-  setup.opponent is none or team_on_turn(turn) == setup.your_team
+// You have the team that you chose, and in a second leg the other.
+spec fn is_players(duel: Duel, turn: Size) -> Bool {
+  duel.setup.opponent is none
+    or (team_on_turn(turn) == duel.setup.your_team) == (duel.first_leg is none)
 }
 
 // Takes back a person's last step, and the page's answer to it.
 pub fn Duel.undo(edit self) {
-  claim @setup == old @setup
+  claim @setup == old @setup and @first_leg == old @first_leg
   claim if old @last_players_turn() is some(turn) {
     @game == (old @game).rewound(turn)
   } else {
@@ -80,7 +176,7 @@ pub fn Duel.undo(edit self) {
 
   // The page never has two turns running.
   spec played = @game.turns.size
-  prove played < 2 or is_players(@setup, played - 1) or is_players(@setup, played - 2)
+  prove played < 2 or is_players(self, played - 1) or is_players(self, played - 2)
 
   if @last_players_turn() is some(turn) { @game = @game.rewound(turn) }
 }

@@ -1,15 +1,22 @@
-// A game as it's saved. Only the steps are kept, and they're played through the rules again on
-// loading, so a damaged record can't make an illegal game.
+// A game or a match as it's saved. Only the steps are kept, and they're played through the rules
+// again on loading, so a damaged record can't make an illegal game.
 import json { Json }
 import ./game { Game, knot_after, opening_of }
-import ./knot { Step }
+import ./knot { Knot, Step }
 import ./opening { KnotNumber, knot_count }
 import ./opponent { Level }
 import ./score { Team }
 
-// With no opponent, two people share the screen.
-pub data Setup { knot: KnotNumber, opponent: Level? = none, your_team: Team = :orange }
-pub data Record { setup: Setup, steps: List<Step> = [] }
+// With no opponent, two people share the screen. In a match, the teams here are the first leg's.
+pub data Setup {
+  knot: KnotNumber,
+  opponent: Level? = none,
+  your_team: Team = :orange,
+  is_match: Bool = false,
+}
+
+// In a match, `steps` are the first leg's, and `second_leg` is none until that has begun.
+pub data Record { setup: Setup, steps: List<Step> = [], second_leg: List<Step>? = none }
 pub Setup is Json
 pub Record is Json
 
@@ -30,20 +37,21 @@ pub fn Setup.is_yours(self, team: Team) -> Bool {
 }
 
 pub fn Setup.name_of(self, team: Team) -> Text {
-  if @is_yours(team) { "You" } else { @level_of(team)?.title else team.title }
+  if @is_yours(team) { return "You" }
+  if @level_of(team) is some(level) { return level.title }
+  if not @is_match { team.title } else if team == :blue { "Player 1" } else { "Player 2" }
 }
 
 pub fn Setup.with_next_knot(self) -> Setup {
-  // The knots come round in order, and the players stay as they were.
+  // The knots come round in order, and the players and the kind of game stay as they were.
   claim result.knot == if @knot == 100 { 1 } else { @knot + 1 }
   claim result.opponent == @opponent and result.your_team == @your_team
+  claim result.is_match == @is_match
 
   Setup { ..self, knot: @knot % knot_count + 1 }
 }
 
-pub fn Record.new(setup: Setup, game: Game) -> Record {
-  Record { setup, steps: game.turns.map(turn => turn.step) }
-}
+pub fn steps_in(game: Game) -> List<Step> { game.turns.map(turn => turn.step) }
 
 // Chooses between a tab's own game, if it has one, and the last that any tab saved.
 pub fn to_resume(own: Record?, latest: Record) -> Record {
@@ -51,25 +59,40 @@ pub fn to_resume(own: Record?, latest: Record) -> Record {
   claim result == latest or (result == own and not carries_on(latest, result))
 
   kept = own else return latest
-  if latest.setup == kept.setup and latest.steps.starts_with(kept.steps) { latest } else { kept }
+  if latest.continues(kept) { latest } else { kept }
 }
 
-// Whether the later record has the earlier one's knot, its players and every one of its steps.
+fn Record.continues(self, earlier: Record) -> Bool {
+  if @setup != earlier.setup { return false }
+  begun = earlier.second_leg else return @steps.starts_with(earlier.steps)
+  @steps == earlier.steps and @second_leg is some(steps) and steps.starts_with(begun)
+}
+
+// Whether the later record has the earlier one's knot, its players, its legs and every one of its
+// steps. A first leg can't grow once the second has begun.
 spec fn carries_on(later: Record, earlier: Record) -> Bool {
-  later.setup == earlier.setup and every at, step in earlier.steps { later.steps.get(at) == step }
+  later.setup == earlier.setup
+    and has_all(later.steps, earlier.steps)
+    and if earlier.second_leg is some(begun) {
+      later.steps == earlier.steps and later.second_leg is some(steps) and has_all(steps, begun)
+    }
 }
 
-pub fn Record.replay(self) -> Game {
+spec fn has_all(later: [Step], earlier: [Step]) -> Bool {
+  every at, step in earlier { later.get(at) == step }
+}
+
+pub fn replay(start: Knot, steps: [Step]) -> Game {
   claim terminates
-  claim opening_of(result) == opening.tie(@setup.knot)
+  claim opening_of(result) == start
 
   // The steps are taken in order, and only an illegal one stops them.
-  claim follows(result, @steps)
-  claim if @steps.get(result.turns.size) is some(skipped) { not result.allows(skipped) }
+  claim follows(result, steps)
+  claim if steps.get(result.turns.size) is some(skipped) { not result.allows(skipped) }
 
-  var game = Game(opening.tie(@setup.knot))
-  for at, step in @steps {
-    invariant game.turns.size == at and follows(game, @steps)
+  var game = Game(start)
+  for at, step in steps {
+    invariant game.turns.size == at and follows(game, steps)
 
     if not game.allows(step) { break }
     game.play(step)
@@ -88,11 +111,10 @@ pub proof fn a_record_reads_back(record: Record) {
   claim json.try_decode<Record>(json.encode(record)) == record
 }
 
-pub proof fn a_record_replays_its_game(setup: Setup, game: Game) {
-  require opening_of(game) == opening.tie(setup.knot)
-  claim Record(setup, game).replay() == game
+pub proof fn its_steps_replay_a_game(game: Game) {
+  claim replay(opening_of(game), steps_in(game)) == game
 
-  replayed = Record(setup, game).replay()
+  replayed = replay(opening_of(game), steps_in(game))
   same_steps_tie_the_same_knots(game, replayed, replayed.turns.size)
 }
 

@@ -4,8 +4,8 @@ test "a game comes back from its saved text, whichever turn it was saved on" {
   set_time_limit(120s)
   setup = Setup { knot: each(1, 100), opponent: :ruthless, your_team: :blue }
   game = play_out(setup.knot, :playful, :playful).rewound(each(0, 1, 19, 20))
-  loaded = json.decode<Record>(json.encode(Record(setup, game)))
-  expect loaded.setup == setup and loaded.replay() == game
+  loaded = json.decode<Record>(json.encode(Record { setup, steps: steps_in(game) }))
+  expect loaded.setup == setup and replay(opening.tie(setup.knot), loaded.steps) == game
 }
 
 test "the text that people have already saved still means the same" {
@@ -13,4 +13,25 @@ test "the text that people have already saved still means the same" {
   loaded = json.decode<Record>(`{"setup":` + setup + `,"steps":[{"person":6,"to":{"x":5,"y":4}}]}`)
   expect loaded.setup == Setup { knot: 7, opponent: :playful, your_team: :blue }
   expect loaded.steps == [step(6, 5, 4)]
+  expect not loaded.setup.is_match and loaded.second_leg is none
+}
+
+test "a reload follows a match into its second leg, and never back out of it" {
+  setup = Setup { knot: 1, is_match: true }
+  (one, two) = (step(6, 5, 5), step(4, 5, 2))
+  stages = [
+    Record { setup, steps: [one] },
+    Record { setup, steps: [one, two] },
+    Record { setup, steps: [one, two], second_leg: [] },
+    Record { setup, steps: [one, two], second_leg: [one] },
+  ]
+  (own, latest) = (each(0..4), each(0..4))
+  expect to_resume(stages[own], stages[latest]) == stages[max(own, latest)]
+  for other in [
+    Record { setup, steps: [one, two], second_leg: [two, one] },
+    Record { setup, steps: [two, one], second_leg: [one, two] },
+    Record { ..stages[3], setup: Setup { knot: 1 } },
+  ] {
+    expect to_resume(stages[3], other) == stages[3]
+  }
 }

@@ -1,9 +1,11 @@
-// Knots that are simple enough to work out on squared paper, and whole games.
+// Knots that are simple enough to work out on squared paper, and whole games and matches.
+import ./duel { Duel }
 import ./floor { Coordinate, Dot }
 import ./game { Game }
 import ./knot { Knot, Person, Step, ring_size }
 import ./opening
 import ./opponent { Level, choose }
+import ./record { Setup }
 
 pub fn step(person: Person, x: Coordinate, y: Coordinate) -> Step {
   Step { person, to: Dot { x, y } }
@@ -43,4 +45,21 @@ pub fn play_out(number: opening.KnotNumber, blue: Level, orange: Level) -> Game 
   }
 
   game
+}
+
+// Plays to the end of the game or the leg. People take the steps that a hint would give them.
+pub fn finish_leg(edit duel: Duel) {
+  loop {
+    level = duel.level_of(duel.game.mover())
+    chosen = choose(duel.game, level else :crafty) else return
+    duel.offer(chosen, if level is none { :player } else { :page })
+  }
+}
+
+pub fn played_match(setup: Setup) -> Duel {
+  var duel = Duel(Setup { ..setup, is_match: true })
+  finish_leg(edit duel)
+  duel.start_second_leg()
+  finish_leg(edit duel)
+  duel
 }

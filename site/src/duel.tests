@@ -1,0 +1,56 @@
+import ./samples { finish_leg, played_match, step }
+
+const against_playful = Setup { knot: 1, opponent: :playful, is_match: true }
+
+fn counts(game: Game) -> (Int, Int) {
+  (score_of(game.knot).against(:blue), score_of(game.knot).against(:orange))
+}
+
+test "a match goes to the lower total, whoever won the second leg" {
+  set_time_limit(120s)
+  (knot, level, team, first, second, yours, theirs, outcome) = each(
+    (1, Level.crafty, Team.orange, (9, 7), (9, 7), 16, 16, Outcome.drawn),
+    (1, Level.playful, Team.orange, (7, 5), (6, 5), 11, 12, Outcome.won(:blue)),
+    (2, Level.playful, Team.blue, (7, 9), (9, 6), 13, 18, Outcome.won(:orange)),
+    (2, Level.ruthless, Team.orange, (5, 7), (8, 7), 15, 12, Outcome.won(:orange)),
+  )
+  duel = played_match(Setup { knot, opponent: level, your_team: team })
+  expect duel.first_leg.map(counts) == first and counts(duel.game) == second
+  expect duel.name_of(team.rival) == "You" and duel.name_of(team) == level.title
+  expect duel.total(team.rival, duel.game.knot) == yours
+  expect duel.total(team, duel.game.knot) == theirs and duel.outcome() == outcome
+}
+
+test "the second leg begins only when the first is over, and Undo never leaves it" {
+  var duel = Duel(against_playful)
+  duel.start_second_leg()
+  expect duel == Duel(against_playful)
+  finish_leg(edit duel)
+  expect duel.is_between_legs() and duel.outcome() is none
+  duel.start_second_leg()
+  begun = copy duel
+  finish_leg(edit duel)
+  duel.start_second_leg()
+  expect duel.outcome() is not none
+  for _ in 0..30 { duel.undo() }
+  expect duel == begun and duel.game.knot == opening.tie(1)
+}
+
+test "Player 1 is Blue first, whichever team the form was left on" {
+  var duel = Duel(Setup { knot: 1, your_team: each(Team.blue, Team.orange), is_match: true })
+  expect Team.all.map(team => duel.name_of(team)) == ["Player 1", "Player 2"]
+  finish_leg(edit duel)
+  duel.start_second_leg()
+  expect Team.all.map(team => duel.name_of(team)) == ["Player 2", "Player 1"]
+}
+
+test "a saved second leg is dropped unless it follows a match's whole first leg" {
+  whole = played_match(against_playful).record()
+  expect Duel.resumed(whole) == played_match(against_playful)
+  damaged = each(
+    Record { ..whole, steps: whole.steps[..19] },
+    Record { ..whole, steps: [step(0, 0, 0)] + whole.steps },
+    Record { ..whole, setup: Setup { ..whole.setup, is_match: false } },
+  )
+  expect Duel.resumed(damaged) == Duel.resumed(Record { ..damaged, second_leg: none })
+}

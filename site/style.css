@@ -51,10 +51,12 @@ h1 span { display: block; font-size: .56em; line-height: 1.5; font-style: italic
   h1 { font-size: 1.6rem }
 }
 
-/* With no room beside it, the floor goes under the score, and leaves 8rem of the window for that. */
+/* With no room beside it, the floor goes under the score, and leaves 8rem of the window for that,
+   or more for a match's totals. */
 @media (max-width: 34rem), (orientation: portrait) {
   :root { --gutter: .75rem }
   .stage { width: min(100%, 100dvh - 8rem); justify-self: center }
+  .in-match .stage { width: min(100%, 100dvh - 10.5rem) }
   .panel { margin-top: .4rem }
   main { grid-template: "header" "scores" "stage" "panel" / minmax(0, 40rem); gap: .75rem; padding: .75rem .6rem 2rem }
   main > header { align-items: center }

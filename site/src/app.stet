@@ -10,7 +10,7 @@ import ./session
 import ./timeline { Timeline }
 
 view Page() {
-  <main class="dark" on.keydown={controls.press_key(event)}>
+  <main class="dark" class.in-match={session.setup.is_match} on.keydown={controls.press_key(event)}>
     <header><h1>"Untangle " <span>"Your Own Team"</span></h1><RulesButton/><ShortRules/></header>
     <Scoreboard/>
     <div class="stage">

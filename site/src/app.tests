@@ -1,5 +1,7 @@
 import test_tabs { css, open_tab, wait }
 import ./playing
+import ./record { Record, Setup }
+import ./samples
 
 with test_tabs
 
@@ -34,7 +36,14 @@ test "the floor is square and fits the window, on a phone either way up and on a
 
 test "in a window of any shape, the whole floor and the score can be seen at once" {
   set_time_limit(240s)
-  tab = playing.resume([])
+  friends = samples.played_match(Setup { knot: 1 }).record()
+  tab = playing.resume_record(
+    each(
+      Record { setup: Setup { knot: 1 } },
+      Record { ..friends, second_leg: none },
+      Record { ..friends, second_leg: [] },
+    )
+  )
   var misfits = List<(Int, Int)>()
   for width in [320, 390, 480, 544, 568, 667, 736, 740, 844, 900, 1280, 1600, 2560] {
     for height in [300, 375, 480, 553, 720, 810, 1024, 1590, 2560] {
@@ -45,7 +54,7 @@ test "in a window of any shape, the whole floor and the score can be seen at onc
         and floor.width >= 0.4 * F64(min(width, height))
         and both <= F64(height)
         and not floor.overlaps(score)
-        and not tab.overflows_horizontally(css("html, .team, .game-buttons"))
+        and not tab.overflows_horizontally(css("html, .team, .match, .game-buttons"))
       if not fits { misfits.push((width, height)) }
     }
   }

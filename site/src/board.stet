@@ -21,7 +21,7 @@ pub view Board() {
   <svg
     class="board"
     class.is-open={session.is_players_turn}
-    class.is-dancing={session.shows_ending}
+    class.is-dancing={session.shows_ending and session.outcome is not none}
     viewBox="{-margin} {-margin} {width} {width}"
     role="group"
     aria-label="The floor"

@@ -6,20 +6,22 @@ import ./session
 import ./words
 
 fn headline() -> Text {
-  if session.outcome is some(outcome) {
-    return if session.shows_ending { words.verdict(outcome, session.setup) } else { "Looking back" }
+  if session.has_stopped {
+    if not session.shows_ending { return "Looking back" }
+    outcome = session.outcome else return "The first leg is over"
+    return words.verdict(outcome, session.duel)
   }
 
   if session.thinker is some(level) { return "{level.title} is thinking…" }
   if hand.hinted is not none and hand.held is some(person) { return "Hint: move {name_of(person)}" }
   mover = session.shown.mover()
-  whose = if session.setup.is_yours(mover) { "Your" } else { "{mover.title}'s" }
+  whose = if session.duel.is_yours(mover) { "Your" } else { "{session.duel.name_of(mover)}'s" }
   if session.shown.turns_left() <= 2 { "{whose} last turn" } else { "{whose} turn" }
 }
 
 fn commentary() -> Text {
   game = session.shown
-  if session.shows_ending { return words.final_count(game.knot) }
+  if session.shows_ending { return words.final_count(session.duel) }
   if hand.objection is some(objection) { return words.explain(objection) }
   if hand.intent is some(step) {
     effect = words.effect(game.knot, hand.preview, game.mover())
@@ -29,19 +31,15 @@ fn commentary() -> Text {
 
   if hand.hinted is not none { return "To take that step, tap the gold ring." }
   if hand.held is some(person) { return "Take {name_of(person)} to one of the ringed dots." }
-  turn = game.turns.last() else return "Twelve guests have joined hands, and nobody may let go."
+  turn = game.turns.last() else return words.welcome(session.shown_duel)
   team = game.mover().rival
   effect = words.effect(turn.before, game.knot, team)
-  "{session.setup.name_of(team)} moved {name_of(turn.step.person)}. {effect}"
+  "{session.shown_duel.name_of(team)} moved {name_of(turn.step.person)}. {effect}"
 }
 
 fn progress() -> Text {
   played = session.shown.turns.size
-  if session.outcome is none {
-    "Turn {played + 1} of {turns_per_game}"
-  } else {
-    "After turn {played}"
-  }
+  if session.has_stopped { "After turn {played}" } else { "Turn {played + 1} of {turns_per_game}" }
 }
 
 pub view Caller() {

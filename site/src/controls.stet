@@ -8,7 +8,7 @@ import ./record { Setup }
 import ./rules_sheet { FullRules }
 import ./session
 
-type Order = hint | undo | put_down | show(Sheet) | start(Setup)
+type Order = hint | undo | put_down | show(Sheet) | start(Setup) | second_leg
 type Sheet = lobby | rules
 
 const commands: List<Command<Order>> = [
@@ -36,6 +36,7 @@ fn obey(order: Order) {
     :undo => session.undo()
     :show(wanted) => @sheet = wanted
     :start(setup) => session.start(setup)
+    :second_leg => session.start_second_leg()
     :put_down => {}
   }
 }
@@ -49,10 +50,12 @@ fn give_hint() {
 
 pub view GameButtons() {
   <div class="game-buttons">
-    if session.outcome is none {
+    if not session.has_stopped {
       <button disabled={not session.is_players_turn} on.click={obey(:hint)}>
         <Icon name={icons.lightbulb}/>"Hint"
       </button>
+    } else if session.outcome is none {
+      <button class="primary" on.click={obey(:second_leg)}>"Second leg"</button>
     } else {
       <button class="primary" on.click={obey(:start(session.setup.with_next_knot()))}>
         "Next knot"

@@ -126,6 +126,29 @@ pub fn Duel.start_second_leg(edit self) {
   }
 }
 
+// How far play has come. Each turn is one moment on, and so is the start of a second leg.
+pub fn Duel.moment(self) -> Size {
+  if @first_leg is some(first) { first.turns.size + 1 + @game.turns.size } else { @game.turns.size }
+}
+
+// The game or the match as it stood at that moment.
+pub fn Duel.rewound(self, moment: Size) -> Duel {
+  spec first = @first_leg else @game
+  claim result.setup == @setup and result.moment() == min(moment, @moment())
+  claim if @first_leg is none or moment <= first.turns.size {
+    result.first_leg is none and result.game == first.rewound(moment)
+  } else {
+    result.first_leg == @first_leg and result.game == @game.rewound(moment - first.turns.size - 1)
+  }
+
+  earlier = @first_leg else return Duel { ..self, game: @game.rewound(moment) }
+  if moment <= earlier.turns.size {
+    Duel { ..self, game: earlier.rewound(moment), first_leg: none }
+  } else {
+    Duel { ..self, game: @game.rewound(moment - earlier.turns.size - 1) }
+  }
+}
+
 pub type Chooser = player | page
 
 // Takes the step if it's legal, and it's the turn of whoever chose it.

@@ -11,18 +11,35 @@ table terms(team: Team) -> Str {
 }
 
 pub view Lobby(suggested: Setup, on.start: Setup, on.close) {
+  var is_match = suggested.is_match
   var opponent = suggested.opponent
   var your_team = suggested.your_team
   var number: KnotNumber? = suggested.knot
 
   fn start() {
     knot = @number else return
-    on.start(Setup { knot, opponent: @opponent, your_team: @your_team })
+    on.start(Setup { knot, opponent: @opponent, your_team: @your_team, is_match: @is_match })
   }
 
   <Dialog aria-label="Set up a game" on.close={on.close()}>
     <form on.submit={start()}>
       <h2>"A new game"</h2>
+      <fieldset aria-label="What to play">
+        <Choice
+          group="kind"
+          title="One game"
+          detail="Twenty turns."
+          is_chosen={not @is_match}
+          on.choose={@is_match = false}
+        />
+        <Choice
+          group="kind"
+          title="A match"
+          detail="Two legs, one as each team."
+          is_chosen={@is_match}
+          on.choose={@is_match = true}
+        />
+      </fieldset>
       <fieldset>
         <legend>"Play against"</legend>
         for level in Level.all {
@@ -43,7 +60,9 @@ pub view Lobby(suggested: Setup, on.start: Setup, on.close) {
         />
       </fieldset>
       <fieldset disabled={@opponent is none}>
-        <legend>"Your team"</legend>
+        <legend>
+          "Your team" if @is_match { <small>" in the first leg"</small> }
+        </legend>
         for team in Team.all {
           <div class={team.name}>
             <Choice

@@ -1,10 +1,8 @@
-import test_tabs { BrowserTab, css, wait }
-import ./playing { call, place_of, resume, totals, turn }
+import test_tabs { css, wait }
+import ./playing { call, choose, place_of, resume, totals, turn }
 import ./samples { step }
 
 with test_tabs
-
-fn choose(tab: BrowserTab, title: Str) { tab.click(css(".choice strong", text: title)) }
 
 test "a new game has the opponent, team and knot that were chosen, even after a reload" {
   tab = resume([step(6, 5, 5)])
@@ -48,4 +46,15 @@ test "the form suggests the next knot, with the same players" {
   tab.click("Join hands")
   expect tab.is_visible("Knot {suggestion}")
   expect tab.texts(css(".team h2")) == ["Blue · You", "Orange · Playful"]
+}
+
+test "the form suggests the kind being played, which is one game on a first visit" {
+  tab = test_tabs.open_tab("/")
+  for (suggested, chosen) in [("One game", "A match"), ("A match", "One game")] {
+    tab.click("New game")
+    expect tab.texts(css(".choice:has([name='kind']:checked) strong")) == [suggested]
+    choose(tab, chosen)
+    tab.click("Join hands")
+    expect tab.count(css(".match")) == if chosen == "A match" { 1 } else { 0 }
+  }
 }

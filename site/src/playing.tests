@@ -5,6 +5,7 @@
 import json
 import test_tabs { BrowserTab, css, open_blank_tab, wait }
 import ./knot { Step }
+import ./record { Record }
 
 // Opens a saved game in which these steps have been taken. It's between two people by default.
 pub fn resume(steps: List<Step>, setup: Str = `{"knot":1}`) -> BrowserTab {
@@ -15,6 +16,41 @@ pub fn resume(steps: List<Step>, setup: Str = `{"knot":1}`) -> BrowserTab {
   wait(2s)
   tab
 }
+
+pub fn resume_record(record: Record) -> BrowserTab {
+  tab = open_blank_tab()
+  tab.store(:local, "game", json.encode(record))
+  tab.visit("/")
+  tab.set_frame_rate(1)
+  tab
+}
+
+// Picks one of the choices in the form for a new game.
+pub fn choose(tab: BrowserTab, title: Str) { tab.click(css(".choice strong", text: title)) }
+
+pub fn start_match(tab: BrowserTab, knot: Int, opponent: Str, team: Str) {
+  tab.set_frame_rate(1)
+  tab.click("New game")
+  for title in ["A match", opponent, team] { choose(tab, title) }
+  tab.type("Knot, from 1 to 100", "{knot}")
+  tab.click("Join hands")
+}
+
+// Takes the hint on this many of your turns, and lets the page answer.
+pub fn play_by_hints(tab: BrowserTab, turns: Int = 10) {
+  for _ in 0..turns {
+    wait(3s)
+    tab.click("Hint")
+    tab.press("enter")
+  }
+
+  wait(3s)
+}
+
+pub fn teams(tab: BrowserTab) -> Text { tab.texts(css(".team h2")).join(", ") }
+
+// The leg, and both players' totals.
+pub fn standing(tab: BrowserTab) -> Text { tab.texts(css(".match h3, .match p")).join(", ") }
 
 // Blue's count and then Orange's.
 pub fn totals(tab: BrowserTab) -> Text { tab.texts(css(".total strong")).join(" to ") }
@@ -41,3 +77,15 @@ pub fn drag(tab: BrowserTab, from: (Int, Int), to: (Int, Int)) {
 }
 
 pub fn click_dot(tab: BrowserTab, dot: (Int, Int)) { drag(tab, dot, dot) }
+
+// Takes a step with the keys, and with no hint.
+pub fn take_step(tab: BrowserTab, step: Step) {
+  label = tab.attribute(css("#person-{step.person}"), "aria-label") else panic("a guest is named")
+  place = label.split(',').list()
+  right = step.to.x + 1 - (place[1].trim().cut(' ').1?.to_int() else panic("it has a column"))
+  down = step.to.y + 1 - (place[2].trim().cut(' ').1?.to_int() else panic("it has a row"))
+  tab.focus(css("#person-{step.person}"))
+  for _ in 0..right.abs() { tab.press(if right < 0 { "left" } else { "right" }) }
+  for _ in 0..down.abs() { tab.press(if down < 0 { "up" } else { "down" }) }
+  tab.press("enter")
+}

@@ -33,8 +33,17 @@ svg { width: 1.2rem }
   background: var(--team);
 }
 
+.match { grid-column: 1 / -1; display: flex; align-items: baseline; gap: .6rem; padding: .25rem .8rem; border-radius: 12px; background: #ffffff0b; white-space: nowrap }
+.match h3 { margin: 0 auto 0 0; font: 700 .95rem/1.5rem var(--font-sans); color: var(--gold) }
+.match small { color: #c3b5d9 }
+.match p { margin: 0; font-size: .95rem; line-height: 1.5rem; color: color-mix(in oklab, var(--team) 70%, white) }
+.match b { padding: 0 .3em; border-radius: 6px; color: var(--ink); background: var(--team) }
+
 @container (max-width: 22.8rem) {
   .team { padding-inline: .45rem }
   ul, .total small { font-size: .72rem }
   .total { font-size: 2.1rem }
+  .match { gap: .35rem; padding-inline: .45rem }
+  .match h3, .match p { font-size: .8rem }
+  .match small { font-size: .72rem }
 }

@@ -1,16 +1,30 @@
-// Each team's count of crossings, which follows a step that's being tried.
+// Each team's count of crossings, and a match's totals, which follow a step that's being tried.
 import ./figures { Bead, Burst }
 import ./game { team_on_turn, turns_per_game }
 import ./hand
 import ./score { Team, score_of }
 import ./session
+import ./words
 
 live score = score_of(hand.preview)
 
 pub view Scoreboard() {
   <section class="scoreboard" aria-label="Score">
     for team in Team.all { <TeamCard team={team}/> }
+    if session.setup.is_match { <MatchTotals/> }
   </section>
+}
+
+view MatchTotals() {
+  duel = session.shown_duel
+
+  <div class="match" role="group" aria-label="The match">
+    <h3>if duel.first_leg is none { "First leg" } else { "Second leg" }</h3>
+    <small>"Totals"</small>
+    for team in words.in_players_order(duel) {
+      <p class={team.name}>"{duel.name_of(team)} "<b>{duel.total(team, hand.preview)}</b></p>
+    }
+  </div>
 }
 
 view TeamCard(team: Team) {
@@ -19,7 +33,9 @@ view TeamCard(team: Team) {
   <div class="team {team.name}" class.is-lit={session.spotlight == team}>
     <h2>
       {team.title}
-      if session.setup.opponent is not none { <span>" · {session.setup.name_of(team)}"</span> }
+      if session.setup.opponent is not none or session.setup.is_match {
+        <span>" · {session.shown_duel.name_of(team)}"</span>
+      }
     </h2>
     <p class="total">
       <strong>{@score.against(team)}</strong>

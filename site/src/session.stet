@@ -1,11 +1,12 @@
-// The game that's being played. Each tab keeps its own, and a new tab resumes the last one played.
+// The game or match that's being played. Each tab keeps its own, and a new tab resumes the last one
+// played.
 import storage
 import worker
 import ./duel { Chooser, Duel }
 import ./knot { Step }
 import ./opponent { Level, choose }
 import ./record { Record, Setup, to_resume }
-import ./score { Team, score_of }
+import ./score { Team }
 
 // The search is quick, so the page waits for long enough that its turn can be followed.
 const pause_for_thought = 1200ms
@@ -19,32 +20,43 @@ const first_game = Record { setup: Setup { knot: 1, opponent: :crafty } }
 live saved = storage.slot("game", first_game)
 live saved_in_tab = storage.slot("tab-game", first_game, area: :session)
 
-var duel = Duel.resumed(to_resume(@saved_in_tab.found, @saved.value))
+pub var duel = Duel.resumed(to_resume(@saved_in_tab.found, @saved.value))
 var looking_back_to: Size? = none
 
 pub live setup = @duel.setup
 pub live game = @duel.game
 
-// The game as the page shows it, which is an earlier state while someone looks back.
-pub live shown = if @looking_back_to is some(turn) { @game.rewound(turn) } else { @game }
-pub live shows_ending = @outcome is not none and @shown.turns.size == @game.turns.size
+// What the page shows, which is an earlier state while someone looks back.
+pub live shown_duel = if @looking_back_to is some(moment) { @duel.rewound(moment) } else { @duel }
+pub live shown = @shown_duel.game
+pub live shows_ending = @has_stopped and @shown_duel.moment() == @duel.moment()
 
-pub live outcome = @game.outcome()
+// Play also stops between a match's legs, when there's no outcome yet.
+pub live has_stopped = @game.outcome() is not none
+pub live outcome = @duel.outcome()
 
-pub live spotlight: Team? = if @shows_ending {
-  score_of(@game.knot).cleaner()
-} else {
+pub live spotlight: Team? = if @shown.outcome() is none {
   @shown.mover()
+} else if @shown_duel.outcome() is some(:won(team)) {
+  team
+} else {
+  none
 }
 
-pub live thinker: Level? = if @outcome is none { @setup.level_of(@game.mover()) } else { none }
-pub live is_players_turn = @outcome is none and @thinker is none
+pub live thinker: Level? = if @has_stopped { none } else { @duel.level_of(@game.mover()) }
+pub live is_players_turn = not @has_stopped and @thinker is none
 
 pub live last_players_turn = @duel.last_players_turn()
 
 pub fn start(chosen: Setup) {
   @looking_back_to = none
   @duel = Duel(chosen)
+  save()
+}
+
+pub fn start_second_leg() {
+  @looking_back_to = none
+  @duel.start_second_leg()
   save()
 }
 
@@ -60,7 +72,7 @@ pub fn undo() {
   save()
 }
 
-pub fn look_back_to(turn: Size) { @looking_back_to = turn }
+pub fn look_back_to(moment: Size) { @looking_back_to = moment }
 
 fn save() { @saved.set(@duel.record()) }
 

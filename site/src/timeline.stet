@@ -6,7 +6,14 @@ import ./session
 const turn_width = 17
 const plot_height = 120
 
-live scores = session.game.scores()
+// The whole of the game or the leg that's being shown.
+live charted = if session.shown_duel.first_leg is none {
+  session.duel.first_leg else session.game
+} else {
+  session.game
+}
+
+live scores = @charted.scores()
 live top = scale_for(@scores)
 
 type Scale = Size where it >= 5
@@ -42,15 +49,15 @@ pub view Timeline() {
       }
       for team in Team.all { <Line team={team}/> }
     </svg>
-    if session.outcome is not none {
+    if session.has_stopped {
       <label>
         "Look back"
         <input
           type="range"
           min="0"
-          max={session.game.turns.size}
-          value={session.shown.turns.size}
-          on.input={if Size.of(value) is some(turn) { session.look_back_to(turn) }}
+          max={session.duel.moment()}
+          value={session.shown_duel.moment()}
+          on.input={if Size.of(value) is some(moment) { session.look_back_to(moment) }}
         />
       </label>
     }

@@ -1,8 +1,8 @@
 // The sentences that the page says about a game.
 import ./cast { name_of }
+import ./duel { Duel }
 import ./game { Outcome }
 import ./knot { Knot, Pair, Person, Refusal, next, previous }
-import ./record { Setup }
 import ./score { Team, score_of, team_of }
 
 pub type Objection = resting(Person) | refused(Person, Refusal)
@@ -44,15 +44,33 @@ fn change(before: Knot, after: Knot, team: Team) -> Text {
   "{team.title} {if now < was { "falls" } else { "rises" }} from {was} to {now}"
 }
 
-pub fn verdict(outcome: Outcome, setup: Setup) -> Text {
+pub fn welcome(duel: Duel) -> Text {
+  if duel.first_leg is none { return "Twelve guests have joined hands, and nobody may let go." }
+  "The players have swapped teams, and the guests are back where they began."
+}
+
+pub fn verdict(outcome: Outcome, duel: Duel) -> Text {
   match outcome {
-    :won(team) if setup.is_yours(team) => "You win!"
-    :won(team) => "{setup.name_of(team)} wins!"
+    :won(team) if duel.is_yours(team) => "You win!"
+    :won(team) => "{duel.name_of(team)} wins!"
     :drawn => "A dead heat!"
   }
 }
 
-pub fn final_count(knot: Knot) -> Text {
+pub fn final_count(duel: Duel) -> Text {
+  knot = duel.game.knot
   blue = score_of(knot).against(:blue).with_noun("crossing", "crossings")
-  "Blue ends with {blue}, and Orange with {score_of(knot).against(:orange)}."
+  counts = "Blue ends with {blue}, and Orange with {score_of(knot).against(:orange)}."
+  if duel.first_leg is none { return counts }
+  totals = in_players_order(duel).map(team => {
+    "{duel.total(team, knot)} for {if duel.is_yours(team) { "you" } else { duel.name_of(team) }}"
+  })
+
+  "{counts} The totals are {totals.join(" and ")}."
+}
+
+// You come first, or else Player 1, so that the totals keep their places when the teams swap.
+pub fn in_players_order(duel: Duel) -> List<Team> {
+  leader = if duel.setup.opponent is none { Team.blue } else { duel.setup.your_team }
+  Team.all.sorted_by(team => duel.first_team(team) != leader)
 }

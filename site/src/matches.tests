@@ -1,0 +1,127 @@
+// Matches, as they're played on the page.
+import test_tabs { css, open_tab, wait }
+import ./playing {
+  call, play_by_hints, resume_record, standing, start_match, take_step, teams, totals, turn,
+}
+import ./record { Record, Setup }
+import ./samples { played_match, step }
+
+with test_tabs
+
+// You win this by 11 to 12, after legs of 7 to 5 and 6 to 5.
+fn against_playful() -> Record { played_match(Setup { knot: 1, opponent: :playful }).record() }
+
+test "a match waits between its legs, swaps the teams, and can end in a dead heat" {
+  set_time_limit(120s)
+  tab = open_tab("/")
+  start_match(tab, 1, "Crafty", "Orange")
+  expect standing(tab) == "First leg, You 9, Crafty 8"
+  play_by_hints(tab)
+  for _ in 0..2 {
+    expect totals(tab) == "9 to 7" and standing(tab) == "First leg, You 7, Crafty 9"
+    expect turn(tab) == "The first leg is over, After turn 20"
+    expect call(tab) == "Blue ends with 9 crossings, and Orange with 7."
+    expect tab.count(css(".finale, .is-lit, .is-dancing")) == 0 and not tab.is_visible("Next knot")
+    tab.reload()
+    wait(5s)
+  }
+
+  tab.click("Second leg")
+  expect teams(tab) == "Blue · You, Orange · Crafty" and turn(tab) == "Your turn, Turn 1 of 20"
+  expect totals(tab) == "8 to 9" and standing(tab) == "Second leg, You 15, Crafty 18"
+  expect tab.is_disabled("Undo")
+  tab.click("Hint")
+  expect turn(tab) == "Hint: move Gus, Turn 1 of 20"
+  expect tab.count(css(".hinted[cx='500'][cy='500']")) == 1
+  expect standing(tab) == "Second leg, You 13, Crafty 17"
+  play_by_hints(tab)
+  expect totals(tab) == "9 to 7" and standing(tab) == "Second leg, You 16, Crafty 16"
+  expect turn(tab) == "A dead heat!, After turn 20"
+  expect tab.count(css(".finale.level")) == 1 and tab.count(css(".finale i")) == 0
+}
+
+test "the verdict, banner and confetti go to the match's winner, who lost the second leg" {
+  tab = resume_record(against_playful())
+  expect totals(tab) == "6 to 5" and standing(tab) == "Second leg, You 11, Playful 12"
+  expect turn(tab) == "You win!, After turn 20" and tab.texts(css(".is-lit h2")) == ["Blue · You"]
+  expect call(tab)
+    == "Blue ends with 6 crossings, and Orange with 5. The totals are 11 for you and 12 for Playful."
+  expect tab.texts(css(".finale.blue p")) == ["You win!"] and tab.count(css(".finale i")) > 0
+}
+
+test "Look back covers both legs, with the teams, totals and chart as they stood" {
+  tab = resume_record(against_playful())
+  expect tab.attribute("Look back", "max") == "41"
+  tab.type("Look back", "20")
+  expect teams(tab) == "Blue · Playful, Orange · You" and turn(tab) == "Looking back, After turn 20"
+  expect totals(tab) == "7 to 5" and standing(tab) == "First leg, You 5, Playful 7"
+  expect call(tab).starts_with("You moved") and tab.count(css(".is-lit")) == 0
+  expect tab.name_of(css(".timeline svg")).contains(", 7. Orange:")
+  tab.type("Look back", "21")
+  expect teams(tab) == "Blue · You, Orange · Playful" and turn(tab) == "Looking back, After turn 0"
+  expect standing(tab) == "Second leg, You 13, Playful 16"
+  expect tab.name_of(css(".timeline svg")).contains(", 6. Orange:")
+  tab.type("Look back", "41")
+  expect turn(tab) == "You win!, After turn 20"
+}
+
+test "the next match has the teams as this one began" {
+  tab = resume_record(against_playful())
+  tab.type("Look back", each("3", "41"))
+  if each(false, true) {
+    tab.click("Next knot")
+  } else {
+    tab.click("New game")
+    tab.click("Join hands")
+  }
+
+  expect tab.is_visible("Knot 2") and teams(tab) == "Blue · Playful, Orange · You"
+  expect standing(tab) == "First leg, You 9, Playful 8"
+}
+
+test "between the legs, you can look back, and then undo or go on" {
+  tab = resume_record(Record { ..against_playful(), second_leg: none })
+  expect tab.attribute("Look back", "max") == "20"
+  tab.type("Look back", "0")
+  expect turn(tab) == "Looking back, After turn 0"
+    and standing(tab) == "First leg, You 9, Playful 8"
+  (button, after) =
+    each(("Undo", "Your last turn, Turn 20 of 20"), ("Second leg", "Your turn, Turn 1 of 20"))
+  tab.click(button)
+  expect turn(tab) == after
+}
+
+test "a finished match can be undone and lost" {
+  tab = resume_record(against_playful())
+  tab.click("Undo")
+  expect turn(tab) == "Your last turn, Turn 19 of 20" and tab.count(css(".finale")) == 0
+  take_step(tab, step(6, 5, 3))
+  wait(3s)
+  expect totals(tab) == "8 to 4" and standing(tab) == "Second leg, You 13, Playful 11"
+  expect turn(tab) == "Playful wins!, After turn 20" and tab.count(css(".finale i")) == 0
+}
+
+test "two friends are Player 1 and Player 2" {
+  set_time_limit(120s)
+  first = played_match(Setup { knot: 1, opponent: :crafty }).record().steps
+  tab = resume_record(Record { setup: Setup { knot: 1, is_match: true }, steps: first })
+  expect teams(tab) == "Blue · Player 1, Orange · Player 2"
+  expect standing(tab) == "First leg, Player 1 9, Player 2 7"
+  tab.click("Second leg")
+  expect teams(tab) == "Blue · Player 2, Orange · Player 1"
+  expect turn(tab) == "Player 2's turn, Turn 1 of 20"
+  for taken in against_playful().second_leg else [] { take_step(tab, taken) }
+  expect totals(tab) == "6 to 5" and standing(tab) == "Second leg, Player 1 14, Player 2 13"
+  expect turn(tab) == "Player 2 wins!, After turn 20" and tab.count(css(".finale.blue i")) > 0
+}
+
+test "a reload brings in a second leg that another tab began, and never goes back to the first" {
+  first = resume_record(Record { ..against_playful(), second_leg: none })
+  (second, third) = (open_tab("/"), open_tab("/"))
+  second.click("Second leg")
+  first.reload()
+  expect standing(first) == "Second leg, You 13, Playful 16"
+  third.click("Undo")
+  first.reload()
+  expect standing(first) == "Second leg, You 13, Playful 16" and first.is_disabled("Undo")
+}

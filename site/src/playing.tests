@@ -85,7 +85,13 @@ pub fn take_step(tab: BrowserTab, step: Step) {
   right = step.to.x + 1 - (place[1].trim().cut(' ').1?.to_int() else panic("it has a column"))
   down = step.to.y + 1 - (place[2].trim().cut(' ').1?.to_int() else panic("it has a row"))
   tab.focus(css("#person-{step.person}"))
-  for _ in 0..right.abs() { tab.press(if right < 0 { "left" } else { "right" }) }
-  for _ in 0..down.abs() { tab.press(if down < 0 { "up" } else { "down" }) }
+  for _ in 0..right.abs() {
+    tab.press(if right < 0 { "left" } else { "right" })
+  }
+
+  for _ in 0..down.abs() {
+    tab.press(if down < 0 { "up" } else { "down" })
+  }
+
   tab.press("enter")
 }

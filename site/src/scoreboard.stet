@@ -19,7 +19,9 @@ view MatchTotals() {
   duel = session.shown_duel
 
   <div class="match" role="group" aria-label="The match">
-    <h3>if duel.first_leg is none { "First leg" } else { "Second leg" }</h3>
+    <h3>
+      if duel.first_leg is none { "First leg" } else { "Second leg" }
+    </h3>
     <small>"Totals"</small>
     for team in words.in_players_order(duel) {
       <p class={team.name}>"{duel.name_of(team)} "<b>{duel.total(team, hand.preview)}</b></p>

@@ -45,7 +45,10 @@ fn change(before: Knot, after: Knot, team: Team) -> Text {
 }
 
 pub fn welcome(duel: Duel) -> Text {
-  if duel.first_leg is none { return "Twelve guests have joined hands, and nobody may let go." }
+  if duel.first_leg is none {
+    return "Twelve guests have joined hands, and nobody may let go."
+  }
+
   "The players have swapped teams, and the guests are back where they began."
 }
 

@@ -4,6 +4,7 @@
 must not panic
 
 import json
+import ./book { Entry }
 import ./game { Game, Outcome, Turn, count_against, opening_of, team_on_turn }
 import ./knot { Knot, Step }
 import ./opening
@@ -100,6 +101,21 @@ pub fn Duel.outcome(self) -> Outcome? {
 
   if @game.outcome() is none or @is_between_legs() { return none }
   if @lead(:blue) > 0 { :won(:blue) } else if @lead(:orange) > 0 { :won(:orange) } else { :drawn }
+}
+
+// What goes in the book, which only takes finished matches against the page.
+pub fn Duel.entry(self) -> Entry? {
+  claim (result is not none)
+    == (@setup.opponent is not none and @first_leg is not none and @game.outcome() is not none)
+  claim if result is some(entry) and @first_leg is some(first) {
+    (chosen, other) = (@setup.your_team, @setup.your_team.rival)
+    yours = count_against(first.knot, chosen) + count_against(@game.knot, other)
+    theirs = count_against(first.knot, other) + count_against(@game.knot, chosen)
+    entry.level == @setup.opponent and entry.knot == @setup.knot and entry.margin == theirs - yours
+  }
+
+  if not @setup.is_match or @outcome() is none { return none }
+  Entry { level: try @setup.opponent, knot: @setup.knot, margin: @lead(@setup.your_team.rival) }
 }
 
 pub fn Duel.is_between_legs(self) -> Bool {

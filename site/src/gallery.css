@@ -1,6 +1,9 @@
 .gallery { display: flex; flex-direction: column; gap: .4rem; min-height: 0 }
 header { display: flex; flex-wrap: wrap; align-items: baseline; justify-content: space-between; gap: 0 1rem }
 h3 { margin: 0; font: 500 .875rem/1.5 var(--font-sans) }
+header p { margin: 0 }
+header small { margin-right: .3rem; color: #c3b5d9 }
+header strong { color: var(--gold) }
 
 .knots { display: grid; grid-template-columns: repeat(auto-fill, minmax(4.7rem, 1fr)); grid-auto-rows: max-content; gap: .3rem; overflow-y: auto }
 
@@ -10,7 +13,9 @@ h3 { margin: 0; font: 500 .875rem/1.5 var(--font-sans) }
 
 /* The radio button covers its picture unseen, and so takes the pointer as well as the keys. */
 input { position: absolute; inset: 0; width: 100%; height: 100%; margin: 0; opacity: 0; cursor: pointer }
-b { font-size: .8rem; line-height: 1.4 }
+b { display: block; font-size: .8rem; line-height: 1.4 }
+.result { display: block; margin: 0; padding: 0; font-size: .72rem; line-height: 1.2; color: #cfc2e3; white-space: nowrap }
+.won { font-weight: 700; color: var(--gold) }
 
 svg { display: block; width: 100%; border-radius: 8px; background: #fffaf0 }
 path { stroke: var(--team); stroke-width: .36; stroke-linecap: round }

@@ -1,28 +1,52 @@
-// The 100 knots as small pictures, of which one can be picked.
+// The 100 knots as small pictures, of which one can be picked, each with what the book says of it.
+import ./book { Margin }
 import ./knot { Knot, ring_size }
 import ./listed { pictured }
 import ./opening { KnotNumber, knot_count }
+import ./opponent { Level }
 import ./score { Team, team_of }
+import ./shelf
+import ./words
 
-pub view Gallery(chosen: KnotNumber?, on.choose: KnotNumber) {
+pub view Gallery(level: Level?, chosen: KnotNumber?, on.choose: KnotNumber) {
   <section class="gallery">
-    <header><h3>"Pick a knot"</h3></header>
+    <header>
+      <h3>"Pick a knot"</h3>
+      if level is some(against) {
+        <p>
+          <small>"Matches against {against.title} "</small>
+          <strong>"Won {shelf.book.knots_won(against)} of {knot_count}"</strong>
+        </p>
+      }
+    </header>
     <div class="knots" role="radiogroup" aria-label="The knots">
       for number in 1..=knot_count {
-        <label id="knot-{number}" class="knot">
-          <input
-            type="radio"
-            name="knot"
-            aria-label="Knot {number}"
-            checked={chosen == number}
-            on.change={on.choose(number)}
-          />
-          <Picture knot={pictured(number)}/>
-          <b>{number}</b>
-        </label>
+        <Tile
+          number={number}
+          best={level.map(against => shelf.book.best(against, number)) else none}
+          is_chosen={chosen == number}
+          on.choose={on.choose(number)}
+        />
       }
     </div>
   </section>
+}
+
+view Tile(number: KnotNumber, best: Margin?, is_chosen: Bool, on.choose) {
+  <label id="knot-{number}" class="knot">
+    <input
+      type="radio"
+      name="knot"
+      aria-label="Knot {number}{if best is some(margin) { ", {words.margin_of(margin)}" } else { "" }}"
+      checked={is_chosen}
+      on.change={on.choose()}
+    />
+    <Picture knot={pictured(number)}/>
+    <b>{number}</b>
+    if best is some(margin) {
+      <small class="result" class.won={margin > 0}>{words.margin_of(margin)}</small>
+    }
+  </label>
 }
 
 pub fn reveal_knot(number: KnotNumber) { Window.scroll_into_view("knot-{number}") }

@@ -88,7 +88,7 @@ pub view Lobby(suggested: Setup, on.start: Setup, on.close) {
           }
         </fieldset>
       </div>
-      <Gallery chosen={@number} on.choose={@number = value}/>
+      <Gallery level={@opponent} chosen={@number} on.choose={@number = value}/>
       <footer>
         <label>
           "Knot, from 1 to {knot_count}"

@@ -1,7 +1,8 @@
 // Matches, as they're played on the page.
 import test_tabs { css, open_tab, wait }
 import ./playing {
-  call, play_by_hints, resume_record, standing, start_match, take_step, teams, totals, turn,
+  book_for, call, play_by_hints, resume_record, standing, start_match, take_step, teams, totals,
+  turn,
 }
 import ./record { Record, Setup }
 import ./samples { played_match, step }
@@ -22,6 +23,7 @@ test "a match waits between its legs, swaps the teams, and can end in a dead hea
     expect turn(tab) == "The first leg is over, After turn 20"
     expect call(tab) == "Blue ends with 9 crossings, and Orange with 7."
     expect tab.count(css(".finale, .is-lit, .is-dancing")) == 0 and not tab.is_visible("Next knot")
+    expect book_for(tab, "Crafty") == ["Won 0 of 100"]
     tab.reload()
     wait(5s)
   }
@@ -38,6 +40,7 @@ test "a match waits between its legs, swaps the teams, and can end in a dead hea
   expect totals(tab) == "9 to 7" and standing(tab) == "Second leg, You 16, Crafty 16"
   expect turn(tab) == "A dead heat!, After turn 20"
   expect tab.count(css(".finale.level")) == 1 and tab.count(css(".finale i")) == 0
+  expect book_for(tab, "Crafty") == ["Won 0 of 100", "1 Drawn"]
 }
 
 test "the verdict, banner and confetti go to the match's winner, who lost the second leg" {
@@ -113,6 +116,7 @@ test "two friends are Player 1 and Player 2" {
   for taken in against_playful().second_leg else [] { take_step(tab, taken) }
   expect totals(tab) == "6 to 5" and standing(tab) == "Second leg, Player 1 14, Player 2 13"
   expect turn(tab) == "Player 2 wins!, After turn 20" and tab.count(css(".finale.blue i")) > 0
+  expect tab.stored_keys(:unsent) == []
 }
 
 test "a reload brings in a second leg that another tab began, and never goes back to the first" {

@@ -95,3 +95,12 @@ pub fn take_step(tab: BrowserTab, step: Step) {
 
   tab.press("enter")
 }
+
+// What the form shows for an opponent: the count, and then each knot that has a result.
+pub fn book_for(tab: BrowserTab, opponent: Str) -> List<Text> {
+  tab.click("New game")
+  choose(tab, opponent)
+  shown = tab.texts(css(".gallery header strong, .knot:has(.result)"))
+  tab.click("Cancel")
+  shown
+}

@@ -7,6 +7,7 @@ import ./knot { Step }
 import ./opponent { Level, choose }
 import ./record { Record, Setup, to_resume }
 import ./score { Team }
+import ./shelf
 
 // The search is quick, so the page waits for long enough that its turn can be followed.
 const pause_for_thought = 1200ms
@@ -61,7 +62,9 @@ pub fn start_second_leg() {
 }
 
 pub fn offer(step: Step, chooser: Chooser) {
+  was_over = @outcome is not none
   @duel.offer(step, chooser)
+  if not was_over and @duel.entry() is some(entry) { shelf.enter(entry) }
   save()
 }
 

@@ -1,4 +1,5 @@
 // The sentences that the page says about a game.
+import ./book { Margin }
 import ./cast { name_of }
 import ./duel { Duel }
 import ./game { Outcome }
@@ -76,4 +77,8 @@ pub fn final_count(duel: Duel) -> Text {
 pub fn in_players_order(duel: Duel) -> List<Team> {
   leader = if duel.setup.opponent is none { Team.blue } else { duel.setup.your_team }
   Team.all.sorted_by(team => duel.first_team(team) != leader)
+}
+
+pub fn margin_of(margin: Margin) -> Text {
+  if margin > 0 { "Won by {margin}" } else if margin < 0 { "Lost by {-margin}" } else { "Drawn" }
 }

@@ -1,0 +1,53 @@
+// The book of your matches against the page. It's only ever added to, and what it shows for a knot
+// is the best of that knot's entries, so the order in which they came doesn't matter.
+import json { Json }
+import ./opening { KnotNumber, knot_count }
+import ./opponent { Level }
+
+// How many fewer crossings you had than the page over both legs, each of which has at most 66.
+pub type Margin = Int where -132 <= it <= 132
+
+pub data Entry { level: Level, knot: KnotNumber, margin: Margin }
+pub Entry is Json { is_saved = true }
+
+pub data Book { entries: List<Entry> = [] }
+
+pub fn Book.best(self, level: Level, knot: KnotNumber) -> Margin? {
+  // The best is a result that was entered for this level and knot, and none that was is better.
+  claim if result is some(best) {
+    any entry in @entries {
+      entry.level == level and entry.knot == knot and entry.margin == best
+    }
+  }
+
+  claim every entry in @entries {
+    if entry.level == level and entry.knot == knot { result is some(best) and entry.margin <= best }
+  }
+
+  var best: Margin? = none
+  for entry in @entries {
+    if entry.level == level and entry.knot == knot {
+      best = max(best else entry.margin, entry.margin)
+    }
+  }
+
+  best
+}
+
+pub fn Book.knots_won(self, level: Level) -> Size {
+  var won: Size = 0
+  for knot in 1..=knot_count {
+    if @best(level, knot) is some(margin) and margin > 0 { won += 1 }
+  }
+
+  won
+}
+
+pub fn Book.is_new_best(self, entry: Entry) -> Bool {
+  claim result == every other in @entries {
+    if other.level == entry.level and other.knot == entry.knot { other.margin < entry.margin }
+  }
+
+  best = @best(entry.level, entry.knot) else return true
+  entry.margin > best
+}

@@ -1,0 +1,26 @@
+// Where the book is kept, for all tabs. A browser can't lock its storage, so two tabs that saved
+// one value at once could lose a result. Instead each entry is a key of its own, which is never
+// removed.
+import json
+import page
+import storage
+import ./book { Book, Entry }
+
+const prefix = "book/"
+
+// Unlike `:local`, this area outlasts a browser that's killed.
+const area: page.StorageArea = :unsent
+
+pub var book = read_book()
+
+live other_tabs = storage.watch(prefix, on.outside_change: @book = read_book())
+
+fn read_book() -> Book {
+  keys = Storage.keys(area)
+  Book { entries: keys.filter_map(key => json.try_decode<Entry>(try key.strip_prefix(prefix))) }
+}
+
+pub fn enter(entry: Entry) {
+  if read_book().is_new_best(entry) { _ = Storage.set(area, prefix + json.encode(entry), "") }
+  @book = read_book()
+}

@@ -7,7 +7,9 @@ import ./opponent { Level }
 // How many fewer crossings you had than the page over both legs, each of which has at most 66.
 pub type Margin = Int where -132 <= it <= 132
 
-pub data Entry { level: Level, knot: KnotNumber, margin: Margin }
+pub data Entry { level: Level, knot: KnotNumber, margin: Margin, has_star: Bool = false }
+  where margin > 0 or not has_star
+
 pub Entry is Json { is_saved = true }
 
 pub data Book { entries: List<Entry> = [] }
@@ -34,6 +36,10 @@ pub fn Book.best(self, level: Level, knot: KnotNumber) -> Margin? {
   best
 }
 
+pub fn Book.has_star(self, level: Level, knot: KnotNumber) -> Bool {
+  @entries.any(entry => entry.level == level and entry.knot == knot and entry.has_star)
+}
+
 pub fn Book.knots_won(self, level: Level) -> Size {
   var won: Size = 0
   for knot in 1..=knot_count {
@@ -50,4 +56,8 @@ pub fn Book.is_new_best(self, entry: Entry) -> Bool {
 
   best = @best(entry.level, entry.knot) else return true
   entry.margin > best
+}
+
+pub fn Book.is_new_star(self, entry: Entry) -> Bool {
+  entry.has_star and not @has_star(entry.level, entry.knot)
 }

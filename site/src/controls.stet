@@ -44,6 +44,7 @@ fn obey(order: Order) {
 fn give_hint() {
   if not session.is_players_turn { return }
   step = choose(session.game, :crafty) else panic("it's only a player's turn if there's a step")
+  session.note_hint()
   hand.suggest(step)
   Window.focus("person-{step.person}")
 }

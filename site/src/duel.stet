@@ -18,6 +18,8 @@ pub type Duel {
   pub readonly game: Game,
   // This is none until a match's second leg begins.
   pub readonly first_leg: Game? = none,
+  // Whether a hint has been given or a step undone, in either leg, which costs a match its star.
+  pub readonly had_help: Bool = false,
 }
   // The game began from the knot whose number will be saved with it.
   claim opening_of(@game) == opening.tie(@setup.knot)
@@ -28,13 +30,14 @@ pub type Duel {
 
 pub fn Duel.new(setup: Setup) -> Duel {
   claim result.setup == setup and result.game.turns.is_empty() and result.first_leg is none
+  claim not result.had_help
 
   Duel { setup, game: Game(opening.tie(setup.knot)) }
 }
 
 pub fn Duel.resumed(record: Record) -> Duel {
   start = opening.tie(record.setup.knot)
-  duel = Duel { setup: record.setup, game: replay(start, record.steps) }
+  duel = Duel { setup: record.setup, game: replay(start, record.steps), had_help: record.had_help }
   if record.second_leg is some(steps) and duel.is_between_legs() {
     return Duel { ..duel, game: replay(start, steps), first_leg: duel.game }
   }
@@ -47,6 +50,7 @@ pub fn Duel.record(self) -> Record {
     setup: @setup,
     steps: steps_in(@first_leg else @game),
     second_leg: if @first_leg is none { none } else { steps_in(@game) },
+    had_help: @had_help,
   }
 }
 
@@ -111,11 +115,20 @@ pub fn Duel.entry(self) -> Entry? {
     (chosen, other) = (@setup.your_team, @setup.your_team.rival)
     yours = count_against(first.knot, chosen) + count_against(@game.knot, other)
     theirs = count_against(first.knot, other) + count_against(@game.knot, chosen)
-    entry.level == @setup.opponent and entry.knot == @setup.knot and entry.margin == theirs - yours
+    entry.level == @setup.opponent
+      and entry.knot == @setup.knot
+      and entry.margin == theirs - yours
+      and entry.has_star == (yours < theirs and not @had_help)
   }
 
   if not @setup.is_match or @outcome() is none { return none }
-  Entry { level: try @setup.opponent, knot: @setup.knot, margin: @lead(@setup.your_team.rival) }
+  margin = @lead(@setup.your_team.rival)
+  Entry {
+    level: try @setup.opponent,
+    knot: @setup.knot,
+    margin,
+    has_star: margin > 0 and not @had_help,
+  }
 }
 
 pub fn Duel.is_between_legs(self) -> Bool {
@@ -123,7 +136,7 @@ pub fn Duel.is_between_legs(self) -> Bool {
 }
 
 pub fn Duel.start_second_leg(edit self) {
-  claim @setup == old @setup
+  claim @setup == old @setup and @had_help == old @had_help
   claim if old @setup.is_match and old @first_leg is none and old @game.outcome() is not none {
     @first_leg == old @game
       and @game.turns.is_empty()
@@ -170,7 +183,7 @@ pub type Chooser = player | page
 // Takes the step if it's legal, and it's the turn of whoever chose it.
 pub fn Duel.offer(edit self, step: Step, chooser: Chooser) {
   spec is_their_turn = is_players(old self, old @game.turns.size) == (chooser == :player)
-  claim @setup == old @setup and @first_leg == old @first_leg
+  claim @setup == old @setup and @first_leg == old @first_leg and @had_help == old @had_help
   claim if is_their_turn and old @game.allows(step) {
     @game.turns == old @game.turns + [Turn { before: old @game.knot, step }]
   } else {
@@ -210,6 +223,8 @@ pub fn Duel.undo(edit self) {
     @game == old @game
   }
 
+  claim @had_help == (old @had_help or @game != old @game)
+
   // Nobody loses more than one step of their own.
   claim @game.turns.size >= old @game.turns.size - 2
 
@@ -217,5 +232,14 @@ pub fn Duel.undo(edit self) {
   spec played = @game.turns.size
   prove played < 2 or is_players(self, played - 1) or is_players(self, played - 2)
 
-  if @last_players_turn() is some(turn) { @game = @game.rewound(turn) }
+  if @last_players_turn() is some(turn) {
+    @game = @game.rewound(turn)
+    @had_help = true
+  }
+}
+
+pub fn Duel.note_hint(edit self) {
+  claim self == Duel { ..old self, had_help: true }
+
+  @had_help = true
 }

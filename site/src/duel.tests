@@ -33,7 +33,7 @@ test "the second leg begins only when the first is over, and Undo never leaves i
   duel.start_second_leg()
   expect duel.outcome() is not none
   for _ in 0..30 { duel.undo() }
-  expect duel == begun and duel.game.knot == opening.tie(1)
+  expect duel == Duel { ..begun, had_help: true } and duel.game.knot == opening.tie(1)
 }
 
 test "Player 1 is Blue first, whichever team the form was left on" {

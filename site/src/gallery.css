@@ -16,6 +16,7 @@ input { position: absolute; inset: 0; width: 100%; height: 100%; margin: 0; opac
 b { display: block; font-size: .8rem; line-height: 1.4 }
 .result { display: block; margin: 0; padding: 0; font-size: .72rem; line-height: 1.2; color: #cfc2e3; white-space: nowrap }
 .won { font-weight: 700; color: var(--gold) }
+.star { position: absolute; inset: -2px -2px auto auto; width: 1.4rem; border-radius: 50%; font-size: 1rem; line-height: 1.4rem; color: var(--ink); background: var(--gold); pointer-events: none }
 
 svg { display: block; width: 100%; border-radius: 8px; background: #fffaf0 }
 path { stroke: var(--team); stroke-width: .36; stroke-linecap: round }

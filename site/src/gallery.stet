@@ -1,5 +1,4 @@
 // The 100 knots as small pictures, of which one can be picked, each with what the book says of it.
-import ./book { Margin }
 import ./knot { Knot, ring_size }
 import ./listed { pictured }
 import ./opening { KnotNumber, knot_count }
@@ -23,7 +22,7 @@ pub view Gallery(level: Level?, chosen: KnotNumber?, on.choose: KnotNumber) {
       for number in 1..=knot_count {
         <Tile
           number={number}
-          best={level.map(against => shelf.book.best(against, number)) else none}
+          level={level}
           is_chosen={chosen == number}
           on.choose={on.choose(number)}
         />
@@ -32,16 +31,21 @@ pub view Gallery(level: Level?, chosen: KnotNumber?, on.choose: KnotNumber) {
   </section>
 }
 
-view Tile(number: KnotNumber, best: Margin?, is_chosen: Bool, on.choose) {
+view Tile(number: KnotNumber, level: Level?, is_chosen: Bool, on.choose) {
+  best = if level is some(against) { shelf.book.best(against, number) } else { none }
+  has_star = level is some(against) and shelf.book.has_star(against, number)
+  said = if best is some(margin) { ", {words.margin_of(margin)}" } else { "" }
+
   <label id="knot-{number}" class="knot">
     <input
       type="radio"
       name="knot"
-      aria-label="Knot {number}{if best is some(margin) { ", {words.margin_of(margin)}" } else { "" }}"
+      aria-label="Knot {number}{said}{if has_star { ", with a star" } else { "" }}"
       checked={is_chosen}
       on.change={on.choose()}
     />
     <Picture knot={pictured(number)}/>
+    if has_star { <span class="star" role="img" aria-label="Star">"★"</span> }
     <b>{number}</b>
     if best is some(margin) {
       <small class="result" class.won={margin > 0}>{words.margin_of(margin)}</small>

@@ -16,7 +16,13 @@ pub data Setup {
 }
 
 // In a match, `steps` are the first leg's, and `second_leg` is none until that has begun.
-pub data Record { setup: Setup, steps: List<Step> = [], second_leg: List<Step>? = none }
+pub data Record {
+  setup: Setup,
+  steps: List<Step> = [],
+  second_leg: List<Step>? = none,
+  had_help: Bool = false,
+}
+
 pub Setup is Json
 pub Record is Json
 
@@ -56,10 +62,21 @@ pub fn steps_in(game: Game) -> List<Step> { game.turns.map(turn => turn.step) }
 // Chooses between a tab's own game, if it has one, and the last that any tab saved.
 pub fn to_resume(own: Record?, latest: Record) -> Record {
   claim if own is some(kept) { carries_on(result, kept) }
-  claim result == latest or (result == own and not carries_on(latest, result))
+  claim if own is some(kept) and not carries_on(latest, kept) {
+    result == kept
+  } else {
+    result.setup == latest.setup
+      and result.steps == latest.steps
+      and result.second_leg == latest.second_leg
+      and result.had_help == (latest.had_help or own?.had_help == true)
+  }
+
+  // Help is never forgotten, whatever another tab has saved.
+  claim if own?.had_help == true { result.had_help }
 
   kept = own else return latest
-  if latest.continues(kept) { latest } else { kept }
+  if not latest.continues(kept) { return kept }
+  Record { ..latest, had_help: latest.had_help or kept.had_help }
 }
 
 fn Record.continues(self, earlier: Record) -> Bool {

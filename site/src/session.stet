@@ -75,6 +75,13 @@ pub fn undo() {
   save()
 }
 
+// A single game has no star to lose, so a hint leaves its save alone.
+pub fn note_hint() {
+  if not @setup.is_match { return }
+  @duel.note_hint()
+  save()
+}
+
 pub fn look_back_to(moment: Size) { @looking_back_to = moment }
 
 fn save() { @saved.set(@duel.record()) }

@@ -21,6 +21,10 @@ fn read_book() -> Book {
 }
 
 pub fn enter(entry: Entry) {
-  if read_book().is_new_best(entry) { _ = Storage.set(area, prefix + json.encode(entry), "") }
+  before = read_book()
+  if before.is_new_best(entry) or before.is_new_star(entry) {
+    _ = Storage.set(area, prefix + json.encode(entry), "")
+  }
+
   @book = read_book()
 }

@@ -9,7 +9,9 @@ import ./samples { played_match, step }
 with test_tabs
 
 // The match that hints would play, but for the last two turns.
-fn nearly_over(setup: Setup) -> Record { played_match(setup).rewound(39).record() }
+fn nearly_over(setup: Setup) -> Record {
+  Record { ..played_match(setup).rewound(39).record(), had_help: true }
+}
 
 test "a win stays in the book when it's undone and lost, and is only its own level's" {
   set_time_limit(120s)

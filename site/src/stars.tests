@@ -1,0 +1,117 @@
+// Stars, which are for matches that are won with no help.
+import test_tabs { BrowserTab, css, open_tab, wait }
+import ./duel
+import ./playing { book_for, play_by_hints, resume_record, start_match, take_step, turn }
+import ./record { Record, Setup }
+import ./samples { played_match }
+
+with test_tabs
+
+const starred: List<Text> = ["Won 1 of 100", "★ 1 Won by 1"]
+const unstarred: List<Text> = ["Won 1 of 100", "1 Won by 1"]
+
+// These steps win by 1. You take the first leg's odd turns, and the second's even ones.
+fn winning() -> duel.Duel { played_match(Setup { knot: 1, opponent: :playful }) }
+
+// Takes your winning steps by hand, between two of the match's moments.
+fn play_by_hand(tab: BrowserTab, from: Int, to: Int = 41) {
+  record = winning().record()
+  second_leg = record.second_leg else panic("the match is over")
+  for moment in from..to {
+    wait(3s)
+    if moment == 20 {
+      tab.click("Second leg")
+    } else if moment % 2 == 1 {
+      take_step(tab, if moment < 20 { record.steps[moment] } else { second_leg[moment - 21] })
+    }
+  }
+
+  wait(3s)
+}
+
+test "a win by hand earns a star, which a later win by hints leaves" {
+  set_time_limit(240s)
+  tab = open_tab("/")
+  start_match(tab, 1, "Playful", "Orange")
+
+  // These do nothing while the page is thinking, so they're no help.
+  tab.press("h")
+  tab.press("u")
+  play_by_hand(tab, 0)
+  expect book_for(tab, "Playful") == starred and book_for(tab, "Crafty") == ["Won 0 of 100"]
+  expect book_for(tab, "A friend") == []
+  start_match(tab, 1, "Playful", "Orange")
+  play_by_hints(tab)
+  tab.click("Second leg")
+  play_by_hints(tab)
+  expect turn(tab) == "You win!, After turn 20" and book_for(tab, "Playful") == starred
+}
+
+test "one hint in the first leg costs the star, even after a reload or in a new tab" {
+  set_time_limit(240s)
+  var tab = resume_record(winning().rewound(19).record())
+  tab.click("Hint")
+  tab.press("escape")
+  if each(false, true) {
+    tab.reload()
+  } else {
+    tab.close()
+    tab = open_tab("/")
+    tab.set_frame_rate(1)
+  }
+
+  play_by_hand(tab, 19)
+  expect book_for(tab, "Playful") == unstarred
+}
+
+test "one step that's undone and taken again costs the star" {
+  set_time_limit(240s)
+  moment = each(19, 37)
+  tab = resume_record(winning().rewound(moment).record())
+  play_by_hand(tab, moment, to: moment + 1)
+  tab.click("Undo")
+  tab.reload()
+  play_by_hand(tab, moment)
+  expect book_for(tab, "Playful") == unstarred
+}
+
+test "a reload that brings in another tab's steps remembers either tab's help" {
+  set_time_limit(240s)
+  tabs = [resume_record(winning().rewound(37).record()), open_tab("/")]
+  helped = each(0, 1, 2)
+  if helped < 2 {
+    tabs[helped].press("h")
+    tabs[helped].press("escape")
+  }
+
+  play_by_hand(tabs[1], 37, to: 39)
+  tabs[0].reload()
+  play_by_hand(tabs[0], 39)
+  expect book_for(tabs[0], "Playful") == if helped < 2 { unstarred } else { starred }
+}
+
+test "a star can come from a narrower win than the best" {
+  set_time_limit(120s)
+  tab = resume_record(winning().rewound(39).record())
+  tab.store(:unsent, `book/{"level":"playful","knot":1,"margin":4}`, "")
+  play_by_hand(tab, 39)
+  tab.click("New game")
+  expect tab.name_of(css("#knot-1 input")) == "Knot 1, Won by 4, with a star"
+}
+
+test "a dead heat earns no star" {
+  set_time_limit(120s)
+  drawn = played_match(Setup { knot: 1, opponent: :crafty })
+  tab = resume_record(drawn.rewound(40).record())
+  wait(3s)
+  expect book_for(tab, "Crafty") == ["Won 0 of 100", "1 Drawn"]
+}
+
+test "a double click on Second leg doesn't ask for a hint, whose button takes its place" {
+  set_time_limit(120s)
+  tab = resume_record(winning().rewound(20).record())
+  place = tab.bounding_box("Second leg")
+  tab.double_click("Second leg")
+  expect tab.bounding_box("Hint").overlaps(place)
+  expect turn(tab) == "Your turn, Turn 1 of 20"
+}

@@ -49,15 +49,24 @@ pub fn Book.knots_won(self, level: Level) -> Size {
   won
 }
 
-pub fn Book.is_new_best(self, entry: Entry) -> Bool {
-  claim result == every other in @entries {
+// What a match added to the book, unless the browser refused to save it.
+pub type News = nothing | best | star | best_and_star | unsaved
+pub News is Json
+
+pub fn Book.news_of(self, entry: Entry) -> News {
+  claim (result is :best | :best_and_star) == every other in @entries {
     if other.level == entry.level and other.knot == entry.knot { other.margin < entry.margin }
   }
 
-  best = @best(entry.level, entry.knot) else return true
-  entry.margin > best
-}
+  claim (result is :star | :best_and_star)
+    == (entry.has_star and not @has_star(entry.level, entry.knot))
+  claim result != :unsaved
 
-pub fn Book.is_new_star(self, entry: Entry) -> Bool {
-  entry.has_star and not @has_star(entry.level, entry.knot)
+  is_best = @best(entry.level, entry.knot) is not some(best) or entry.margin > best
+  match (is_best, entry.has_star and not @has_star(entry.level, entry.knot)) {
+    (true, true) => :best_and_star
+    (true, false) => :best
+    (false, true) => :star
+    (false, false) => :nothing
+  }
 }

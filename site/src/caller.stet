@@ -47,5 +47,8 @@ pub view Caller() {
     <h2>{headline()}</h2>
     <small>{progress()}</small>
     <p class.objection={hand.objection is not none}>{commentary()}</p>
+    if session.shows_ending and words.announcement(session.duel.news) is some(news) {
+      <strong class="news">{news}</strong>
+    }
   </section>
 }

@@ -4,7 +4,7 @@
 must not panic
 
 import json
-import ./book { Entry }
+import ./book { Entry, News }
 import ./game { Game, Outcome, Turn, count_against, opening_of, team_on_turn }
 import ./knot { Knot, Step }
 import ./opening
@@ -20,6 +20,8 @@ pub type Duel {
   pub readonly first_leg: Game? = none,
   // Whether a hint has been given or a step undone, in either leg, which costs a match its star.
   pub readonly had_help: Bool = false,
+  // What the book made of this match, so that its ending says the same after a reload.
+  pub readonly news: News = :nothing,
 }
   // The game began from the knot whose number will be saved with it.
   claim opening_of(@game) == opening.tie(@setup.knot)
@@ -37,7 +39,7 @@ pub fn Duel.new(setup: Setup) -> Duel {
 
 pub fn Duel.resumed(record: Record) -> Duel {
   start = opening.tie(record.setup.knot)
-  duel = Duel { setup: record.setup, game: replay(start, record.steps), had_help: record.had_help }
+  duel = Duel { setup: record.setup, game: replay(start, record.steps), had_help: record.had_help, news: record.news }
   if record.second_leg is some(steps) and duel.is_between_legs() {
     return Duel { ..duel, game: replay(start, steps), first_leg: duel.game }
   }
@@ -51,6 +53,7 @@ pub fn Duel.record(self) -> Record {
     steps: steps_in(@first_leg else @game),
     second_leg: if @first_leg is none { none } else { steps_in(@game) },
     had_help: @had_help,
+    news: @news,
   }
 }
 
@@ -235,6 +238,7 @@ pub fn Duel.undo(edit self) {
   if @last_players_turn() is some(turn) {
     @game = @game.rewound(turn)
     @had_help = true
+    @news = :nothing
   }
 }
 
@@ -242,4 +246,10 @@ pub fn Duel.note_hint(edit self) {
   claim self == Duel { ..old self, had_help: true }
 
   @had_help = true
+}
+
+pub fn Duel.note_news(edit self, news: News) {
+  claim self == Duel { ..old self, news }
+
+  @news = news
 }

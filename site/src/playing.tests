@@ -104,3 +104,6 @@ pub fn book_for(tab: BrowserTab, opponent: Str) -> List<Text> {
   tab.click("Cancel")
   shown
 }
+
+// What a match's ending says about the book.
+pub fn news(tab: BrowserTab) -> Text { tab.texts(css(".news")).join("") }

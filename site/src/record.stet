@@ -1,6 +1,7 @@
 // A game or a match as it's saved. Only the steps are kept, and they're played through the rules
 // again on loading, so a damaged record can't make an illegal game.
 import json { Json }
+import ./book { News }
 import ./game { Game, knot_after, opening_of }
 import ./knot { Knot, Step }
 import ./opening { KnotNumber, knot_count }
@@ -21,6 +22,7 @@ pub data Record {
   steps: List<Step> = [],
   second_leg: List<Step>? = none,
   had_help: Bool = false,
+  news: News = :nothing,
 }
 
 pub Setup is Json
@@ -76,7 +78,10 @@ pub fn to_resume(own: Record?, latest: Record) -> Record {
 
   kept = own else return latest
   if not latest.continues(kept) { return kept }
-  Record { ..latest, had_help: latest.had_help or kept.had_help }
+
+  // If the other tab has added nothing, a finished match keeps its own news.
+  furthest = if kept.continues(latest) { kept } else { latest }
+  Record { ..furthest, had_help: latest.had_help or kept.had_help }
 }
 
 fn Record.continues(self, earlier: Record) -> Bool {

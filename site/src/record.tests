@@ -16,6 +16,12 @@ test "the text that people have already saved still means the same" {
   expect not loaded.setup.is_match and loaded.second_leg is none
 }
 
+test "the text of a saved match still means the same" {
+  text = `{"setup":{"knot":7,"is_match":true},"second_leg":[],"had_help":true,"news":"best"}`
+  setup = Setup { knot: 7, is_match: true }
+  expect json.decode<Record>(text) == Record { setup, second_leg: [], had_help: true, news: :best }
+}
+
 test "a reload follows a match into its second leg, and never back out of it" {
   setup = Setup { knot: 1, is_match: true }
   (one, two) = (step(6, 5, 5), step(4, 5, 2))

@@ -64,7 +64,7 @@ pub fn start_second_leg() {
 pub fn offer(step: Step, chooser: Chooser) {
   was_over = @outcome is not none
   @duel.offer(step, chooser)
-  if not was_over and @duel.entry() is some(entry) { shelf.enter(entry) }
+  if not was_over and @duel.entry() is some(entry) { @duel.note_news(shelf.enter(entry)) }
   save()
 }
 

@@ -4,7 +4,7 @@
 import json
 import page
 import storage
-import ./book { Book, Entry }
+import ./book { Book, Entry, News }
 
 const prefix = "book/"
 
@@ -20,11 +20,9 @@ fn read_book() -> Book {
   Book { entries: keys.filter_map(key => json.try_decode<Entry>(try key.strip_prefix(prefix))) }
 }
 
-pub fn enter(entry: Entry) {
-  before = read_book()
-  if before.is_new_best(entry) or before.is_new_star(entry) {
-    _ = Storage.set(area, prefix + json.encode(entry), "")
-  }
-
+pub fn enter(entry: Entry) -> News {
+  news = read_book().news_of(entry)
+  is_kept = news == :nothing or Storage.set(area, prefix + json.encode(entry), "")
   @book = read_book()
+  if is_kept { news } else { :unsaved }
 }

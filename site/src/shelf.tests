@@ -1,7 +1,8 @@
 // What goes in the book, as matches are played on the page.
 import test_tabs { css, open_tab, wait }
 import ./playing {
-  book_for, play_by_hints, resume, resume_record, standing, start_match, take_step, totals, turn,
+  book_for, news, play_by_hints, resume, resume_record, standing, start_match, take_step, totals,
+  turn,
 }
 import ./record { Record, Setup }
 import ./samples { played_match, step }
@@ -23,10 +24,33 @@ test "a win stays in the book when it's undone and lost, and is only its own lev
   tab.click("Undo")
   take_step(tab, step(6, 5, 3))
   wait(3s)
-  expect turn(tab) == "Playful wins!, After turn 20"
+  expect turn(tab) == "Playful wins!, After turn 20" and news(tab) == ""
   expect book_for(tab, "Playful") == ["Won 1 of 100", "1 Won by 1"]
   tab.reload()
   expect book_for(tab, "Playful") == ["Won 1 of 100", "1 Won by 1"]
+}
+
+test "the ending says that it set a new best, after a reload too, but not when it's played again" {
+  set_time_limit(120s)
+  tab = resume_record(nearly_over(Setup { knot: 1, opponent: :playful }))
+  other = open_tab("/")
+  for player in [tab, other] { play_by_hints(player, turns: 1) }
+  tab.reload()
+  expect news(tab) == "That's a new best on this knot." and news(other) == ""
+  tab.type("Look back", "5")
+  expect news(tab) == ""
+  tab.click("Undo")
+  play_by_hints(tab, turns: 1)
+  expect turn(tab) == "You win!, After turn 20" and news(tab) == ""
+}
+
+test "the ending says if the book couldn't be saved" {
+  set_time_limit(120s)
+  tab = resume_record(nearly_over(Setup { knot: 1, opponent: :playful }))
+  tab.set_storage_full(true)
+  play_by_hints(tab, turns: 1)
+  expect news(tab) == "This result couldn't be saved in the book."
+  expect book_for(tab, "Playful") == ["Won 0 of 100"]
 }
 
 test "two tabs keep their own matches, and share one book" {

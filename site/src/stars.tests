@@ -1,7 +1,7 @@
 // Stars, which are for matches that are won with no help.
 import test_tabs { BrowserTab, css, open_tab, wait }
 import ./duel
-import ./playing { book_for, play_by_hints, resume_record, start_match, take_step, turn }
+import ./playing { book_for, news, play_by_hints, resume_record, start_match, take_step, turn }
 import ./record { Record, Setup }
 import ./samples { played_match }
 
@@ -38,6 +38,7 @@ test "a win by hand earns a star, which a later win by hints leaves" {
   tab.press("h")
   tab.press("u")
   play_by_hand(tab, 0)
+  expect news(tab) == "A new best, and you've earned a star!"
   expect book_for(tab, "Playful") == starred and book_for(tab, "Crafty") == ["Won 0 of 100"]
   expect book_for(tab, "A friend") == []
   start_match(tab, 1, "Playful", "Orange")
@@ -45,6 +46,7 @@ test "a win by hand earns a star, which a later win by hints leaves" {
   tab.click("Second leg")
   play_by_hints(tab)
   expect turn(tab) == "You win!, After turn 20" and book_for(tab, "Playful") == starred
+  expect news(tab) == ""
 }
 
 test "one hint in the first leg costs the star, even after a reload or in a new tab" {
@@ -95,6 +97,7 @@ test "a star can come from a narrower win than the best" {
   tab = resume_record(winning().rewound(39).record())
   tab.store(:unsent, `book/{"level":"playful","knot":1,"margin":4}`, "")
   play_by_hand(tab, 39)
+  expect news(tab) == "You've earned this knot's star!"
   tab.click("New game")
   expect tab.name_of(css("#knot-1 input")) == "Knot 1, Won by 4, with a star"
 }

@@ -1,5 +1,5 @@
 // The sentences that the page says about a game.
-import ./book { Margin }
+import ./book { Margin, News }
 import ./cast { name_of }
 import ./duel { Duel }
 import ./game { Outcome }
@@ -81,4 +81,12 @@ pub fn in_players_order(duel: Duel) -> List<Team> {
 
 pub fn margin_of(margin: Margin) -> Text {
   if margin > 0 { "Won by {margin}" } else if margin < 0 { "Lost by {-margin}" } else { "Drawn" }
+}
+
+pub table announcement(news: News) -> Str? {
+  :nothing       => none
+  :best          => "That's a new best on this knot."
+  :star          => "You've earned this knot's star!"
+  :best_and_star => "A new best, and you've earned a star!"
+  :unsaved       => "This result couldn't be saved in the book."
 }

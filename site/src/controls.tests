@@ -102,3 +102,11 @@ test "the rules open and close, and keys do nothing to the game behind them" {
   tab.click("Back to the floor")
   expect tab.count(css("dialog")) == 0 and totals(tab) == "6 to 8"
 }
+
+test "the rules explain matches and stars" {
+  tab = resume([])
+  tab.click("Rules")
+  for phrase in ["two legs", "swap teams", "lower total", "no hint and no Undo", "gets a star"] {
+    expect tab.has_text(css("dialog"), phrase)
+  }
+}

@@ -47,6 +47,19 @@ pub view FullRules(children: view(), on.close) {
         </svg>
         <figcaption>"A shared crossing counts once against each team."</figcaption>
       </figure>
+      <h3>"Matches and stars"</h3>
+      <p>
+        "A match is "
+        <strong>"two legs"</strong>
+        " from the same opening, and you swap teams for the second. Your crossings at the end of each are added up, and the "
+        <strong>"lower total"</strong>
+        " wins. Once the second leg begins, the first can't be undone."
+      </p>
+      <p>
+        "New game shows your best match on each knot, against each level. Win one with "
+        <strong>"no hint and no Undo"</strong>
+        ", in either leg, and that knot gets a star at that level. Single games and friends' matches don't count."
+      </p>
       <details>
         <summary>"With a keyboard"</summary>
         <p>"Tab to someone, aim with the arrow keys, and press Enter to step."</p>

@@ -37,16 +37,48 @@ pub fn Book.best(self, level: Level, knot: KnotNumber) -> Margin? {
 }
 
 pub fn Book.has_star(self, level: Level, knot: KnotNumber) -> Bool {
+  claim result == any entry in @entries {
+    entry.level == level and entry.knot == knot and entry.has_star
+  }
+
+  // There's never a star beside a loss, a draw or nothing.
+  claim if result { @best(level, knot) is some(best) and best > 0 }
+
   @entries.any(entry => entry.level == level and entry.knot == knot and entry.has_star)
 }
 
 pub fn Book.knots_won(self, level: Level) -> Size {
+  claim result == range_list(1, 101).count(knot => has_a_win(self, level, knot))
+
   var won: Size = 0
   for knot in 1..=knot_count {
+    invariant won == range_list(1, knot).count(earlier => has_a_win(self, level, earlier))
+
     if @best(level, knot) is some(margin) and margin > 0 { won += 1 }
   }
 
   won
+}
+
+spec fn has_a_win(book: Book, level: Level, knot: Int) -> Bool {
+  any entry in book.entries {
+    entry.level == level and entry.knot == knot and entry.margin > 0
+  }
+}
+
+// Whatever is added, and in whatever order, no best gets worse and no star is lost.
+pub proof fn nothing_is_lost(earlier: Book, later: Book, level: Level, knot: KnotNumber) {
+  require every entry in earlier.entries { later.entries.has(entry) }
+  claim if earlier.best(level, knot) is some(was) {
+    later.best(level, knot) is some(now) and now >= was
+  }
+
+  claim if earlier.has_star(level, knot) { later.has_star(level, knot) }
+}
+
+// So two different entries never share a key in storage.
+pub proof fn an_entry_reads_back(entry: Entry) {
+  claim json.try_decode<Entry>(json.encode(entry)) == entry
 }
 
 // What a match added to the book, unless the browser refused to save it.

@@ -39,7 +39,13 @@ pub fn Duel.new(setup: Setup) -> Duel {
 
 pub fn Duel.resumed(record: Record) -> Duel {
   start = opening.tie(record.setup.knot)
-  duel = Duel { setup: record.setup, game: replay(start, record.steps), had_help: record.had_help, news: record.news }
+  duel = Duel {
+    setup: record.setup,
+    game: replay(start, record.steps),
+    had_help: record.had_help,
+    news: record.news,
+  }
+
   if record.second_leg is some(steps) and duel.is_between_legs() {
     return Duel { ..duel, game: replay(start, steps), first_leg: duel.game }
   }

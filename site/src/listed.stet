@@ -10,8 +10,9 @@ pub fn pictured(number: KnotNumber) -> Knot { knots[number - 1] }
 
 fn parse(line: Str) -> Knot? {
   var places = [Dot { x: 0, y: 0 }; ring_size]
-  for person, place in line.split(' ').list() {
-    (x, y) = place.cut(',')
+  written = line.split(' ').list()
+  for person in 0..ring_size {
+    (x, y) = (try written.get(person)).cut(',')
     places[person] = try dot_at(try x.to_int(), try y?.to_int())
   }
 

@@ -62,6 +62,9 @@ pub fn start_second_leg() {
 }
 
 pub fn offer(step: Step, chooser: Chooser) {
+  // What's entered in the book is what the rules make of a finished match.
+  claim before shelf.enter(entered) { Duel.entry returned some(entered) }
+
   was_over = @outcome is not none
   @duel.offer(step, chooser)
   if not was_over and @duel.entry() is some(entry) { @duel.note_news(shelf.enter(entry)) }

@@ -21,6 +21,11 @@ fn read_book() -> Book {
 }
 
 pub fn enter(entry: Entry) -> News {
+  // This only adds its own entry, and removes nothing.
+  claim before Storage.set(_, key, value) {
+    key == prefix + json.encode(entry) and value is not none
+  }
+
   news = read_book().news_of(entry)
   is_kept = news == :nothing or Storage.set(area, prefix + json.encode(entry), "")
   @book = read_book()

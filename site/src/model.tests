@@ -2,7 +2,7 @@
 // page, and works in lengths and fractions where the page works in squares and signs.
 import random
 import test_tabs { BrowserTab, css }
-import ./playing { resume, totals }
+import ./playing { resume, standing, totals }
 
 type Guest = Int where 0 <= it < 12
 type Spot = (Int, Int)
@@ -102,11 +102,9 @@ fn expect_chart(tab: BrowserTab, floors: [Floor]) {
   expect tab.attribute(css(".timeline svg"), "aria-label") == "Blue: {blue}. Orange: {orange}."
 }
 
-test "a whole game, with refusals, Undo and reloads, agrees with the model" with test_tabs {
-  set_time_limit(240s)
-  var rng = random.new(each(1, 2)), model = Model { floors: [knot_1] }
-  tab = resume([])
-  tab.set_reduced_motion(true)
+// Plays a game or a leg from knot 1's opening, and calls `check` on each floor along the way.
+fn play_at_random(tab: BrowserTab, edit rng: random.Rng, check: fn(Floor)) -> Model {
+  var model = Model { floors: [knot_1] }
   while model.moved.size < 20 {
     match rng.below(20) {
       0 => tab.reload()
@@ -124,12 +122,53 @@ test "a whole game, with refusals, Undo and reloads, agrees with the model" with
       }
     }
 
-    expect_floor(tab, model.floor())
+    check(model.floor())
     expect_chart(tab, model.floors)
   }
 
+  model
+}
+
+test "a whole game, with refusals, Undo and reloads, agrees with the model" with test_tabs {
+  set_time_limit(240s)
+  var rng = random.new(each(1, 2))
+  tab = resume([])
+  tab.set_reduced_motion(true)
+  model = play_at_random(tab, edit rng, floor => expect_floor(tab, floor))
   for turn, floor in model.floors {
     tab.type("Look back", "{turn}")
     expect_floor(tab, floor)
+  }
+}
+
+// Player 1's total and Player 2's. In the second leg, `first` is the floor that the first ended on.
+fn match_totals(first: Floor?, floor: Floor) -> (Int, Int) {
+  (blue, orange) = (count_against(floor, 0), count_against(floor, 1))
+  ended = first else return (blue, orange)
+  (count_against(ended, 0) + orange, count_against(ended, 1) + blue)
+}
+
+fn expect_match(tab: BrowserTab, first: Floor?, floor: Floor) {
+  expect_floor(tab, floor)
+  (one, two) = match_totals(first, floor)
+  leg = if first is none { "First" } else { "Second" }
+  expect standing(tab) == "{leg} leg, Player 1 {one}, Player 2 {two}"
+}
+
+test "a whole match, with refusals, Undo and reloads, agrees with the model" with test_tabs {
+  set_time_limit(360s)
+  var rng = random.new(3)
+  tab = resume([], setup: `{"knot":1,"is_match":true}`)
+  tab.set_reduced_motion(true)
+  first = play_at_random(tab, edit rng, floor => expect_match(tab, none, floor))
+  tab.click("Second leg")
+  tab.press("u")
+  second = play_at_random(tab, edit rng, floor => expect_match(tab, first.floor(), floor))
+  (one, two) = match_totals(first.floor(), second.floor())
+  winner = if one < two { "Player 1 wins!" } else { "Player 2 wins!" }
+  expect tab.texts(css(".caller h2")) == [if one == two { "A dead heat!" } else { winner }]
+  for moment, floor in first.floors + second.floors {
+    tab.type("Look back", "{moment}")
+    expect_match(tab, if moment <= 20 { none } else { first.floor() }, floor)
   }
 }

@@ -11,6 +11,10 @@ Drag someone, or tap them and then a ringed dot. With a keyboard, Tab to someone
 
 It's written in Stet, whose pages are experimental. It has been tried only in Chromium.
 
+## A question for the owner
+
+- **Should a hint in one tab cost the star in another that has the same match open?** It doesn't until that tab is reloaded, since tabs leave each other's games alone. The page uses no chance, so steps can be copied from an earlier match in any case.
+
 ## The rules
 
 These must always hold:
@@ -33,6 +37,7 @@ SPEC.md leaves the details below open, and this is how they were settled.
 - A press is a tap until it has moved three tenths of a dot. A shortcut that's held down counts once.
 - Each tab keeps its own game through a reload, which also brings in any steps that another tab has since added to that game. A new tab resumes whichever game was played last. No other unfinished game is kept, and there's no Redo.
 - A hint names the guest, and says how to take the step.
+- A browser that's killed may lose its last minute of steps.
 
 ### A match
 
@@ -44,7 +49,7 @@ SPEC.md leaves the details below open, and this is how they were settled.
 
 ### The book
 
-- For each level and knot, the book has your best finished match. Single games and friends' matches aren't entered. All tabs share one book, which outlasts them.
+- For each level and knot, the book has your best finished match. Single games and friends' matches aren't entered. All tabs share one book, which outlasts them, and a browser that's killed. If the browser refuses to save a result, the ending says so, and the book goes without it.
 - A match is entered when its last step is taken. Its ending says if it set a new best, as a first result always does, or earned a star that the knot didn't have.
 - A star is for a match won with no hint given and no step undone, in either leg. The best margin and the star may come from different matches.
 - Help is saved with the match, so a reload or a new tab remembers it. Two tabs that have one match open each count their own help, until a reload brings in the other's steps and its help with them.
@@ -57,10 +62,14 @@ SPEC.md leaves the details below open, and this is how they were settled.
 - **Blue begins, the teams alternate, and nobody is moved twice running.** Any other step that the knot allows can be taken. A game has at most twenty turns, and ends exactly when no step is allowed. The winner is the team with fewer crossings. (game.stet)
 - **A game's history is true.** Each turn was legal, and led to the next. Rewinding gives the turns and the knot as they were, and the scores that are given to the chart are those knots' scores. (game.stet)
 - **A step is played exactly when it's legal and it's the turn of whoever chose it,** a person or the page. Any other leaves the game as it was. That the hand offers its steps as a person's, and the opponent as the page's, is only tested. (duel.stet)
-- **Undo goes back to a person's last turn,** and never takes back more than two steps. (duel.stet)
-- **A saved game comes back as the same game,** with the same players, from the JSON of any game that the page can hold. A record with an illegal step is played up to that step. The proof stops at the text: storing it is only tested, and so is that a later build ties the same knots. (record.stet, duel.stet)
-- **The record that a reload chooses has this tab's knot, players and steps,** whatever another tab has saved. Keeping the tab's own record up to date is only tested. (record.stet)
-- **The next knot is one higher, or 1 after 100,** with the same players. (record.stet)
+- **Undo goes back to a person's last turn,** never takes back more than two steps, and leaves the first leg alone once the second has begun. (duel.stet)
+- **In a match, each player has each team once, from the same opening.** The second leg can begin exactly when the first is over, and the page then plays the team that you had. (duel.stet)
+- **A match's winner has fewer crossings over both legs,** and there's no outcome until both are over. A total is the crossings on the floor, plus the player's final count in the first leg. Looking back gives the leg and the steps as they stood. Putting the right name beside each total is only tested. (duel.stet)
+- **Only a finished match against the page makes an entry for the book,** with its own level, knot and margin. It has a star exactly when you won and no help was noted. Undoing a step notes help, and nothing in a match clears it. That a hint notes it, and that every last step is entered, is only tested. (duel.stet, session.stet)
+- **A knot's result is the best of its entries at that level,** it has a star if any of them does, and the count is of the knots with a win. Adding entries never makes a result worse or loses a star, and entering a match removes nothing from storage. A new best or star is reported exactly when the entries had none as good. Reading the entries back from storage is only tested. (book.stet, shelf.stet)
+- **A saved game or match comes back the same,** with the same players, legs and help, from the JSON of any that the page can hold. A record with an illegal step is played up to that step. The proof stops at the text: storing it is only tested, and so is that a later build ties the same knots. (record.stet, duel.stet)
+- **The record that a reload chooses has this tab's knot, players, legs, steps and help,** whatever another tab has saved. Keeping the tab's own record up to date is only tested. (record.stet)
+- **The next knot is one higher, or 1 after 100,** with the same players and the same kind of game. (record.stet)
 - **The opponent weighs both teams' crossings in every choice.** While the game goes on, its answer is a legal step. No step that it noticed is sure of a larger lead, as far ahead as it looks, where a lead is its rival's crossings less its own. Playful notices every fifth legal step, and looks at no answer. Crafty and Ruthless notice them all, and look one and two turns further, but never past the last. (minimax.stet, search.stet, opponent.stet)
 - **The rules, the openings and the search never panic.** Replaying a saved game and choosing a step always end, though no proof says how soon. (duel.stet, record.stet, opponent.stet)
 - **The page's own code never overflows, reads out of range or breaks a rule's `require`.** That leaves out the insides of Stet's widgets, storage and worker, and rests on Stet's experimental model of vars and views. (app.stet)
@@ -70,12 +79,14 @@ No proof covers running out of memory, or says what's drawn.
 ## What's only tested
 
 - Where everyone stands in each of the 100 knots, and that they all differ, start at 8 against 9 and pass the shuffle's own measure of being easy to read.
+- That the form's pictures are of the knots that are played. They're drawn from a list, which is compared with all 100.
+- That tabs share the book, even if two matches end at once.
 - Which of two equally good steps the opponent takes.
 - That only someone who may be moved is ever in hand, so a step that's previewed is never ignored. This is a `tested claim`, which is checked after every event in the page's tests.
 - That the page takes the same step if its worker is missing, broken or silent for five seconds. (test/worker.py)
-- The rest of what the page does: the drawing, the figures and sentences, the chart, dragging, touch and keys, when the page takes its turn and at what level, hints, which rule each button calls, when it saves, and fitting windows from 320 wide and 300 tall. model.tests plays two whole games on the page against a separate, plain model of the rules.
+- The rest of what the page does: the drawing, the figures and sentences, the chart, dragging, touch and keys, when the page takes its turn and at what level, hints, which rule each button calls, when it saves, and fitting windows from 320 wide and 300 tall. model.tests plays two whole games and a match on the page against a separate, plain model of the rules.
 
-The decorations, such as faces, confetti and the shading of a step's reach, were only looked at.
+The decorations, such as faces, confetti and the shading of a step's reach, were only looked at. That the book outlasts a killed browser was tried by hand. So was the form's speed: it opens in about 0.1 s, or 0.2 s with 9,300 entries.
 
 ## The code
 
@@ -83,17 +94,20 @@ It's all in site/src, apart from one script in test/.
 
 | Part | Files |
 |-|-|
-| The rules, with no vars or views | floor, knot, score, game, opening, record, duel, search, opponent |
+| The rules, with no vars or views | floor, knot, score, game, opening, record, duel, book, search, opponent |
+| The openings, written out for their pictures | listed |
 | Definitions and lemmas for the proofs | exactness, minimax |
-| The page's state | session, hand, motion |
+| The page's state | session, shelf, hand, motion |
 | Drawing the floor | board, figures, guides, finale, pose, point, cast |
-| Everything around it | app, scoreboard, caller, words, timeline, controls, lobby, rules_sheet |
+| Everything around it | app, scoreboard, caller, words, timeline, controls, lobby, gallery, rules_sheet |
 
-A saved game is a knot's number and a list of steps, so a change to the knots that opening.stet ties would spoil saved games. opening.tests lists them all, and fails if one changes.
+A saved game is a knot's number and a list of steps for each leg, so a change to the knots that opening.stet ties would spoil saved games and the book. listed.stet lists them all, and opening.tests fails if one changes.
 
 The page uses Stet's look, icons, dialogs and shortcuts. It leaves out these parts, which might have fitted:
 
 - extra/undo, because a game already holds its turns, and so Undo still works after a reload.
 - Toasts, because a refusal is explained while the step is being aimed, and changes with every dot.
 - Tooltips, because every button has words, and name tags have to follow people across the drawing.
+- widgets/list_keys, because the form's pictures are radio buttons, which have their own arrow keys.
+- `storage.slot` for the book, because two tabs that saved it at once could lose a result, and `storage.records`, because it loads after the page does, and an ending has to know the book at once.
 - extra/zoomable, because the floor fits a phone, and a drag there has to move a person.

@@ -38,6 +38,19 @@ pub fn Duel.new(setup: Setup) -> Duel {
 }
 
 pub fn Duel.resumed(record: Record) -> Duel {
+  spec first = replay(opening.tie(record.setup.knot), record.steps)
+  claim terminates
+  claim result.setup == record.setup and result.had_help == record.had_help
+
+  // A second leg only counts if it follows the whole of a match's first.
+  claim if record.second_leg is some(steps)
+      and record.setup.is_match
+      and first.outcome() is not none {
+    result.first_leg == first and result.game == replay(opening.tie(record.setup.knot), steps)
+  } else {
+    result.first_leg is none and result.game == first
+  }
+
   start = opening.tie(record.setup.knot)
   duel = Duel {
     setup: record.setup,

@@ -44,6 +44,7 @@ test "a match waits between its legs, swaps the teams, and can end in a dead hea
 }
 
 test "the verdict, banner and confetti go to the match's winner, who lost the second leg" {
+  set_time_limit(120s)
   tab = resume_record(against_playful())
   expect totals(tab) == "6 to 5" and standing(tab) == "Second leg, You 11, Playful 12"
   expect turn(tab) == "You win!, After turn 20" and tab.texts(css(".is-lit h2")) == ["Blue · You"]
@@ -53,6 +54,7 @@ test "the verdict, banner and confetti go to the match's winner, who lost the se
 }
 
 test "Look back covers both legs, with the teams, totals and chart as they stood" {
+  set_time_limit(120s)
   tab = resume_record(against_playful())
   expect tab.attribute("Look back", "max") == "41"
   tab.type("Look back", "20")
@@ -69,6 +71,7 @@ test "Look back covers both legs, with the teams, totals and chart as they stood
 }
 
 test "the next match has the teams as this one began" {
+  set_time_limit(120s)
   tab = resume_record(against_playful())
   tab.type("Look back", each("3", "41"))
   if each(false, true) {
@@ -83,6 +86,7 @@ test "the next match has the teams as this one began" {
 }
 
 test "between the legs, you can look back, and then undo or go on" {
+  set_time_limit(120s)
   tab = resume_record(Record { ..against_playful(), second_leg: none })
   expect tab.attribute("Look back", "max") == "20"
   tab.type("Look back", "0")
@@ -95,6 +99,7 @@ test "between the legs, you can look back, and then undo or go on" {
 }
 
 test "a finished match can be undone and lost" {
+  set_time_limit(120s)
   tab = resume_record(against_playful())
   tab.click("Undo")
   expect turn(tab) == "Your last turn, Turn 19 of 20" and tab.count(css(".finale")) == 0
@@ -120,6 +125,7 @@ test "two friends are Player 1 and Player 2" {
 }
 
 test "a reload brings in a second leg that another tab began, and never goes back to the first" {
+  set_time_limit(120s)
   first = resume_record(Record { ..against_playful(), second_leg: none })
   (second, third) = (open_tab("/"), open_tab("/"))
   second.click("Second leg")

@@ -13,7 +13,7 @@ It's written in Stet, whose pages are experimental. It has been tried only in Ch
 
 ## A question for the owner
 
-- **Should a hint in one tab cost the star in another that has the same match open?** It doesn't until that tab is reloaded, since tabs leave each other's games alone. The page uses no chance, so steps can be copied from an earlier match in any case.
+- **Should looking back between a match's legs show hints, at the cost of its star?** The second leg starts from the same opening, so those hints would be help, and a star is only for a win without it. For now they stay hidden until the match is over, if it can still earn a star.
 
 ## The rules
 
@@ -22,6 +22,8 @@ These must always hold:
 1. In a match, each player has each team once, from the same opening, and the winner has fewer crossings over both legs.
 2. The book shows only results that were really played to the end, and a star only for a win without help.
 3. A best result never gets worse and a star is never lost, whatever is undone, replayed, reloaded or played in another tab.
+4. The step that's shown while looking back is the one that a hint would have given in that position.
+5. Looking back never changes a step that was played, or a count.
 
 SPEC.md leaves the details below open, and this is how they were settled.
 
@@ -37,6 +39,7 @@ SPEC.md leaves the details below open, and this is how they were settled.
 - A press is a tap until it has moved three tenths of a dot. A shortcut that's held down counts once.
 - Each tab keeps its own game through a reload, which also brings in any steps that another tab has since added to that game. A new tab resumes whichever game was played last. No other unfinished game is kept, and there's no Redo.
 - A hint names the guest, and says how to take the step.
+- A name tag and a crossing's mark never cover each other. The tag moves aside.
 - A browser that's killed may lose its last minute of steps.
 
 ### A match
@@ -46,6 +49,14 @@ SPEC.md leaves the details below open, and this is how they were settled.
 - The first leg has no winner, and the page waits for "Second leg". After that, Undo never reaches into the first.
 - Look back covers both legs of a finished match, with the totals as they stood. "Next knot" starts another match, with the teams as this one began.
 - Reloads and tabs treat a match as they do a game. A first visit, and anything saved before there were matches, is one game.
+
+### Looking back
+
+- Each position shows the step that a hint would have given there, whoever had the turn. Its dot is ringed in gold, and its guest is marked. The last position of a game or a leg shows none.
+- A second sentence names the guest, and says what the step would do to both counts. It says that the step was taken only if that guest went to that dot next.
+- The step is only to look at. It can't be taken, it doesn't count as help, and it's gone when play goes on.
+- Between the legs of a match that can still earn a star, no step is shown, and the page says why. That's a match against the page with no hint or Undo so far.
+- The slider keeps up with a drag, and stays put as the words change.
 
 ### The book
 

@@ -3,7 +3,7 @@ import icons { Icon }
 import widgets/shortcuts { Command }
 import ./hand
 import ./lobby { Lobby }
-import ./opponent { choose }
+import ./opponent { hint }
 import ./record { Setup }
 import ./rules_sheet { FullRules }
 import ./session
@@ -43,7 +43,7 @@ fn obey(order: Order) {
 
 fn give_hint() {
   if not session.is_players_turn { return }
-  step = choose(session.game, :crafty) else panic("it's only a player's turn if there's a step")
+  step = hint(session.game) else panic("it's only a player's turn if there's a step")
   session.note_hint()
   hand.suggest(step)
   Window.focus("person-{step.person}")

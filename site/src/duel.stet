@@ -8,7 +8,7 @@ import ./book { Entry, News }
 import ./game { Game, Outcome, Turn, count_against, opening_of, team_on_turn }
 import ./knot { Knot, Step }
 import ./opening
-import ./opponent { Level }
+import ./opponent { Level, hint }
 import ./record { Record, Setup, a_record_reads_back, its_steps_replay_a_game, replay, steps_in }
 import ./score { Team, score_of }
 
@@ -198,6 +198,50 @@ pub fn Duel.rewound(self, moment: Size) -> Duel {
   } else {
     Duel { ..self, game: @game.rewound(moment - earlier.turns.size - 1) }
   }
+}
+
+// The step that a hint would have given, and whether it's the one that was played next.
+pub data Hindsight { step: Step, was_taken: Bool }
+
+// The second leg has the same opening as the first, so the first's hints would help to win a star.
+pub fn Duel.hides_hints(self) -> Bool {
+  claim result
+    == (@setup.is_match
+      and @setup.opponent is not none
+      and not @had_help
+      and @first_leg is none
+      and @game.outcome() is not none)
+
+  @is_between_legs() and @setup.opponent is not none and not @had_help
+}
+
+// What's shown to someone who looks back to that moment.
+pub fn Duel.hindsight(self, moment: Size) -> Hindsight? {
+  spec position = @rewound(moment).game
+  claim (result is not none)
+    == (@game.outcome() is not none and position.outcome() is none and not @hides_hints())
+  claim if result is some(shown) {
+    shown.step == hint(position)
+      and position.allows(shown.step)
+      and shown.was_taken
+        == (@rewound(moment + 1).game.turns
+          == position.turns + [Turn { before: position.knot, step: shown.step }])
+  }
+
+  // Nobody is shown a step in a match that could still go into the book with a star.
+  claim if result is not none and @setup.is_match and @setup.opponent is not none {
+    @had_help or @entry() is not none
+  }
+
+  if @game.outcome() is none or @hides_hints() { return none }
+  then = @rewound(moment)
+  step = try hint(then.game)
+  Hindsight { step, was_taken: @leg_of(then).turns.get(then.game.turns.size)?.step == step }
+}
+
+// The whole of the game or the leg that an earlier state was partway through.
+pub fn Duel.leg_of(self, earlier: Duel) -> Game {
+  if earlier.first_leg is none { @first_leg else @game } else { @game }
 }
 
 pub type Chooser = player | page

@@ -1,4 +1,4 @@
-import ./samples { finish_leg, played_match, step }
+import ./samples { finish_leg, played_game, played_match, step }
 
 const against_playful = Setup { knot: 1, opponent: :playful, is_match: true }
 
@@ -53,4 +53,38 @@ test "a saved second leg is dropped unless it follows a match's whole first leg"
     Record { ..whole, setup: Setup { ..whole.setup, is_match: false } },
   )
   expect Duel.resumed(damaged) == Duel.resumed(Record { ..damaged, second_leg: none })
+}
+
+test "hindsight is the hint for either team, and was taken only if guest and dot both agree" {
+  set_time_limit(120s)
+  duel = played_game(Setup { knot: 1, opponent: :playful })
+  expect duel.hindsight(0) == Hindsight { step: step(6, 5, 5), was_taken: false }
+  expect duel.hindsight(1) == Hindsight { step: step(4, 5, 3), was_taken: true }
+  expect duel.hindsight(10) == Hindsight { step: step(6, 6, 3), was_taken: false }
+  expect duel.game.turns[10].step == step(6, 5, 5)
+  expect duel.hindsight(20) is none and duel.rewound(19).hindsight(0) is none
+
+  var other_guest = Duel(Setup { knot: 1 })
+  other_guest.offer(step(0, 5, 5), :player)
+  finish_leg(edit other_guest)
+  expect other_guest.game.turns[0].step == step(0, 5, 5)
+  expect other_guest.hindsight(0) == Hindsight { step: step(6, 5, 5), was_taken: false }
+}
+
+test "in a match played by hints, each of your steps was taken, and neither leg's end has one" {
+  set_time_limit(120s)
+  duel = played_match(against_playful)
+  expect duel.hindsight(20) is none and duel.hindsight(41) is none
+  for turn in 0..10 {
+    for moment in [2 * turn + 1, 21 + 2 * turn] { expect duel.hindsight(moment)?.was_taken == true }
+  }
+}
+
+test "between the legs, hindsight is hidden only if there's a star to play for" {
+  set_time_limit(120s)
+  var duel = played_game(against_playful)
+  expect duel.hindsight(0) is none
+  friends = Duel.resumed(Record { ..duel.record(), setup: Setup { knot: 1, is_match: true } })
+  duel.note_hint()
+  for starless in [duel, friends] { expect starless.hindsight(0)?.step == step(6, 5, 5) }
 }

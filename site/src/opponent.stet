@@ -46,6 +46,9 @@ pub fn choose(game: Game, level: Level) -> Step? {
   )
 }
 
+// A hint is the step that Crafty would take, whoever is playing.
+pub fn hint(game: Game) -> Step? { choose(game, :crafty) }
+
 pub fn noticed(game: Game, level: Level) -> List<Step> {
   spec all = open_steps(game.knot, game.resting())
   claim level == :playful or result == all

@@ -56,6 +56,12 @@ pub fn finish_leg(edit duel: Duel) {
   }
 }
 
+pub fn played_game(setup: Setup) -> Duel {
+  var duel = Duel(setup)
+  finish_leg(edit duel)
+  duel
+}
+
 pub fn played_match(setup: Setup) -> Duel {
   var duel = Duel(Setup { ..setup, is_match: true })
   finish_leg(edit duel)

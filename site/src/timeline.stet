@@ -6,14 +6,7 @@ import ./session
 const turn_width = 17
 const plot_height = 120
 
-// The whole of the game or the leg that's being shown.
-live charted = if session.shown_duel.first_leg is none {
-  session.duel.first_leg else session.game
-} else {
-  session.game
-}
-
-live scores = @charted.scores()
+live scores = session.duel.leg_of(session.shown_duel).scores()
 live top = scale_for(@scores)
 
 type Scale = Size where it >= 5

@@ -24,6 +24,7 @@
 .body { scale: 1.15; transition: scale .15s }
 .is-held .body { scale: 1.35 }
 .is-held .halo { fill: #8a5cd644 }
+.is-suggested .halo { fill: #ffc41f99 }
 
 @media (hover: hover) {
   .is-open .person:not(.is-resting):hover .halo { fill: #8a5cd644 }

@@ -2,7 +2,7 @@
 import ./cast { guest }
 import ./figures { Arms, CrossingMark, Head }
 import ./floor { dots_per_side }
-import ./guides { GoldRing, NameTag, NoEntry, Reach, Targets, Thoughts, Trail }
+import ./guides { Arrow, GoldRing, NameTag, NoEntry, Reach, Targets, Thoughts, Trail }
 import ./hand
 import ./knot { Person, is_in_pair, next, ring_size }
 import ./motion
@@ -35,6 +35,9 @@ pub view Board() {
     <Chalk/>
     for pair in 0..ring_size { <Arms pair={pair} pose={motion.pose}/> }
     if hand.held is some(person) { <Targets knot={session.shown.knot} person={person}/> }
+    if session.hindsight is some(shown) {
+      <Arrow from={session.shown.knot.places[shown.step.person]} to={shown.step.to}/>
+    }
     for person in 0..ring_size { <Figure person={person}/> }
     <Labels/>
   </svg>
@@ -66,6 +69,7 @@ view Chalk() {
   } else if session.shown.turns.last() is some(turn) {
     <Trail from={turn.before.places[turn.step.person]} to={turn.step.to}/>
   }
+  if session.hindsight is some(shown) { <GoldRing dot={shown.step.to}/> }
 }
 
 view Figure(person: Person) {
@@ -78,6 +82,7 @@ view Figure(person: Person) {
     id="person-{person}"
     class="person"
     class.is-held={hand.held == person}
+    class.is-suggested={session.hindsight?.step.person == person}
     class.is-resting={is_resting}
     transform="translate({at.x} {at.y})"
     role="button"
@@ -129,6 +134,6 @@ fn mentioned() -> List<Person> {
     some(:refused(_, :taken(occupant))) => [occupant]
     some(:refused(_, :overstretched(pair))) => [pair, next(pair)]
     some(:refused(_, :on_arms(person, pair))) => [person, pair, next(pair)]
-    else => if (hand.held else session.shown.resting()) is some(person) { [person] } else { [] }
+    else => [hand.held else session.shown.resting(), session.hindsight?.step.person].filter_map(it => it)
   }
 }

@@ -5,4 +5,4 @@ small { color: #c3b5d9 }
 /* There's always room for two lines, so that what's below doesn't jump about. */
 p { grid-column: 1 / -1; min-height: 2lh; margin: 0; font-size: .97rem; line-height: 1.4 }
 .objection { color: #ffa9b4 }
-.news { grid-column: 1 / -1; font-size: .97rem; line-height: 1.4; color: var(--gold) }
+.news, .hindsight { grid-column: 1 / -1; font-size: .97rem; line-height: 1.4; color: var(--gold) }

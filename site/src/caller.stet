@@ -37,6 +37,12 @@ fn commentary() -> Text {
   "{session.shown_duel.name_of(team)} moved {name_of(turn.step.person)}. {effect}"
 }
 
+fn afterthought() -> Text? {
+  if session.hindsight is some(shown) { return words.hindsight(session.shown, shown) }
+  if session.shows_ending or not session.duel.hides_hints() { return none }
+  "Hints stay hidden until the match is over, since you can still earn a star."
+}
+
 fn progress() -> Text {
   played = session.shown.turns.size
   if session.has_stopped { "After turn {played}" } else { "Turn {played + 1} of {turns_per_game}" }
@@ -47,6 +53,7 @@ pub view Caller() {
     <h2>{headline()}</h2>
     <small>{progress()}</small>
     <p class.objection={hand.objection is not none}>{commentary()}</p>
+    if afterthought() is some(said) { <span class="hindsight">{said}</span> }
     if session.shows_ending and words.announcement(session.duel.news) is some(news) {
       <strong class="news">{news}</strong>
     }

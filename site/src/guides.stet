@@ -32,6 +32,18 @@ pub view GoldRing(dot: Dot) {
   <circle class="hinted" cx={point_of(dot).x} cy={point_of(dot).y} r="52"/>
 }
 
+// This runs from the edge of someone's head to the dot that they would step to.
+pub view Arrow(from: Dot, to: Dot) {
+  (start, end) = (point_of(from), point_of(to))
+  neck = (end - start).length() - 24.0
+
+  <path
+    class="arrow"
+    transform="translate({start.x} {start.y}) rotate({(end - start).degrees()})"
+    d="M36 -4 H{neck} v-11 l26 15 l-26 15 v-11 H36 Z"
+  />
+}
+
 // The steps that the page is weighing flicker past, one after another.
 pub view Thoughts(knot: Knot, steps: List<Step>, team: Team) {
   <g class="thoughts {team.name}">

@@ -31,6 +31,7 @@ pub live game = @duel.game
 pub live shown_duel = if @looking_back_to is some(moment) { @duel.rewound(moment) } else { @duel }
 pub live shown = @shown_duel.game
 pub live shows_ending = @has_stopped and @shown_duel.moment() == @duel.moment()
+pub live hindsight = @duel.hindsight(@shown_duel.moment())
 
 // Play also stops between a match's legs, when there's no outcome yet.
 pub live has_stopped = @game.outcome() is not none

@@ -1,8 +1,8 @@
 // The sentences that the page says about a game.
 import ./book { Margin, News }
 import ./cast { name_of }
-import ./duel { Duel }
-import ./game { Outcome }
+import ./duel { Duel, Hindsight }
+import ./game { Game, Outcome }
 import ./knot { Knot, Pair, Person, Refusal, next, previous }
 import ./score { Team, score_of, team_of }
 
@@ -43,6 +43,13 @@ fn change(before: Knot, after: Knot, team: Team) -> Text {
   (was, now) = (score_of(before).against(team), score_of(after).against(team))
   if now == was { return "{team.title} stays at {now}" }
   "{team.title} {if now < was { "falls" } else { "rises" }} from {was} to {now}"
+}
+
+pub fn hindsight(position: Game, shown: Hindsight) -> Text {
+  knot = position.knot
+  counts = effect(knot, knot.after(shown.step), position.mover())
+  said = "A hint would have said: if {name_of(shown.step.person)} steps to the gold ring, {counts}"
+  if shown.was_taken { "{said} That's the step that was taken." } else { said }
 }
 
 pub fn welcome(duel: Duel) -> Text {

@@ -31,7 +31,7 @@ main {
 
 main > header { grid-area: header; display: flex; flex-wrap: wrap; align-items: start; gap: .4rem }
 .stage { grid-area: stage; position: relative; align-self: start }
-.panel { grid-area: panel; position: relative; display: flex; flex-direction: column; gap: var(--gutter) }
+.panel { grid-area: panel; position: relative; display: flex; flex-direction: column; gap: var(--gutter); container-type: inline-size }
 
 dialog { background: #281a3e }
 dialog::backdrop { background: #120a1dbb }

@@ -14,7 +14,7 @@
 
 .is-lit { border-color: var(--team); box-shadow: 0 0 22px -6px var(--team) }
 
-h2 { grid-column: 1 / -1; margin: 0; font: 700 .95rem/1.2 var(--font-sans); color: color-mix(in oklab, var(--team) 70%, white) }
+h2 { grid-column: 1 / -1; margin: 0; font: 700 .95rem/1.2 var(--font-sans); color: color-mix(in oklab, var(--team) 70%, white); white-space: nowrap }
 .total { margin: 0; font: 2.5rem/1.2 var(--font-heading); font-variant-numeric: lining-nums; letter-spacing: -.04em; white-space: nowrap }
 h2 span { color: white }
 .total small { display: block; margin-top: -.2rem; font: .8rem/1.2 var(--font-sans); letter-spacing: 0; color: #d8cde8 }

@@ -12,5 +12,5 @@ text { font-size: 11px; text-anchor: end; fill: #c3b5d9 }
 .line.blue { stroke-width: 5 }
 polyline { fill: none }
 
-label { display: flex; align-items: center; gap: .75rem; font-size: .85rem; white-space: nowrap }
+label { display: flex; align-items: center; gap: .75rem; margin-bottom: .5rem; font-size: .85rem; white-space: nowrap }
 input { flex: 1 }

@@ -25,6 +25,19 @@ fn height_of(count: Size) -> Int { plot_height - count * plot_height / @top }
 
 pub view Timeline() {
   <section class="timeline">
+    // The slider comes first, so that a phone has room for it and the whole floor.
+    if session.has_stopped {
+      <label>
+        "Look back"
+        <input
+          type="range"
+          min="0"
+          max={session.duel.moment()}
+          value={session.shown_duel.moment()}
+          on.input={if Size.of(value) is some(moment) { session.look_back_to(moment) }}
+        />
+      </label>
+    }
     <h2>"Crossings, turn by turn" <span>"Knot {session.setup.knot}"</span></h2>
     <svg viewBox="-22 -8 372 156" role="img" aria-label={Team.all.map(in_words).join(" ")}>
       for count in 0..=@top by 5 {
@@ -42,18 +55,6 @@ pub view Timeline() {
       }
       for team in Team.all { <Line team={team}/> }
     </svg>
-    if session.has_stopped {
-      <label>
-        "Look back"
-        <input
-          type="range"
-          min="0"
-          max={session.duel.moment()}
-          value={session.shown_duel.moment()}
-          on.input={if Size.of(value) is some(moment) { session.look_back_to(moment) }}
-        />
-      </label>
-    }
   </section>
 }
 

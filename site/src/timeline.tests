@@ -1,6 +1,8 @@
-import test_tabs { css }
-import ./playing { resume }
-import ./samples { step }
+import json
+import test_tabs { css, open_blank_tab }
+import ./playing { resume, resume_record, turn }
+import ./record { Record, Setup }
+import ./samples { played_game, played_match, step }
 
 with test_tabs
 
@@ -15,4 +17,63 @@ test "the chart has each team's count after every turn" {
   expect tab.count(css(".line.blue circle[cx='51'][cy='72']")) == 1
   expect tab.count(css(".played.blue")) == 2 and tab.count(css(".played.orange")) == 1
   expect tab.count(css(".pip")) == 20
+}
+
+// A match's ending has the most words, and these have the longest names, which swap for a leg.
+test "the slider stays put as the words change, and they all fit, in windows of any shape" {
+  set_time_limit(360s)
+  played = played_match(Setup { knot: 2, opponent: :ruthless }).record()
+  tab = resume_record(
+    each(
+      Record { ..played, news: :best_and_star },
+      Record { ..played, setup: Setup { knot: 2, is_match: true } },
+    )
+  )
+  tab.set_reduced_motion(true)
+  var misfits = List<(Int, Int, Int)>()
+  for (width, height) in [(320, 568), (390, 664), (568, 320), (1366, 650)] {
+    tab.resize(width, height)
+    tab.type("Look back", "0")
+    first = tab.bounding_box("Look back")
+    for moment in 0..=41 {
+      tab.type("Look back", "{moment}")
+      boxes = tab.bounding_boxes(css(".caller, .caller > :last-child, .timeline input"))
+      [caller, words, slider] = boxes else panic("each is on the page once")
+      if slider != first or words.y + words.height > caller.y + caller.height {
+        misfits.push((width, height, moment))
+      }
+    }
+  }
+
+  expect misfits == []
+}
+
+test "on a phone, a finger drags the slider from end to end, with room for the whole floor" {
+  set_time_limit(240s)
+  tab = open_blank_tab()
+  tab.add_touch_screen()
+  tab.resize(390, 664)
+  tab.store(
+    :local,
+    "game",
+    json.encode(played_game(Setup { knot: 1, opponent: :playful }).record()),
+  )
+  tab.visit("/")
+  tab.set_reduced_motion(true)
+  tab.focus("Look back")
+  (slider, floor) = (tab.bounding_box("Look back"), tab.bounding_box(css(".board")))
+  expect slider.y + slider.height - floor.y <= 664.0
+  (notch, middle) = ((slider.width - 16.0) / 20.0, slider.height / 2.0)
+  tab.finger_down("Look back", 8.0 + 20.0 * notch, middle)
+  held = tab.bounding_box("Look back")
+
+  // The browser ignores a finger until it has gone further than one notch.
+  tab.finger_move("Look back", 8.0 + 17.0 * notch, middle)
+  for moment in reverse 0..20 {
+    tab.finger_move("Look back", 8.0 + F64(moment) * notch, middle)
+    expect turn(tab) == "Looking back, After turn {moment}" and tab.count(css(".hinted")) == 1
+    expect tab.bounding_box("Look back") == held
+  }
+
+  tab.finger_up()
 }

@@ -7,22 +7,28 @@ import ./hand
 import ./knot { Person, is_in_pair, next, ring_size }
 import ./motion
 import ./opponent { noticed }
-import ./point { Point, dot_spacing }
+import ./point { Point, board_margin, board_width, dot_spacing, point_of }
 import ./score { crossings }
 import ./session
 import ./words
 
-const margin = 60.0
-const width = F64(dots_per_side - 1) * dot_spacing + 2.0 * margin
-
 live crossed = crossings(hand.preview)
+
+live no_entry: Point? = if hand.intent is some(step) and hand.refusal is not none {
+  point_of(step.to) + Point { x: 30.0, y: -30.0 }
+} else {
+  none
+}
+
+// Tags are placed for where people will come to rest, so that they don't flit about on the way.
+live tags = motion.goal.tags(mentioned(), kept_in_view())
 
 pub view Board() {
   <svg
     class="board"
     class.is-open={session.is_players_turn}
     class.is-dancing={session.shows_ending and session.outcome is not none}
-    viewBox="{-margin} {-margin} {width} {width}"
+    viewBox="{-board_margin} {-board_margin} {board_width} {board_width}"
     role="group"
     aria-label="The floor"
     on.pointerdown={if event.button == 0 { hand.pointer_down(event.id, point_under(event)) }}
@@ -44,7 +50,7 @@ pub view Board() {
 }
 
 fn point_under(event: PointerEvent) -> Point {
-  Point { x: event.x / event.width * width - margin, y: event.y / event.height * width - margin }
+  Point { x: event.x / event.width * board_width - board_margin, y: event.y / event.height * board_width - board_margin }
 }
 
 view Dots() {
@@ -117,13 +123,13 @@ fn press_key(person: Person, event: KeyEvent) {
 
 view Labels() {
   <g class="labels" aria-hidden="true">
-    for person in mentioned() {
-      <NameTag person={person} at={motion.pose.points[person]}/>
+    for tag in @tags {
+      <NameTag person={tag.person} at={motion.pose.points[tag.person] + tag.offset}/>
     }
     for mark in motion.pose.marks(@crossed) key (mark.crossing.first, mark.crossing.second) {
       <CrossingMark mark={mark}/>
     }
-    if hand.intent is some(step) and hand.refusal is not none { <NoEntry dot={step.to}/> }
+    if @no_entry is some(at) { <NoEntry at={at}/> }
   </g>
 }
 
@@ -136,4 +142,10 @@ fn mentioned() -> List<Person> {
     some(:refused(_, :on_arms(person, pair))) => [person, pair, next(pair)]
     else => [hand.held else session.shown.resting(), session.hindsight?.step.person].filter_map(it => it)
   }
+}
+
+// No tag covers a crossing's mark, a refusal's sign or an arrow's tip.
+fn kept_in_view() -> List<Point> {
+  signs = [@no_entry, session.hindsight.map(shown => point_of(shown.step.to))].filter_map(it => it)
+  motion.goal.marks(@crossed).map(mark => mark.at) + signs
 }

@@ -68,16 +68,14 @@ pub view Trail(from: Dot, to: Dot) {
   </g>
 }
 
-pub view NoEntry(dot: Dot) {
-  <g class="no-entry" transform="translate({point_of(dot).x + 30.0} {point_of(dot).y - 30.0})">
+pub view NoEntry(at: Point) {
+  <g class="no-entry" transform="translate({at.x} {at.y})">
     <circle r="17"/>
     <path d="M-7 -7 7 7 M-7 7 7 -7"/>
   </g>
 }
 
-// A tag hangs below its owner, unless they're at the bottom of the floor.
+// The name is centered on the point, so its baseline is a little lower.
 pub view NameTag(person: Person, at: Point) {
-  <text class="name" x={at.x} y={at.y + if at.y > 770.0 { -42.0 } else { 54.0 }}>
-    {name_of(person)}
-  </text>
+  <text class="name" x={at.x} y={at.y + 6.0}>{name_of(person)}</text>
 }

@@ -185,3 +185,18 @@ test "in every position of a game, looking back shows what the Hint button gave 
     expect step_shown(tab) == hinted
   }
 }
+
+test "no name tag touches a crossing's mark or another tag, at the ending or while looking back" {
+  set_time_limit(240s)
+  tab = resume_record(by_hints(1, :playful))
+  tab.set_reduced_motion(true)
+  expect tab.texts(css(".name")) == ["Femi"]
+  for moment in reverse 0..=20 {
+    tab.type("Look back", "{moment}")
+    wait(3s)
+    labels = tab.bounding_boxes(css(".name, .mark"))
+    for name in tab.bounding_boxes(css(".name")) {
+      expect labels.count(label => label.overlaps(name)) == 1
+    }
+  }
+}

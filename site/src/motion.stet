@@ -10,7 +10,7 @@ const glide_when_free = 140.0
 
 pub var pose = Pose(open_ring)
 
-live goal = if hand.intent is some(step) and hand.refusal is not none {
+pub live goal = if hand.intent is some(step) and hand.refusal is not none {
   Pose(hand.preview).straining(step.person, point_of(step.to))
 } else {
   Pose(hand.preview)

@@ -1,8 +1,10 @@
 // Places in the picture. These are only for drawing and pointing, and no rule depends on them.
 import math
-import ./floor { Dot, dot_at }
+import ./floor { Dot, dot_at, dots_per_side }
 
 pub const dot_spacing = 100.0
+pub const board_margin = 60.0
+pub const board_width = F64(dots_per_side - 1) * dot_spacing + 2.0 * board_margin
 
 pub data Point { x: F64 = 0.0, y: F64 = 0.0 }
 pub Point is vector

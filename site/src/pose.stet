@@ -1,9 +1,10 @@
 // Where the parts of the picture go. A pose has a point for each person, who may be between dots.
+import math
 import ./knot {
   Knot, Pair, Person, is_in_pair, longest_pair_squared, longest_step_squared, previous, next,
   ring_size,
 }
-import ./point { Point, dot_spacing, point_of }
+import ./point { Point, board_margin, board_width, dot_spacing, point_of }
 import ./score { Crossing }
 
 // The room that a head needs beside a passing arm, and that a mark needs beside another.
@@ -12,6 +13,9 @@ const mark_room = 21.0
 
 pub data Pose { points: [Point; ring_size] }
 pub data Mark { crossing: Crossing, at: Point }
+
+// The offset is from the person to the middle of their name.
+pub data Tag { key person: Person, offset: Point }
 
 pub fn Pose.new(knot: Knot) -> Pose {
   var points = [Point {}; ring_size]
@@ -95,4 +99,48 @@ fn Pose.meeting_point(self, crossing: Crossing) -> Point? {
   if slant == 0.0 { return none }
   (along_first, along_second) = ((c - a).cross(d - c) / slant, (c - a).cross(b - a) / slant)
   if 0.0 < along_first < 1.0 and 0.0 < along_second < 1.0 { a.toward(b, along_first) } else { none }
+}
+
+// Half the width and height of the longest name, of the largest mark and of a head.
+const half_tag = Point { x: 33.0, y: 14.0 }
+const half_mark = Point { x: 19.0, y: 19.0 }
+const half_head = Point { x: 27.0, y: 27.0 }
+
+// A tag takes the first place where it's clear of the marks, the other tags and everyone's head.
+pub fn Pose.tags(self, people: [Person], marks: [Point]) -> List<Tag> {
+  var tags = List<Tag>()
+  for person in people {
+    others = tags.map(tag => @points[tag.person] + tag.offset)
+    offset = tag_offsets.min_by(tried => {
+      at = @points[person] + tried
+      (
+        not is_on_board(at),
+        covered(at, marks, half_mark) + covered(at, others, half_tag),
+        covered(at, @points, half_head),
+      )
+    })
+
+    tags.push(Tag { person, offset: offset else panic("there are places to try") })
+  }
+
+  tags
+}
+
+// Below comes first and then above, and then the rest of the way round, in ever wider rings.
+const tag_offsets: List<Point> = [1.0, 1.3, 1.6, 2.0, 2.5].flat_map(scale => {
+  [0, 8, 1, -1, -7, 7, 4, -4, 2, -2, -6, 6, 3, -3, -5, 5].map(sixteenths => {
+    angle = F64(sixteenths) * math.pi / 8.0
+    Point { x: 68.0 * angle.sin(), y: 48.0 * angle.cos() } * scale
+  })
+})
+
+fn covered(tag: Point, things: [Point], half: Point) -> Int {
+  things.count(
+    it => (it.x - tag.x).abs() < half_tag.x + half.x and (it.y - tag.y).abs() < half_tag.y + half.y
+  )
+}
+
+fn is_on_board(tag: Point) -> Bool {
+  half_tag.x <= tag.x + board_margin <= board_width - half_tag.x
+    and half_tag.y <= tag.y + board_margin <= board_width - half_tag.y
 }

@@ -1,3 +1,5 @@
+import ./game { Game, open_steps }
+import ./listed
 import ./samples { square, twisted }
 import ./score { crossings }
 
@@ -43,6 +45,39 @@ test "nobody is drawn beyond their reach, wherever they're pulled" {
       expect (pulled.points[person] - pose.points[person]).length() <= 250.0
       for pair in 0..12 {
         expect (pulled.points[pair] - pulled.points[(pair + 1) % 12]).length() <= 500.0
+      }
+    }
+  }
+}
+
+fn tag_of_first(pose: Pose, marks: [Point]) -> Text {
+  offset = pose.tags([0], marks)[0].offset
+  "{offset.x.to_fixed(0)},{offset.y.to_fixed(0)}"
+}
+
+test "a tag hangs below its owner, unless a mark or the floor's edge is in the way" {
+  var pose = Pose(square())
+  expect tag_of_first(pose, []) == "0,48"
+  expect tag_of_first(pose, [Point { x: 110.0, y: 150.0 }]) == "0,-48"
+  pose.points[0] = Point { x: 100.0, y: 800.0 }
+  expect tag_of_first(pose, []) == "0,-48"
+}
+
+test "tags stay on the floor, clear of marks and each other, however snarled the knot gets" {
+  set_time_limit(120s)
+  var game = Game(listed.pictured(each(1..=10)))
+  for _ in 0..20 {
+    worst = open_steps(game.knot, game.resting()).max_by(it => crossings(game.knot.after(it)).size)
+    game.play(worst else panic("someone can step"))
+    pose = Pose(game.knot)
+    marks = pose.marks(crossings(game.knot)).map(mark => mark.at)
+    for first in 0..12 {
+      names = pose.tags([previous(first), first, next(first)], marks)
+        .map(it => pose.points[it.person] + it.offset)
+      for name in names {
+        expect -27.0 <= name.x <= 827.0 and -46.0 <= name.y <= 846.0
+        expect marks.all(it => (it.x - name.x).abs() >= 50.0 or (it.y - name.y).abs() >= 32.0)
+        expect names.count(it => (it.x - name.x).abs() < 62.0 and (it.y - name.y).abs() < 26.0) == 1
       }
     }
   }

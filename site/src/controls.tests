@@ -110,3 +110,11 @@ test "the rules explain matches and stars" {
     expect tab.has_text(css("dialog"), phrase)
   }
 }
+
+test "the rules explain looking back" {
+  tab = resume([])
+  tab.click("Rules")
+  for phrase in ["drag Look back", "gold arrow and ring", "what a hint would have said"] {
+    expect tab.has_text(css("dialog"), phrase)
+  }
+}

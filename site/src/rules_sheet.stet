@@ -47,6 +47,14 @@ pub view FullRules(children: view(), on.close) {
         </svg>
         <figcaption>"A shared crossing counts once against each team."</figcaption>
       </figure>
+      <h3>"Looking back"</h3>
+      <p>
+        "When a game is over, drag "
+        <strong>"Look back"</strong>
+        " to go through it again. Footprints show the last step, and a gold arrow and ring show "
+        <strong>"what a hint would have said"</strong>
+        " next, for either team. That step is only to look at, and stays hidden while a match can still earn a star."
+      </p>
       <h3>"Matches and stars"</h3>
       <p>
         "A match is "

@@ -50,7 +50,10 @@ pub view Board() {
 }
 
 fn point_under(event: PointerEvent) -> Point {
-  Point { x: event.x / event.width * board_width - board_margin, y: event.y / event.height * board_width - board_margin }
+  Point {
+    x: event.x / event.width * board_width - board_margin,
+    y: event.y / event.height * board_width - board_margin,
+  }
 }
 
 view Dots() {
@@ -140,7 +143,8 @@ fn mentioned() -> List<Person> {
     some(:refused(_, :taken(occupant))) => [occupant]
     some(:refused(_, :overstretched(pair))) => [pair, next(pair)]
     some(:refused(_, :on_arms(person, pair))) => [person, pair, next(pair)]
-    else => [hand.held else session.shown.resting(), session.hindsight?.step.person].filter_map(it => it)
+    else =>
+      [hand.held else session.shown.resting(), session.hindsight?.step.person].filter_map(it => it)
   }
 }
 

@@ -49,7 +49,11 @@ fn progress() -> Text {
 }
 
 pub view Caller() {
-  <section class="caller {session.spotlight?.name else "level"}" class.has-stopped={session.has_stopped} role="status">
+  <section
+    class="caller {session.spotlight?.name else "level"}"
+    class.has-stopped={session.has_stopped}
+    role="status"
+  >
     <h2>{headline()}</h2>
     <small>{progress()}</small>
     <p class.objection={hand.objection is not none}>{commentary()}</p>

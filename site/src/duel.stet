@@ -200,8 +200,8 @@ pub fn Duel.rewound(self, moment: Size) -> Duel {
   }
 }
 
-// The step that a hint would have given, and whether it's the one that was played next.
-pub data Hindsight { step: Step, was_taken: Bool }
+// The step that a hint would have given, where it would have led, and whether it was played next.
+pub data Hindsight { step: Step, after: Knot, was_taken: Bool }
 
 // The second leg has the same opening as the first, so the first's hints would help to win a star.
 pub fn Duel.hides_hints(self) -> Bool {
@@ -223,6 +223,7 @@ pub fn Duel.hindsight(self, moment: Size) -> Hindsight? {
   claim if result is some(shown) {
     shown.step == hint(position)
       and position.allows(shown.step)
+      and shown.after == position.knot.after(shown.step)
       and shown.was_taken
         == (@rewound(moment + 1).game.turns
           == position.turns + [Turn { before: position.knot, step: shown.step }])
@@ -236,7 +237,8 @@ pub fn Duel.hindsight(self, moment: Size) -> Hindsight? {
   if @game.outcome() is none or @hides_hints() { return none }
   then = @rewound(moment)
   step = try hint(then.game)
-  Hindsight { step, was_taken: @leg_of(then).turns.get(then.game.turns.size)?.step == step }
+  played = @leg_of(then).turns.get(then.game.turns.size)
+  Hindsight { step, after: then.game.knot.after(step), was_taken: played?.step == step }
 }
 
 // The whole of the game or the leg that an earlier state was partway through.

@@ -55,12 +55,16 @@ test "a saved second leg is dropped unless it follows a match's whole first leg"
   expect Duel.resumed(damaged) == Duel.resumed(Record { ..damaged, second_leg: none })
 }
 
+fn hinted_and_taken(duel: Duel, moment: Size) -> (Step, Bool)? {
+  duel.hindsight(moment).map(shown => (shown.step, shown.was_taken))
+}
+
 test "hindsight is the hint for either team, and was taken only if guest and dot both agree" {
   set_time_limit(120s)
   duel = played_game(Setup { knot: 1, opponent: :playful })
-  expect duel.hindsight(0) == Hindsight { step: step(6, 5, 5), was_taken: false }
-  expect duel.hindsight(1) == Hindsight { step: step(4, 5, 3), was_taken: true }
-  expect duel.hindsight(10) == Hindsight { step: step(6, 6, 3), was_taken: false }
+  expect hinted_and_taken(duel, 0) == (step(6, 5, 5), false)
+  expect hinted_and_taken(duel, 1) == (step(4, 5, 3), true)
+  expect hinted_and_taken(duel, 10) == (step(6, 6, 3), false)
   expect duel.game.turns[10].step == step(6, 5, 5)
   expect duel.hindsight(20) is none and duel.rewound(19).hindsight(0) is none
 
@@ -68,7 +72,7 @@ test "hindsight is the hint for either team, and was taken only if guest and dot
   other_guest.offer(step(0, 5, 5), :player)
   finish_leg(edit other_guest)
   expect other_guest.game.turns[0].step == step(0, 5, 5)
-  expect other_guest.hindsight(0) == Hindsight { step: step(6, 5, 5), was_taken: false }
+  expect hinted_and_taken(other_guest, 0) == (step(6, 5, 5), false)
 }
 
 test "in a match played by hints, each of your steps was taken, and neither leg's end has one" {

@@ -86,7 +86,11 @@ pub fn note_hint() {
   save()
 }
 
-pub fn look_back_to(moment: Size) { @looking_back_to = moment }
+pub fn look_back_to(moment: Size) {
+  claim never uses Storage
+
+  @looking_back_to = moment
+}
 
 fn save() { @saved.set(@duel.record()) }
 

@@ -46,8 +46,7 @@ fn change(before: Knot, after: Knot, team: Team) -> Text {
 }
 
 pub fn hindsight(position: Game, shown: Hindsight) -> Text {
-  knot = position.knot
-  counts = effect(knot, knot.after(shown.step), position.mover())
+  counts = effect(position.knot, shown.after, position.mover())
   said = "A hint would have said: if {name_of(shown.step.person)} steps to the gold ring, {counts}"
   if shown.was_taken { "{said} That's the step that was taken." } else { said }
 }

@@ -2,7 +2,7 @@
 
 Twelve party guests hold hands in one tangled ring, and each pair of joined arms is blue or orange. Two teams take turns to move one guest a step. After twenty turns, the team with fewer crossings wins.
 
-Drag someone, or tap them and then a ringed dot. With a keyboard, Tab to someone, aim with the arrows and press Enter. The score shows what a step would do before you take it. There are 100 knots, to play against a friend or against the page at three levels. You can ask for a hint, undo a step, and look back over a finished game. A match plays one knot twice, with the teams swapped, and a book keeps your best match on each knot.
+Drag someone, or tap them and then a ringed dot. With a keyboard, Tab to someone, aim with the arrows and press Enter. The score shows what a step would do before you take it. There are 100 knots, to play against a friend or against the page at three levels. You can ask for a hint, undo a step, and look back over a finished game to see what a hint would have said at each turn. A match plays one knot twice, with the teams swapped, and a book keeps your best match on each knot.
 
     stet run --watch    # serves the page
     stet test --scripts # needs Chromium and Python
@@ -39,7 +39,7 @@ SPEC.md leaves the details below open, and this is how they were settled.
 - A press is a tap until it has moved three tenths of a dot. A shortcut that's held down counts once.
 - Each tab keeps its own game through a reload, which also brings in any steps that another tab has since added to that game. A new tab resumes whichever game was played last. No other unfinished game is kept, and there's no Redo.
 - A hint names the guest, and says how to take the step.
-- A name tag and a crossing's mark never cover each other. The tag moves aside.
+- A name tag hangs below its guest, or moves round them to be clear of the crossings' marks and other tags. A mark may pass over it while people glide.
 - A browser that's killed may lose its last minute of steps.
 
 ### A match
@@ -52,11 +52,11 @@ SPEC.md leaves the details below open, and this is how they were settled.
 
 ### Looking back
 
-- Each position shows the step that a hint would have given there, whoever had the turn. Its dot is ringed in gold, and its guest is marked. The last position of a game or a leg shows none.
+- Each position shows the step that a hint would have given there, whoever had the turn. Its dot is ringed in gold, and its guest has a gold glow, a name tag and an arrow to the ring. The last position of a game or a leg shows none.
 - A second sentence names the guest, and says what the step would do to both counts. It says that the step was taken only if that guest went to that dot next.
 - The step is only to look at. It can't be taken, it doesn't count as help, and it's gone when play goes on.
 - Between the legs of a match that can still earn a star, no step is shown, and the page says why. That's a match against the page with no hint or Undo so far.
-- The slider keeps up with a drag, and stays put as the words change.
+- The slider keeps up with a drag, and stays put as the words change. It's above the chart, so that a phone has room for it and the floor.
 
 ### The book
 
@@ -76,6 +76,7 @@ SPEC.md leaves the details below open, and this is how they were settled.
 - **Undo goes back to a person's last turn,** never takes back more than two steps, and leaves the first leg alone once the second has begun. (duel.stet)
 - **In a match, each player has each team once, from the same opening.** The second leg can begin exactly when the first is over, and the page then plays the team that you had. (duel.stet)
 - **A match's winner has fewer crossings over both legs,** and there's no outcome until both are over. A total is the crossings on the floor, plus the player's final count in the first leg. Looking back gives the leg and the steps as they stood. Putting the right name beside each total is only tested. (duel.stet)
+- **The step for looking back is the hint for that position,** and is legal there. It counts as taken exactly when it was played next in that game or leg. There is one exactly when play has stopped and the position isn't a last one, except between the legs of a match that can still earn a star. So a match that gives one has already had help, is over, or is between friends. Moving the slider saves nothing. That the Hint button gives the same step, and that the page draws and describes the one for the position on the floor, is only tested. (duel.stet, session.stet)
 - **Only a finished match against the page makes an entry for the book,** with its own level, knot and margin. It has a star exactly when you won and no help was noted. Undoing a step notes help, and nothing in a match clears it. That a hint notes it, and that every last step is entered, is only tested. (duel.stet, session.stet)
 - **A knot's result is the best of its entries at that level,** it has a star if any of them does, and the count is of the knots with a win. Adding entries never makes a result worse or loses a star, and entering a match removes nothing from storage. A new best or star is reported exactly when the entries had none as good. Reading the entries back from storage is only tested. (book.stet, shelf.stet)
 - **A saved game or match comes back the same,** with the same players, legs and help, from the JSON of any that the page can hold. A record with an illegal step is played up to that step. The proof stops at the text: storing it is only tested, and so is that a later build ties the same knots. (record.stet, duel.stet)
@@ -92,12 +93,15 @@ No proof covers running out of memory, or says what's drawn.
 - Where everyone stands in each of the 100 knots, and that they all differ, start at 8 against 9 and pass the shuffle's own measure of being easy to read.
 - That the form's pictures are of the knots that are played. They're drawn from a list, which is compared with all 100.
 - That tabs share the book, even if two matches end at once.
+- That looking back leaves the game and its counts alone, and that its step can't be taken.
+- That the slider stays put, in four shapes of window and under a finger.
+- That name tags are clear of marks and of each other, in one game on the page and ten that are snarled on purpose.
 - Which of two equally good steps the opponent takes.
 - That only someone who may be moved is ever in hand, so a step that's previewed is never ignored. This is a `tested claim`, which is checked after every event in the page's tests.
 - That the page takes the same step if its worker is missing, broken or silent for five seconds. (test/worker.py)
 - The rest of what the page does: the drawing, the figures and sentences, the chart, dragging, touch and keys, when the page takes its turn and at what level, hints, which rule each button calls, when it saves, and fitting windows from 320 wide and 300 tall. model.tests plays two whole games and a match on the page against a separate, plain model of the rules.
 
-The decorations, such as faces, confetti and the shading of a step's reach, were only looked at. That the book outlasts a killed browser was tried by hand. So was the form's speed: it opens in about 0.1 s, or 0.2 s with 9,300 entries.
+The decorations, such as faces, confetti and the shading of a step's reach, were only looked at. That the book outlasts a killed browser was tried by hand. So was the form's speed: it opens in about 0.1 s, or 0.2 s with 9,300 entries. Over six matches, a notch of the slider took about 11 ms of script, search included, and at most 21 ms. No real phone was tried.
 
 ## The code
 

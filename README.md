@@ -53,7 +53,7 @@ SPEC.md leaves the details below open, and this is how they were settled.
 ### Looking back
 
 - Each position shows the step that a hint would have given there, whoever had the turn. Its dot is ringed in gold, and its guest has a gold glow, a name tag and an arrow to the ring. The last position of a game or a leg shows none.
-- A second sentence names the guest, and says what the step would do to both counts. It says that the step was taken only if that guest went to that dot next.
+- A second sentence, below the buttons, names the guest, and says what the step would do to both counts. It says that the step was taken only if that guest went to that dot next.
 - The step is only to look at. It can't be taken, it doesn't count as help, and it's gone when play goes on.
 - Between the legs of a match that can still earn a star, no step is shown, and the page says why. That's a match against the page with no hint or Undo so far.
 - The slider keeps up with a drag, and stays put as the words change. It's above the chart, so that a phone has room for it and the floor.

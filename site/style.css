@@ -32,6 +32,15 @@ main {
 main > header { grid-area: header; display: flex; flex-wrap: wrap; align-items: start; gap: .4rem }
 .stage { grid-area: stage; position: relative; align-self: start }
 .panel { grid-area: panel; position: relative; display: flex; flex-direction: column; gap: var(--gutter); container-type: inline-size }
+.prompts { display: flex; flex-direction: column; gap: var(--gutter) }
+
+/* The slider is below, so while it shows, the words have room for their longest and never move it.
+   Nor may the browser scroll to follow the buttons, which a match's ending pushes down. */
+.prompts.has-stopped { height: calc(12.1rem + var(--gutter)); overflow-anchor: none }
+
+@container (max-width: 22.8rem) {
+  .prompts.has-stopped { height: calc(13.5rem + var(--gutter)) }
+}
 
 dialog { background: #281a3e }
 dialog::backdrop { background: #120a1dbb }

@@ -1,7 +1,7 @@
 must only panic explicitly
 
 import ./board { Board }
-import ./caller { Caller }
+import ./caller { Afterthought, Caller }
 import ./controls { GameButtons, RulesButton, Sheets }
 import ./finale { Finale }
 import ./rules_sheet { ShortRules }
@@ -17,7 +17,14 @@ view Page() {
       <Board/>
       if session.outcome is some(outcome) { <Finale outcome={outcome}/> }
     </div>
-    <div class="panel"><Caller/><GameButtons/><Timeline/></div>
+    <div class="panel">
+      <div class="prompts" class.has-stopped={session.has_stopped}>
+        <Caller/>
+        <GameButtons/>
+        if session.has_stopped { <Afterthought/> }
+      </div>
+      <Timeline/>
+    </div>
     <Sheets/>
   </main>
 }

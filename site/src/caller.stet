@@ -49,17 +49,19 @@ fn progress() -> Text {
 }
 
 pub view Caller() {
-  <section
-    class="caller {session.spotlight?.name else "level"}"
-    class.has-stopped={session.has_stopped}
-    role="status"
-  >
+  <section class="caller {session.spotlight?.name else "level"}" role="status">
     <h2>{headline()}</h2>
     <small>{progress()}</small>
     <p class.objection={hand.objection is not none}>{commentary()}</p>
-    if afterthought() is some(said) { <span class="hindsight">{said}</span> }
     if session.shows_ending and words.announcement(session.duel.news) is some(news) {
       <strong class="news">{news}</strong>
     }
   </section>
+}
+
+// This goes below the buttons, so that they stay where they are when it comes and goes.
+pub view Afterthought() {
+  <div class="afterthought" role="status">
+    if afterthought() is some(said) { <p class="hindsight">{said}</p> }
+  </div>
 }

@@ -200,3 +200,15 @@ test "no name tag touches a crossing's mark or another tag, at the ending or whi
     }
   }
 }
+
+test "Undo stays where it is while you look back, and when play goes on" {
+  set_time_limit(120s)
+  tab = lost_game()
+  (width, height) = each((390, 1100), (1280, 900))
+  tab.resize(width, height)
+  row = tab.bounding_box("Undo").y
+  tab.type("Look back", "16")
+  expect afterthought(tab).ends_with(taken) and tab.bounding_box("Undo").y == row
+  tab.click("Undo")
+  expect tab.bounding_box("Undo").y == row
+}

@@ -37,9 +37,9 @@ test "the slider stays put as the words change, and they all fit, in windows of 
     first = tab.bounding_box("Look back")
     for moment in 0..=41 {
       tab.type("Look back", "{moment}")
-      boxes = tab.bounding_boxes(css(".caller, .caller > :last-child, .timeline input"))
-      [caller, words, slider] = boxes else panic("each is on the page once")
-      if slider != first or words.y + words.height > caller.y + caller.height {
+      boxes = tab.bounding_boxes(css(".prompts, .game-buttons, .hindsight, .timeline input"))
+      (room, words, slider) = (boxes[0], boxes[boxes.size - 2], boxes[boxes.size - 1])
+      if slider != first or words.y + words.height > room.y + room.height {
         misfits.push((width, height, moment))
       }
     }

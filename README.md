@@ -67,26 +67,30 @@ SPEC.md leaves the details below open, and this is how they were settled.
 
 ## What's proved
 
+These proofs are about the rules. What joins the rules to the screen is only tested: which step a tap, a drag or a key means, whose step it's offered as, what's drawn and said, and writing to and reading from the browser's storage. REVIEWS.md lists the bugs that were found there.
+
 - **Hands never let go, and no arm exceeds its reach.** In every knot, nobody shares a dot or stands on another pair's arms. (knot.stet)
 - **The knot refuses a step exactly when** it stands still, goes further than an arm or would break those rules. The reason that it gives is true. A step moves nobody else. (knot.stet)
 - **Crossings are exact.** The whole-number tests for "crosses" and "is on" agree with their definitions in fractions, and two pairs whose arms meet between their ends always count as crossed. Each crossing is listed once, and counts against just the colors in it. The colors alternate round the ring. (exactness.stet, score.stet)
 - **Blue begins, the teams alternate, and nobody is moved twice running.** Any other step that the knot allows can be taken. A game has at most twenty turns, and ends exactly when no step is allowed. The winner is the team with fewer crossings. (game.stet)
 - **A game's history is true.** Each turn was legal, and led to the next. Rewinding gives the turns and the knot as they were, and the scores that are given to the chart are those knots' scores. (game.stet)
-- **A step is played exactly when it's legal and it's the turn of whoever chose it,** a person or the page. Any other leaves the game as it was. That the hand offers its steps as a person's, and the opponent as the page's, is only tested. (duel.stet)
+- **A step is played exactly when it's legal and it's the turn of whoever chose it,** a person or the page. Any other leaves the game as it was. (duel.stet)
 - **Undo goes back to a person's last turn,** never takes back more than two steps, and leaves the first leg alone once the second has begun. (duel.stet)
 - **In a match, each player has each team once, from the same opening.** The second leg can begin exactly when the first is over, and the page then plays the team that you had. (duel.stet)
-- **A match's winner has fewer crossings over both legs,** and there's no outcome until both are over. A total is the crossings on the floor, plus the player's final count in the first leg. Looking back gives the leg and the steps as they stood. Putting the right name beside each total is only tested. (duel.stet)
-- **The step for looking back is the hint for that position,** and is legal there. It counts as taken exactly when it was played next in that game or leg. There is one exactly when play has stopped and the position isn't a last one, except between the legs of a match that can still earn a star. So a match that gives one has already had help, is over, or is between friends. Moving the slider saves nothing. That the Hint button gives the same step, and that the page draws and describes the one for the position on the floor, is only tested. (duel.stet, session.stet)
-- **Only a finished match against the page makes an entry for the book,** with its own level, knot and margin. It has a star exactly when you won and no help was noted. Undoing a step notes help, and nothing in a match clears it. That a hint notes it, and that every last step is entered, is only tested. (duel.stet, session.stet)
-- **A knot's result is the best of its entries at that level,** it has a star if any of them does, and the count is of the knots with a win. Adding entries never makes a result worse or loses a star, and entering a match removes nothing from storage. A new best or star is reported exactly when the entries had none as good. Reading the entries back from storage is only tested. (book.stet, shelf.stet)
-- **A saved game or match comes back the same,** with the same players, legs and help, from the JSON of any that the page can hold. A record with an illegal step is played up to that step. The proof stops at the text: storing it is only tested, and so is that a later build ties the same knots. (record.stet, duel.stet)
-- **The record that a reload chooses has this tab's knot, players, legs, steps and help,** whatever another tab has saved. Keeping the tab's own record up to date is only tested. (record.stet)
+- **A match's winner has fewer crossings over both legs,** and there's no outcome until both are over. A total is the crossings on the floor, plus the player's final count in the first leg. (duel.stet)
+- **Looking back gives the leg and the steps as they stood, and the hint for that position.** The hint is legal there, and counts as taken exactly when it was played next. That the Hint button gives the same step, and that moving the slider leaves the game and its save alone, is only tested. (duel.stet)
+- **Once play has stopped, every position has a hint to look back at,** except the last of a game or a leg. But there are none between the legs of a match that can still earn a star. (duel.stet)
+- **Only a finished match against the page makes an entry for the book,** with its own level, knot and margin. That every such match is then entered is only tested. (duel.stet, session.stet)
+- **An entry has a star exactly when you won and the match has no help on record.** Undo always records help, and later steps and the second leg keep it. That a hint records it is only tested. Help in another tab, or just before the browser is killed, can be missed. (duel.stet)
+- **A knot's result is the best of its entries at that level.** It has a star if any of them does, and "Won … of 100" counts the knots with a win. Adding entries never makes a result worse or loses a star, and entering a match removes nothing from storage. A best or a star counts as new exactly when the knot had none as good. (book.stet, shelf.stet)
+- **A game or a match comes back the same from its saved text,** with the same players, legs and help. A save with an illegal step is played up to that step. That a later build ties the same knots is only tested. (record.stet, duel.stet)
+- **A reload loses none of the steps or help that this tab saved,** and keeps its knot and players, whatever another tab has saved. It may add to them, from any game that has the same knot and players and begins with those steps, even one that was started separately. (record.stet)
 - **The next knot is one higher, or 1 after 100,** with the same players and the same kind of game. (record.stet)
-- **The opponent weighs both teams' crossings in every choice.** While the game goes on, its answer is a legal step. No step that it noticed is sure of a larger lead, as far ahead as it looks, where a lead is its rival's crossings less its own. Playful notices every fifth legal step, and looks at no answer. Crafty and Ruthless notice them all, and look one and two turns further, but never past the last. (minimax.stet, search.stet, opponent.stet)
+- **The opponent weighs both teams' crossings in every choice.** Its lead is its rival's crossings less its own. It always chooses a legal step, and no other that it noticed is sure of a larger lead, as far ahead as it looks. Playful notices every fifth legal step, and doesn't look ahead. Crafty and Ruthless notice them all, and look one and two turns ahead, but never past the last. That a hint is Crafty's choice is only tested. (minimax.stet, search.stet, opponent.stet)
 - **The rules, the openings and the search never panic.** Replaying a saved game and choosing a step always end, though no proof says how soon. (duel.stet, record.stet, opponent.stet)
 - **The page's own code never overflows, reads out of range or breaks a rule's `require`.** That leaves out the insides of Stet's widgets, storage and worker, and rests on Stet's experimental model of vars and views. (app.stet)
 
-No proof covers running out of memory, or says what's drawn.
+No proof covers running out of memory.
 
 ## What's only tested
 

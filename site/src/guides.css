@@ -1,7 +1,7 @@
 .reach { fill: #8a5cd62b }
 .home { fill: none; stroke: #b3946a; stroke-width: 2.5; stroke-dasharray: 6 6.5 }
 .target { fill: #fff9; stroke: #7443c9; stroke-width: 4 }
-.hinted { fill: #ffd35c66; stroke: #e0a100; stroke-width: 7 }
+.hinted { fill: #ffd35c66; stroke: #e0a100 }
 .arrow { fill: var(--gold); stroke: var(--ink); stroke-width: 2; stroke-linejoin: round }
 .trail { fill: #c9ab80 }
 .no-entry { fill: #d3264a; stroke: white; stroke-width: 3.5; stroke-linecap: round }

@@ -29,7 +29,7 @@ pub view Targets(knot: Knot, person: Person) {
 }
 
 pub view GoldRing(dot: Dot) {
-  <circle class="hinted" cx={point_of(dot).x} cy={point_of(dot).y} r="52"/>
+  <circle class="hinted" cx={point_of(dot).x} cy={point_of(dot).y} r="52" stroke-width="7"/>
 }
 
 // This runs from the edge of someone's head to the dot that they would step to.

@@ -1,6 +1,8 @@
 // Tapping a hint's gold ring, and the dots and guests around it.
+import math
+import random
 import test_tabs { BrowserTab, css }
-import ./playing { resume, totals, turn }
+import ./playing { call, resume, totals, turn }
 
 with test_tabs
 
@@ -53,4 +55,63 @@ test "the ring's line takes the hint beside another guest, whose middle picks th
   tap_floor(tab, pointer, 400.0, 500.0)
   expect tab.name_of(css(".is-held")).starts_with("Ada, column 5, row 6,")
   expect turn(tab) == "Blue's turn, Turn 1 of 20"
+}
+
+// The ring as it's drawn, out to the far edge of its line, and the step that it stands for.
+data Ring { x: F64, y: F64, radius: F64, step: Text }
+
+fn ask_for_hint(tab: BrowserTab) -> Ring {
+  tab.press("h")
+  [x, y, radius, line] = ["cx", "cy", "r", "stroke-width"].map(name => {
+    tab.attribute(css(".hinted"), name)?.to_float() else panic("the ring has a place and a size")
+  }) else panic("four were read")
+
+  guest = tab.name_of(css(".is-held")).cut(',').0
+  step = "{guest}, column {(x / 100.0 + 1.0).to_fixed(0)}, row {(y / 100.0 + 1.0).to_fixed(0)}"
+  Ring { x, y, radius: radius + line / 2.0, step }
+}
+
+test "in every position of a game, a tap anywhere on the ring as it's drawn takes the hint" {
+  set_time_limit(240s)
+  (knot, width, height) = each((3, 1280, 800), (8, 390, 844))
+  var rng = random.new(knot)
+  tab = resume([], setup: "\{\"knot\":{knot}}")
+  tab.resize(width, height)
+  for played in 0..20 {
+    for pointer in Pointer.all {
+      ring = ask_for_hint(tab)
+
+      // Every other position tries the very edge, toward each neighboring dot in turn.
+      (angle, distance) = if played % 2 == 0 {
+        (F64(played) * math.pi / 4.0, ring.radius)
+      } else {
+        (rng.float() * 2.0 * math.pi, ring.radius * rng.float().sqrt())
+      }
+
+      tap_floor(tab, pointer, ring.x + distance * angle.cos(), ring.y + distance * angle.sin())
+      expect tab.count(css(".hinted, .is-held")) == 0 and last_step(tab) == ring.step
+      if pointer == :mouse { tab.press("u") }
+    }
+  }
+}
+
+test "on the ring and around it, a click takes just the step that was previewed there" {
+  set_time_limit(240s)
+  tab = resume([])
+  for right in [-100.0, -70.0, -54.0, 0.0, 54.0, 70.0, 100.0] {
+    for down in [-100.0, -54.0, 0.0, 54.0, 100.0] {
+      ring = ask_for_hint(tab)
+      tab.point_at(css(".board"), ring.x + right, ring.y + down)
+      (said, counts) = (call(tab), totals(tab))
+      tab.pointer_down()
+      tab.pointer_up()
+      was_taken = turn(tab) == "Orange's turn, Turn 2 of 20"
+      expect was_taken == (said.starts_with("To step") or said.starts_with("If Gus steps here"))
+      expect totals(tab) == counts
+      if was_taken {
+        expect (last_step(tab) == ring.step) == said.starts_with("To step")
+        tab.press("u")
+      }
+    }
+  }
 }

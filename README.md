@@ -24,6 +24,7 @@ These must always hold:
 3. A best result never gets worse and a star is never lost, whatever is undone, replayed, reloaded or played in another tab.
 4. The step that's shown while looking back is the one that a hint would have given in that position.
 5. Looking back never changes a step that was played, or a count.
+6. A tap on a hint's ring takes the hint's step, and no other.
 
 SPEC.md leaves the details below open, and this is how they were settled.
 
@@ -38,7 +39,7 @@ SPEC.md leaves the details below open, and this is how they were settled.
 - The page uses no chance, so the same steps on the same knot get the same answers.
 - A press is a tap until it has moved three tenths of a dot. A shortcut that's held down counts once.
 - Each tab keeps its own game through a reload, which also brings in any steps that another tab has since added to that game. A new tab resumes whichever game was played last. No other unfinished game is kept, and there's no Redo.
-- A hint names the guest, and says how to take the step.
+- A hint names the guest, and says how to take the step. A tap on its ring's line or inside it means the ringed dot, and any other tap means the nearest dot. A preview shows what a tap there would do.
 - A name tag hangs below its guest, or moves round them to be clear of the crossings' marks and other tags. A mark may pass over it while people glide.
 - A browser that's killed may lose its last minute of steps.
 
@@ -97,6 +98,7 @@ No proof covers running out of memory.
 - Where everyone stands in each of the 100 knots, and that they all differ, start at 8 against 9 and pass the shuffle's own measure of being easy to read.
 - That the form's pictures are of the knots that are played. They're drawn from a list, which is compared with all 100.
 - That tabs share the book, even if two matches end at once.
+- That a tap anywhere on a hint's ring takes its step, by mouse or finger, in every position of two games.
 - That looking back leaves the game and its counts alone, and that its step can't be taken.
 - That the slider stays put, in four shapes of window and under a finger.
 - That name tags are clear of marks and of each other, in one game on the page and ten that are snarled on purpose.

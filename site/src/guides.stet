@@ -3,7 +3,7 @@ import ./cast { name_of }
 import ./floor { Dot }
 import ./game { steps_of }
 import ./knot { Knot, Person, Step, next, previous }
-import ./point { Point, dot_spacing, point_of }
+import ./point { Point, dot_spacing, point_of, ring_line_width, ring_radius }
 import ./score { Team }
 
 const arm_length = 2.5 * dot_spacing
@@ -29,7 +29,9 @@ pub view Targets(knot: Knot, person: Person) {
 }
 
 pub view GoldRing(dot: Dot) {
-  <circle class="hinted" cx={point_of(dot).x} cy={point_of(dot).y} r="52" stroke-width="7"/>
+  at = point_of(dot)
+
+  <circle class="hinted" cx={at.x} cy={at.y} r={ring_radius} stroke-width={ring_line_width}/>
 }
 
 // This runs from the edge of someone's head to the dot that they would step to.

@@ -86,7 +86,7 @@ fn take_step(step: Step) {
 
 pub fn pointer_down(pointer: Int, at: Point) {
   if not session.is_players_turn or is_other_pointer(pointer) { return }
-  pressed = at.nearest_dot() else {
+  pressed = at.dot_meant(@hinted) else {
     put_down()
     return
   }
@@ -104,7 +104,7 @@ pub fn pointer_down(pointer: Int, at: Point) {
 pub fn pointer_move(pointer: Int, at: Point?) {
   person = @held else return
   if is_other_pointer(pointer) or (at is some(point) and is_slip(point)) { return }
-  dot = at?.nearest_dot()
+  dot = at?.dot_meant(@hinted)
   if @press is some(press) {
     @aim = dot
     @press = Press { pointer, is_first_tap: press.is_first_tap and @intent is none, still_at: none }

@@ -89,7 +89,8 @@ test "in every position of a game, a tap anywhere on the ring as it's drawn take
       }
 
       tap_floor(tab, pointer, ring.x + distance * angle.cos(), ring.y + distance * angle.sin())
-      expect tab.count(css(".hinted, .is-held")) == 0 and last_step(tab) == ring.step
+      expect tab.count(css(".hinted, .is-held")) == 0
+      expect tab.count(css(".person[aria-label^='{ring.step},']")) == 1
       if pointer == :mouse { tab.press("u") }
     }
   }

@@ -25,6 +25,29 @@ pub fn resume_record(record: Record) -> BrowserTab {
   tab
 }
 
+pub fn resume_on_phone(record: Record, width: Int, height: Int) -> BrowserTab {
+  tab = open_blank_tab()
+  tab.add_touch_screen()
+  tab.resize(width, height)
+  tab.store(:local, "game", json.encode(record))
+  tab.visit("/")
+  tab.set_frame_rate(1)
+  tab
+}
+
+// A spot is a place in the window, which stays where it is whatever the page does.
+pub fn middle_of(tab: BrowserTab, target: Str) -> (F64, F64) {
+  box = tab.bounding_box(target)
+  (box.x + box.width / 2.0, box.y + box.height / 2.0)
+}
+
+pub fn tap_spot(tab: BrowserTab, spot: (F64, F64)) {
+  front = css(if tab.count(css("dialog")) > 0 { "dialog" } else { "html" })
+  box = tab.bounding_box(front)
+  tab.finger_down(front, spot.0 - box.x, spot.1 - box.y)
+  tab.finger_up()
+}
+
 // Picks one of the choices in the form for a new game.
 pub fn choose(tab: BrowserTab, title: Str) { tab.click(css(".choice strong", text: title)) }
 

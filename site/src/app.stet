@@ -1,13 +1,20 @@
 must only panic explicitly
 
+import widgets/dialog
 import ./board { Board }
 import ./caller { Afterthought, Caller }
 import ./controls { GameButtons, RulesButton, Sheets }
+import ./duel { Duel }
 import ./finale { Finale }
 import ./rules_sheet { ShortRules }
 import ./scoreboard { Scoreboard }
 import ./session
 import ./timeline { Timeline }
+
+// No button or key replaces a game that's under way, unless the player has agreed to lose it.
+claim before session.start(_) {
+  Duel.is_under_way returned false or dialog.confirm returned true
+}
 
 view Page() {
   <main class="dark" class.in-match={session.setup.is_match} on.keydown={controls.press_key(event)}>

@@ -11,20 +11,22 @@ import ./session
 type Order = hint | undo | put_down | show(Sheet) | start(Setup) | second_leg
 type Sheet = lobby | rules
 
-const commands: List<Command<Order>> = [
-  Command { id: Order.put_down, label: "Put someone down", keys: "escape" },
-  Command { id: Order.hint, label: "Hint", keys: "h" },
-  Command { id: Order.undo, label: "Undo", keys: "u" },
-  Command { id: Order.show(:lobby), label: "New game", keys: "n" },
-  Command { id: Order.show(:rules), label: "How to play", keys: "?" },
-]
+fn commands() -> List<Command<Order>> {
+  [
+    Command { id: Order.put_down, label: "Put someone down", keys: "escape" },
+    Command { id: Order.hint, label: "Hint", keys: "h" },
+    Command { id: Order.undo, label: "Undo", keys: "u" },
+    Command { id: Order.show(:lobby), label: "New game", keys: "n" },
+    Command { id: Order.show(:rules), label: "How to play", keys: "?" },
+  ]
+}
 
 var sheet: Sheet? = none
 var listener = shortcuts.Listener()
 
 // A key that's held down counts once, since what Undo takes back is gone for good.
 pub fn press_key(event: KeyEvent) {
-  if @listener.press(event, commands) is some(order) and not event.repeat { obey(order) }
+  if @listener.press(event, commands()) is some(order) and not event.repeat { obey(order) }
 }
 
 // Every order ends any gesture first, since the game may be about to change under it.
@@ -83,6 +85,6 @@ pub view Sheets() {
       on.close={@sheet = none}
     />
   } else if @sheet == :rules {
-    <FullRules on.close={@sheet = none}><shortcuts.Sheet commands={commands}/></FullRules>
+    <FullRules on.close={@sheet = none}><shortcuts.Sheet commands={commands()}/></FullRules>
   }
 }

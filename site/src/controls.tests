@@ -70,7 +70,7 @@ test "holding U down takes back one step" {
 }
 
 test "a shortcut that's held down does just what one press does" {
-  keys = commands.map(command => "{command.keys}") + ["enter", "space"]
+  keys = commands().map(command => "{command.keys}") + ["enter", "space"]
   key = keys[each(0..keys.size)]
   screens = [0, 3].map(repeats => {
     tab = resume([step(6, 5, 5), step(4, 5, 2), step(1, 6, 3)])

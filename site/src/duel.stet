@@ -282,6 +282,20 @@ spec fn is_players(duel: Duel, turn: Size) -> Bool {
     or (team_on_turn(turn) == duel.setup.your_team) == (duel.first_leg is none)
 }
 
+// Whether it's unfinished and has a person's step in it, which starting another would lose.
+pub fn Duel.is_under_way(self) -> Bool {
+  spec has_step_here = any turn in 0..@game.turns.size { is_players(self, turn) }
+  spec had_step_before = @first_leg is some(first) and any turn in 0..first.turns.size {
+    @setup.opponent is none or team_on_turn(turn) == @setup.your_team
+  }
+
+  claim result == (@outcome() is none and (has_step_here or had_step_before))
+
+  if @outcome() is not none { return false }
+  first_leg = Duel { ..self, game: @first_leg else @game, first_leg: none }
+  @last_players_turn() is not none or first_leg.last_players_turn() is not none
+}
+
 // Takes back a person's last step, and the page's answer to it.
 pub fn Duel.undo(edit self) {
   claim @setup == old @setup and @first_leg == old @first_leg

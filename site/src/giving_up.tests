@@ -39,6 +39,20 @@ test "pressing Enter on New game again and again leaves the match as it was" {
   expect_nearly_over(tab)
 }
 
+test "no key that opens the form gives the match up, however it's repeated" {
+  set_time_limit(120s)
+  (key, pause) = (each("enter", "space", "n"), each(0s, 3s))
+  tab = resume_record(nearly_over())
+  tab.focus("New game")
+  for _ in 0..7 {
+    tab.press(key)
+    wait(pause)
+  }
+
+  close_all(tab)
+  expect_nearly_over(tab)
+}
+
 test "slow taps on New game's spot leave the match as it was" {
   set_time_limit(120s)
   tab = resume_on_phone(nearly_over(), 390, 844)
@@ -50,4 +64,23 @@ test "slow taps on New game's spot leave the match as it was" {
 
   close_all(tab)
   expect_nearly_over(tab)
+}
+
+// Scrolling can put New game at any height. Only a spot on the button that sends the form can get
+// any further, so this tries that button from end to end.
+test "in a window of any shape, repeated taps on the form's button never give the match up" {
+  set_time_limit(240s)
+  (width, height) = each((320, 300), (320, 568), (390, 844), (568, 320), (768, 1024), (1366, 650))
+  tab = resume_on_phone(nearly_over(), width, height)
+  for along in [0.05, 0.5, 0.95] {
+    tab.press("n")
+    box = tab.bounding_box("Join hands")
+    for _ in 0..3 {
+      wait(600ms)
+      tap_spot(tab, (box.x + along * box.width, box.y + along * box.height))
+    }
+
+    close_all(tab)
+    expect standing(tab) == "Second leg, You 10, Playful 12"
+  }
 }

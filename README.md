@@ -25,6 +25,7 @@ These must always hold:
 4. The step that's shown while looking back is the one that a hint would have given in that position.
 5. Looking back never changes a step that was played, or a count.
 6. A tap on a hint's ring takes the hint's step, and no other.
+7. Repeating a press of "New game" never loses an unfinished game.
 
 SPEC.md leaves the details below open, and this is how they were settled.
 
@@ -39,6 +40,7 @@ SPEC.md leaves the details below open, and this is how they were settled.
 - The page uses no chance, so the same steps on the same knot get the same answers.
 - A press is a tap until it has moved three tenths of a dot. A shortcut that's held down counts once.
 - Each tab keeps its own game through a reload, which also brings in any steps that another tab has since added to that game. A new tab resumes whichever game was played last. No other unfinished game is kept, and there's no Redo.
+- Before another game replaces one that's unfinished and has a person's step in it, the page asks, and says that it will be lost. A step that was undone doesn't count. "Keep playing", or Escape, goes back to the game. That button has the focus, and "Give it up" is on the other side from "Join hands", so no repeated key or tap reaches it.
 - A hint names the guest, and says how to take the step. A tap on its ring's line or inside it means the ringed dot, and any other tap means the nearest dot. A preview shows what a tap there would do.
 - A name tag hangs below its guest, or moves round them to be clear of the crossings' marks and other tags. A mark may pass over it while people glide.
 - A browser that's killed may lose its last minute of steps.
@@ -86,6 +88,7 @@ These proofs are about the rules. What joins the rules to the screen is only tes
 - **A knot's result is the best of its entries at that level.** It has a star if any of them does, and "Won … of 100" counts the knots with a win. Adding entries never makes a result worse or loses a star, and entering a match removes nothing from storage. A best or a star counts as new exactly when the knot had none as good. (book.stet, shelf.stet)
 - **A game or a match comes back the same from its saved text,** with the same players, legs and help. A save with an illegal step is played up to that step. That a later build ties the same knots is only tested. (record.stet, duel.stet)
 - **A reload loses none of the steps or help that this tab saved,** and keeps its knot and players, whatever another tab has saved. It may add to them, from any game that has the same knot and players and begins with those steps, even one that was started separately. (record.stet)
+- **No button or key starts another game** unless the page has found that this one is finished or has no person's step in it, or has asked and been told yes. That it asks in no other case, and that a repeated press can't answer yes, is only tested. (duel.stet, app.stet)
 - **The next knot is one higher, or 1 after 100,** with the same players and the same kind of game. (record.stet)
 - **The opponent weighs both teams' crossings in every choice.** Its lead is its rival's crossings less its own. It always chooses a legal step, and no other that it noticed is sure of a larger lead, as far ahead as it looks. Playful notices every fifth legal step, and doesn't look ahead. Crafty and Ruthless notice them all, and look one and two turns ahead, but never past the last. That a hint is Crafty's choice is only tested. (minimax.stet, search.stet, opponent.stet)
 - **The rules, the openings and the search never panic.** Replaying a saved game and choosing a step always end, though no proof says how soon. (duel.stet, record.stet, opponent.stet)

@@ -46,6 +46,9 @@ dialog { background: #281a3e }
 dialog::backdrop { background: #120a1dbb }
 dialog h2 { font-size: 1.4rem }
 
+/* "Give it up" goes on the left, since "Join hands" was on the right and may be tapped again. */
+.confirm-buttons { flex-direction: row-reverse; justify-content: space-between }
+
 button.primary { color: var(--ink); background: var(--gold); font-weight: 700 }
 
 h1 { margin: 0 auto 0 0; font: 700 2.4rem/1 var(--font-heading); color: #fff6e6 }

@@ -1,5 +1,6 @@
 // The buttons, and the keys that do the same things.
 import icons { Icon }
+import widgets/dialog
 import widgets/shortcuts { Command }
 import ./hand
 import ./lobby { Lobby }
@@ -37,10 +38,28 @@ fn obey(order: Order) {
     :hint => give_hint()
     :undo => session.undo()
     :show(wanted) => @sheet = wanted
-    :start(setup) => session.start(setup)
+    :start(setup) => start(setup)
     :second_leg => session.start_second_leg()
     :put_down => {}
   }
+}
+
+action start(setup: Setup) {
+  skip if running
+
+  if session.duel.is_under_way() and not await agrees_to_give_up() { return }
+  session.start(setup)
+}
+
+fn agrees_to_give_up() -> Bool {
+  kind = if session.setup.is_match { "match" } else { "game" }
+  await dialog.confirm(
+    "Give up this {kind}?",
+    detail: "It isn't finished, and it will be lost if you start another.",
+    accept: "Give it up",
+    decline: "Keep playing",
+    is_destructive: true,
+  )
 }
 
 fn give_hint() {
@@ -87,4 +106,5 @@ pub view Sheets() {
   } else if @sheet == :rules {
     <FullRules on.close={@sheet = none}><shortcuts.Sheet commands={commands()}/></FullRules>
   }
+  <dialog.ConfirmDialog/>
 }

@@ -2,7 +2,7 @@
 import test_tabs { BrowserTab, css, wait }
 import ./playing { middle_of, resume_on_phone, resume_record, standing, tap_spot, totals, turn }
 import ./record { Record, Setup }
-import ./samples { played_match }
+import ./samples { played_game, played_match }
 
 with test_tabs
 
@@ -24,6 +24,48 @@ fn expect_nearly_over(tab: BrowserTab) {
     expect standing(tab) == "Second leg, You 10, Playful 12"
     tab.reload()
   }
+}
+
+test "the question says what will be lost, and declining or Escape leaves it as it was" {
+  set_time_limit(120s)
+  tab = resume_record(nearly_over())
+  tab.click("New game")
+  tab.click("Join hands")
+  expect tab.has_text(css("dialog"), "Give up this match?")
+  expect tab.has_text(css("dialog"), "it will be lost")
+  if each(false, true) { tab.press("escape") } else { tab.click("Keep playing") }
+  expect tab.count(css("dialog")) == 0
+  expect_nearly_over(tab)
+}
+
+test "giving the match up begins the next knot" {
+  set_time_limit(120s)
+  tab = resume_record(nearly_over())
+  for button in ["New game", "Join hands", "Give it up"] { tab.click(button) }
+  expect tab.is_visible("Knot 2") and standing(tab) == "First leg, You 9, Playful 8"
+}
+
+test "it asks just when a person has stepped in a game or a match that's unfinished" {
+  set_time_limit(120s)
+  whole = played_match(Setup { knot: 1, opponent: :playful })
+  friends = played_game(Setup { knot: 1 })
+  (duel, question) = each(
+    (whole.rewound(0), ""),
+    (whole.rewound(1), ""),
+    (whole.rewound(2), "Give up this match?"),
+    (whole.rewound(20), "Give up this match?"),
+    (whole.rewound(21), "Give up this match?"),
+    (whole, ""),
+    (friends.rewound(0), ""),
+    (friends.rewound(1), "Give up this game?"),
+    (friends, ""),
+  )
+  tab = resume_record(duel.record())
+  if tab.is_visible("Look back") { tab.type("Look back", "1") }
+  tab.click("New game")
+  tab.click("Join hands")
+  expect tab.texts(css("dialog h2")).join("") == question
+  expect tab.is_visible("Knot 2") == question.is_empty()
 }
 
 test "pressing Enter on New game again and again leaves the match as it was" {

@@ -11,6 +11,7 @@ test "a new game has the opponent, team and knot that were chosen, even after a 
   choose(tab, "Blue")
   tab.type("Knot, from 1 to 100", "3")
   tab.click("Join hands")
+  tab.click("Give it up")
   tab.reload()
   expect tab.texts(css(".team h2")) == ["Blue · You", "Orange · Playful"]
   wait(3s)

@@ -56,7 +56,13 @@ pub fn start_match(tab: BrowserTab, knot: Int, opponent: Str, team: Str) {
   tab.click("New game")
   for title in ["A match", opponent, team] { choose(tab, title) }
   tab.type("Knot, from 1 to 100", "{knot}")
+  join_hands(tab)
+}
+
+// Sends the form, and gives up the game that's under way if there is one.
+pub fn join_hands(tab: BrowserTab) {
   tab.click("Join hands")
+  if tab.is_visible("Give it up") { tab.click("Give it up") }
 }
 
 // Takes the hint on this many of your turns, and lets the page answer.

@@ -61,6 +61,7 @@ test "a new game in another tab doesn't take the place of this tab's" {
   second = open_tab("/")
   second.click("New game")
   second.click("Join hands")
+  second.click("Give it up")
   first.reload()
   expect turn(first) == "Orange's turn, Turn 4 of 20" and first.is_visible("Knot 1")
 }

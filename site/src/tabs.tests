@@ -1,7 +1,7 @@
 // Whatever is done in other tabs, a reload takes nothing away from this one.
 import random
 import test_tabs { BrowserTab, css, open_tab, wait }
-import ./playing { resume }
+import ./playing { join_hands, resume }
 
 with test_tabs
 
@@ -22,7 +22,7 @@ fn perform(tab: BrowserTab, deed: Deed) {
     :undo => tab.press("u")
     :start_next => {
       tab.click("New game")
-      tab.click("Join hands")
+      join_hands(tab)
     }
     :let_the_page_think => wait(3s)
     :reload => tab.reload()

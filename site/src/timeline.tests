@@ -1,6 +1,6 @@
 import json
-import test_tabs { css, open_blank_tab }
-import ./playing { resume, resume_record, turn }
+import test_tabs { BoundingBox, BrowserTab, css, open_blank_tab }
+import ./playing { resume, resume_on_phone, resume_record, turn }
 import ./record { Record, Setup }
 import ./samples { played_game, played_match, step }
 
@@ -75,5 +75,32 @@ test "on a phone, a finger drags the slider from end to end, with room for the w
     expect tab.bounding_box("Look back") == held
   }
 
+  tab.finger_up()
+}
+
+fn is_in_window(box: BoundingBox, height: Int) -> Bool {
+  box.y >= -0.5 and box.y + box.height <= F64(height) + 0.5
+}
+
+// Whether the slider and the whole floor are in the window, with neither over the other.
+fn shows_both(tab: BrowserTab, height: Int) -> Bool {
+  [floor, slider] = tab.bounding_boxes(css(".board, .timeline input")) else panic("there are two")
+  is_in_window(floor, height) and is_in_window(slider, height) and not floor.overlaps(slider)
+}
+
+test "on a small phone either way up, the step that's looked back at is on the screen" {
+  set_time_limit(240s)
+  (width, height) = each((844, 390), (667, 375), (568, 320), (375, 553), (320, 300))
+  played = played_match(Setup { knot: 1, opponent: :playful }).record()
+  tab = resume_on_phone(Record { ..played, had_help: true }, width, height)
+  tab.focus("Look back")
+  slider = tab.bounding_box("Look back")
+  (notch, middle) = ((slider.width - 16.0) / 41.0, slider.height / 2.0)
+  tab.finger_down("Look back", 8.0 + 41.0 * notch, middle)
+  tab.finger_move("Look back", 8.0 + 2.0 * notch, middle)
+  expect turn(tab) == "Looking back, After turn 2"
+  expect tab.name_of(css(".is-suggested")).starts_with("Dev,")
+  expect tab.count(css(".hinted[cx='600'][cy='100']")) == 1
+  expect shows_both(tab, height) and tab.bounding_box("Look back") == slider
   tab.finger_up()
 }

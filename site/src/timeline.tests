@@ -104,3 +104,25 @@ test "on a small phone either way up, the step that's looked back at is on the s
   expect shows_both(tab, height) and tab.bounding_box("Look back") == slider
   tab.finger_up()
 }
+
+test "in a window of any shape, the whole floor shows with the slider, and further down too" {
+  set_time_limit(360s)
+  whole = played_match(Setup { knot: 1, opponent: :playful }).record()
+  one_game = Record { setup: Setup { knot: 1 }, steps: whole.steps }
+  tab = resume_record(each(one_game, whole))
+  var misfits = List<(Int, Int)>()
+  for width in [320, 390, 544, 568, 740, 900, 1280, 2560] {
+    for height in [300, 375, 480, 553, 720, 1024] {
+      tab.resize(width, height)
+      tab.focus("Rules")
+      tab.focus("Look back")
+      fits = shows_both(tab, height)
+      tab.scroll_by("Look back", 0.0, 2000.0)
+      if not fits or not is_in_window(tab.bounding_box(css(".board")), height) {
+        misfits.push((width, height))
+      }
+    }
+  }
+
+  expect misfits == []
+}

@@ -59,7 +59,7 @@ SPEC.md leaves the details below open, and this is how they were settled.
 - A second sentence, below the buttons, names the guest, and says what the step would do to both counts. It says that the step was taken only if that guest went to that dot next.
 - The step is only to look at. It can't be taken, it doesn't count as help, and it's gone when play goes on.
 - Between the legs of a match that can still earn a star, no step is shown, and the page says why. That's a match against the page with no hint or Undo so far.
-- The slider keeps up with a drag, and stays put as the words change. It's above the chart, so that a phone has room for it and the floor.
+- The slider keeps up with a drag, and stays put as the words change. While it shows, the whole floor stays in the window as the page scrolls, in any window from 320 wide and 300 tall. Where there's no room beside the floor, the words, the slider and the chart scroll underneath it.
 
 ### The book
 
@@ -103,7 +103,7 @@ No proof covers running out of memory.
 - That tabs share the book, even if two matches end at once.
 - That a tap anywhere on a hint's ring takes its step, by mouse or finger, in every position of two games.
 - That looking back leaves the game and its counts alone, and that its step can't be taken.
-- That the slider stays put, in four shapes of window and under a finger.
+- That the slider stays put, in four shapes of window and under a finger, and that the whole floor shows with it, in 48 windows.
 - That name tags are clear of marks and of each other, in one game on the page and ten that are snarled on purpose.
 - Which of two equally good steps the opponent takes.
 - That only someone who may be moved is ever in hand, so a step that's previewed is never ignored. This is a `tested claim`, which is checked after every event in the page's tests.

@@ -25,7 +25,7 @@ fn height_of(count: Size) -> Int { plot_height - count * plot_height / @top }
 
 pub view Timeline() {
   <section class="timeline">
-    // The slider comes first, so that a phone has room for it and the whole floor.
+    // The slider comes first, so that it's close to the words that it changes.
     if session.has_stopped {
       <label>
         "Look back"

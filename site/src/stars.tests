@@ -1,7 +1,10 @@
 // Stars, which are for matches that are won with no help.
 import test_tabs { BrowserTab, css, open_tab, wait }
 import ./duel
-import ./playing { book_for, news, play_by_hints, resume_record, start_match, take_step, turn }
+import ./playing {
+  book_for, middle_of, news, play_by_hints, resume_on_phone, resume_record, standing, start_match,
+  take_step, tap_spot, totals, turn,
+}
 import ./record { Record, Setup }
 import ./samples { played_match }
 
@@ -117,4 +120,28 @@ test "a double click on Second leg doesn't ask for a hint, whose button takes it
   tab.double_click("Second leg")
   expect tab.bounding_box("Hint").overlaps(place)
   expect turn(tab) == "Your turn, Turn 1 of 20"
+}
+
+test "a slow second tap on Second leg gives no hint, and the star is still earned" {
+  set_time_limit(240s)
+  tab = resume_on_phone(winning().rewound(20).record(), 390, 844)
+  expect totals(tab) == "7 to 5"
+  spot = middle_of(tab, "Second leg")
+  tap_spot(tab, spot)
+  wait(each(600ms, 3s))
+  tap_spot(tab, spot)
+  expect turn(tab) == "Your turn, Turn 1 of 20" and tab.count(css(".hinted, dialog")) == 0
+  play_by_hand(tab, 21)
+  expect standing(tab) == "Second leg, You 11, Playful 12"
+  expect news(tab) == "A new best, and you've earned a star!"
+}
+
+test "a slow second tap on Next knot gives no hint" {
+  set_time_limit(120s)
+  tab = resume_on_phone(winning().record(), 390, 844)
+  spot = middle_of(tab, "Next knot")
+  tap_spot(tab, spot)
+  wait(3s)
+  tap_spot(tab, spot)
+  expect tab.is_visible("Knot 2") and turn(tab) == "Your turn, Turn 2 of 20"
 }

@@ -1,5 +1,5 @@
 // Stars, which are for matches that are won with no help.
-import test_tabs { BrowserTab, css, open_tab, wait }
+import test_tabs { BoundingBox, BrowserTab, css, open_tab, wait }
 import ./duel
 import ./playing {
   book_for, middle_of, news, play_by_hints, resume_on_phone, resume_record, standing, start_match,
@@ -144,4 +144,39 @@ test "a slow second tap on Next knot gives no hint" {
   wait(3s)
   tap_spot(tab, spot)
   expect tab.is_visible("Knot 2") and turn(tab) == "Your turn, Turn 2 of 20"
+}
+
+// The words above the buttons change, and the page may scroll as it gets shorter. So a button is
+// only safe from a second tap if it's off to one side, at whatever height.
+test "in a window of any shape, no button comes where Second leg or Next knot was, or in line" {
+  set_time_limit(240s)
+  (moment, onward) = each((20, "Second leg"), (41, "Next knot"))
+  windows = [(320, 300), (360, 640), (390, 844), (568, 320), (844, 390), (768, 1024), (1366, 650)]
+  tab = resume_record(winning().rewound(moment).record())
+  spots = windows.map(((width, height)) => {
+    tab.resize(width, height)
+    tab.bounding_box(onward)
+  })
+
+  tab.click(onward)
+  wait(3s)
+  for at, (width, height) in windows {
+    tab.resize(width, height)
+    for button in tab.bounding_boxes(css(".panel button")) {
+      expect not button.overlaps(BoundingBox { ..spots[at], y: button.y })
+    }
+  }
+}
+
+test "pressing a key again and again on Second leg or Next knot gives no help" {
+  set_time_limit(120s)
+  (moment, onward, after) = each((20, "Second leg", 1), (41, "Next knot", 2))
+  key = each("enter", "space")
+  tab = resume_record(winning().rewound(moment).record())
+  tab.focus(onward)
+  for _ in 0..4 {
+    tab.press(key)
+    wait(3s)
+    expect turn(tab) == "Your turn, Turn {after} of 20"
+  }
 }

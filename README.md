@@ -25,7 +25,7 @@ These must always hold:
 4. The step that's shown while looking back is the one that a hint would have given in that position.
 5. Looking back never changes a step that was played, or a count.
 6. A tap on a hint's ring takes the hint's step, and no other.
-7. Repeating a press of "New game" never loses an unfinished game.
+7. Repeating a press of "New game", "Second leg" or "Next knot" never loses an unfinished game or costs a star.
 
 SPEC.md leaves the details below open, and this is how they were settled.
 
@@ -50,6 +50,7 @@ SPEC.md leaves the details below open, and this is how they were settled.
 - A match is two legs, each an ordinary game from the same opening. The players swap teams for the second, and "Your team" means the first leg's. Friends are Player 1, who is Blue first, and Player 2.
 - A player's total is their team's crossings on the floor, plus, in the second leg, their first team's final count. The lower total wins, and equal totals are a dead heat.
 - The first leg has no winner, and the page waits for "Second leg". After that, Undo never reaches into the first.
+- "Second leg" and "Next knot" have a place of their own, after the other buttons, which is empty during play. So a second tap there does nothing, however slow.
 - Look back covers both legs of a finished match, with the totals as they stood. "Next knot" starts another match, with the teams as this one began.
 - Reloads and tabs treat a match as they do a game. A first visit, and anything saved before there were matches, is one game.
 
@@ -102,6 +103,7 @@ No proof covers running out of memory.
 - That the form's pictures are of the knots that are played. They're drawn from a list, which is compared with all 100.
 - That tabs share the book, even if two matches end at once.
 - That a tap anywhere on a hint's ring takes its step, by mouse or finger, in every position of two games.
+- That no button comes where "Second leg" or "Next knot" was, in seven shapes of window.
 - That looking back leaves the game and its counts alone, and that its step can't be taken.
 - That the slider stays put, in four shapes of window and under a finger, and that the whole floor shows with it, in 48 windows.
 - That name tags are clear of marks and of each other, in one game on the page and ten that are snarled on purpose.

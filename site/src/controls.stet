@@ -70,23 +70,24 @@ fn give_hint() {
   Window.focus("person-{step.person}")
 }
 
+// The button that goes on has a place of its own, which is empty during play. So a second tap
+// there does nothing, however late it comes.
 pub view GameButtons() {
   <div class="game-buttons">
-    if not session.has_stopped {
-      <button disabled={not session.is_players_turn} on.click={obey(:hint)}>
-        <Icon name={icons.lightbulb}/>"Hint"
-      </button>
-    } else if session.outcome is none {
-      <button class="primary" on.click={obey(:second_leg)}>"Second leg"</button>
-    } else {
-      <button class="primary" on.click={obey(:start(session.setup.with_next_knot()))}>
-        "Next knot"
-      </button>
-    }
+    <button disabled={not session.is_players_turn} on.click={obey(:hint)}>
+      <Icon name={icons.lightbulb}/>"Hint"
+    </button>
     <button disabled={session.last_players_turn is none} on.click={obey(:undo)}>
       <Icon name={icons.undo_2}/>"Undo"
     </button>
     <button on.click={obey(:show(:lobby))}><Icon name={icons.shuffle}/>"New game"</button>
+    if session.duel.is_between_legs() {
+      <button class="primary" on.click={obey(:second_leg)}>"Second leg"</button>
+    } else if session.outcome is not none {
+      <button class="primary" on.click={obey(:start(session.setup.with_next_knot()))}>
+        "Next knot"
+      </button>
+    }
   </div>
 }
 

@@ -113,12 +113,10 @@ test "a dead heat earns no star" {
   expect book_for(tab, "Crafty") == ["Won 0 of 100", "1 Drawn"]
 }
 
-test "a double click on Second leg doesn't ask for a hint, whose button takes its place" {
+test "a double click on Second leg doesn't ask for a hint" {
   set_time_limit(120s)
   tab = resume_record(winning().rewound(20).record())
-  place = tab.bounding_box("Second leg")
   tab.double_click("Second leg")
-  expect tab.bounding_box("Hint").overlaps(place)
   expect turn(tab) == "Your turn, Turn 1 of 20"
 }
 

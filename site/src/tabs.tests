@@ -1,7 +1,9 @@
 // Whatever is done in other tabs, a reload takes nothing away from this one.
 import random
 import test_tabs { BrowserTab, css, open_tab, wait }
-import ./playing { join_hands, resume }
+import ./playing { join_hands, news, play_by_hints, resume, start_match, take_step, totals, turn }
+import ./record { Setup }
+import ./samples { played_match, step }
 
 with test_tabs
 
@@ -47,4 +49,53 @@ test "a reload loses nothing of a tab's game, and a new tab has the one that was
       fresh.close()
     }
   }
+}
+
+// A match at turn 4, with Elsa moved by hand just as a hint would have said.
+fn begin_by_hand() -> BrowserTab {
+  tab = open_tab("/")
+  start_match(tab, 1, "Playful", "Orange")
+  wait(3s)
+  take_step(tab, step(4, 5, 3))
+  wait(3s)
+  expect turn(tab) == "Your turn, Turn 4 of 20" and totals(tab) == "10 to 10"
+  tab
+}
+
+// Takes the rest of the steps that hints would give, and returns what the ending says of the book.
+fn finish_by_hand(tab: BrowserTab, from_turn: Int) -> Text {
+  won = played_match(Setup { knot: 1, opponent: :playful })
+  for at in from_turn - 1..20 by 2 {
+    take_step(tab, won.record().steps[at])
+    wait(3s)
+  }
+
+  tab.click("Second leg")
+  for at in 0..20 by 2 {
+    take_step(tab, won.game.turns[at].step)
+    wait(3s)
+  }
+
+  news(tab)
+}
+
+test "a reload keeps a match, and its star, though another tab has started one just like it" {
+  set_time_limit(240s)
+  (first, second) = (begin_by_hand(), open_tab("/"))
+  start_match(second, 1, "Playful", "Orange")
+  play_by_hints(second, turns: 5)
+  for tab in [first, second] { tab.reload() }
+  expect turn(first) == "Your turn, Turn 4 of 20" and totals(first) == "10 to 10"
+  expect turn(second) == "Your turn, Turn 12 of 20" and totals(second) == "7 to 6"
+  expect finish_by_hand(first, 4) == "A new best, and you've earned a star!"
+}
+
+test "a reload brings in the steps and the help of a tab that resumed the same match" {
+  set_time_limit(240s)
+  (first, second) = (begin_by_hand(), open_tab("/"))
+  second.set_frame_rate(1)
+  play_by_hints(second, turns: 4)
+  first.reload()
+  expect turn(first) == "Your turn, Turn 12 of 20" and totals(first) == "7 to 6"
+  expect finish_by_hand(first, 12) == "That's a new best on this knot."
 }

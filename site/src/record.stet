@@ -16,6 +16,9 @@ pub data Setup {
   is_match: Bool = false,
 }
 
+// Each game that's started draws one of these, since two games can be alike in every other way.
+pub type GameId = Int
+
 // In a match, `steps` are the first leg's, and `second_leg` is none until that has begun.
 pub data Record {
   setup: Setup,
@@ -23,6 +26,8 @@ pub data Record {
   second_leg: List<Step>? = none,
   had_help: Bool = false,
   news: News = :nothing,
+  // Older saves have none, and so can't be known to be the same game as any other.
+  id: GameId? = none,
 }
 
 pub Setup is Json
@@ -71,6 +76,11 @@ pub fn to_resume(own: Record?, latest: Record) -> Record {
       and result.steps == latest.steps
       and result.second_leg == latest.second_leg
       and result.had_help == (latest.had_help or own?.had_help == true)
+  }
+
+  // A tab never gets another game, or anything from one, however alike the two are.
+  claim if own is some(kept) {
+    result.id == kept.id and (result == kept or (kept.id is some(id) and latest.id == id))
   }
 
   // Help is never forgotten, whatever another tab has saved.

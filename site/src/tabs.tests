@@ -1,4 +1,5 @@
-// Whatever is done in other tabs, a reload takes nothing away from this one.
+// Whatever is done in other tabs, a reload takes nothing away from this one, and adds only what was
+// played in the same game.
 import random
 import test_tabs { BrowserTab, css, open_tab, wait }
 import ./playing { join_hands, news, play_by_hints, resume, start_match, take_step, totals, turn }
@@ -98,4 +99,47 @@ test "a reload brings in the steps and the help of a tab that resumed the same m
   first.reload()
   expect turn(first) == "Your turn, Turn 12 of 20" and totals(first) == "7 to 6"
   expect finish_by_hand(first, 12) == "That's a new best on this knot."
+}
+
+// Which of the games that have been started a tab has, and how many steps are in it.
+data Holding { game: Int, steps: Int }
+
+// Every game here is on one knot and is played by hints, so they all look alike. The first is an
+// old save, from before games had ids.
+test "a reload brings in another tab's steps just when they were played in the same game" {
+  set_time_limit(240s)
+  var rng = random.new(each(1, 2, 3))
+  var tabs = [resume([]), open_tab("/"), open_tab("/")]
+  var latest = Holding { game: 0, steps: 0 }
+  var held = [latest; 3]
+  for tab in tabs { tab.set_frame_rate(1) }
+  for deed in 1..=50 {
+    at = rng.below(3)
+    match rng.below(10) {
+      0 => {
+        tabs[at].click("New game")
+        tabs[at].type("Knot, from 1 to 100", "1")
+        join_hands(tabs[at])
+        latest = Holding { game: deed, steps: 0 }
+        held[at] = latest
+      }
+      1 => {
+        tabs[at].close()
+        tabs[at] = open_tab("/")
+        tabs[at].set_frame_rate(1)
+        held[at] = latest
+      }
+      2..=5 => {
+        perform(tabs[at], :take_step)
+        held[at].steps += 1
+        latest = held[at]
+      }
+      else => {
+        tabs[at].reload()
+        if latest.game == held[at].game and latest.steps > held[at].steps { held[at] = latest }
+      }
+    }
+
+    expect tabs[at].count(css(".played")) == held[at].steps
+  }
 }

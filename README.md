@@ -26,6 +26,7 @@ These must always hold:
 5. Looking back never changes a step that was played, or a count.
 6. A tap on a hint's ring takes the hint's step, and no other.
 7. Repeating a press of "New game", "Second leg" or "Next knot" never loses an unfinished game or costs a star.
+8. A reload never swaps a game for one that was started separately.
 
 SPEC.md leaves the details below open, and this is how they were settled.
 
@@ -37,9 +38,10 @@ SPEC.md leaves the details below open, and this is how they were settled.
 - A crossing counts once against each color in it. So blue on blue is one against Blue, and blue on orange is one against each. Three pairs that meet at a point make three crossings.
 - Twenty turns are ten each, and equal counts are a draw. If nobody could step at all, the game or the leg would end there.
 - Blue steps first. The last step is a real advantage, so Orange starts one behind, with 9 crossings to Blue's 8. Orange is still the easier side.
-- The page uses no chance, so the same steps on the same knot get the same answers.
+- The page uses no chance in play, so the same steps on the same knot get the same answers.
 - A press is a tap until it has moved three tenths of a dot. A shortcut that's held down counts once.
 - Each tab keeps its own game through a reload, which also brings in any steps that another tab has since added to that game. A new tab resumes whichever game was played last. No other unfinished game is kept, and there's no Redo.
+- Two tabs have the same game only if one resumed it from the other, and never because the choices and steps are alike. Each game is given a random id for this. A save from before there were ids gets one when it's opened, so two tabs that each kept such a save go on separately.
 - Before another game replaces one that's unfinished and has a person's step in it, the page asks, and says that it will be lost. A step that was undone doesn't count. "Keep playing", or Escape, goes back to the game. That button has the focus, and "Give it up" is on the other side from "Join hands", so no repeated key or tap reaches it.
 - A hint names the guest, and says how to take the step. A tap on its ring's line or inside it means the ringed dot, and any other tap means the nearest dot. A preview shows what a tap there would do.
 - A name tag hangs below its guest, or moves round them to be clear of the crossings' marks and other tags. A mark may pass over it while people glide.
@@ -87,8 +89,8 @@ These proofs are about the rules. What joins the rules to the screen is only tes
 - **Only a finished match against the page makes an entry for the book,** with its own level, knot and margin. That every such match is then entered is only tested. (duel.stet, session.stet)
 - **An entry has a star exactly when you won and the match has no help on record.** Undo always records help, and later steps and the second leg keep it. That a hint records it is only tested. Help in another tab, or just before the browser is killed, can be missed. (duel.stet)
 - **A knot's result is the best of its entries at that level.** It has a star if any of them does, and "Won … of 100" counts the knots with a win. Adding entries never makes a result worse or loses a star, and entering a match removes nothing from storage. A best or a star counts as new exactly when the knot had none as good. (book.stet, shelf.stet)
-- **A game or a match comes back the same from its saved text,** with the same players, legs and help. A save with an illegal step is played up to that step. That a later build ties the same knots is only tested. (record.stet, duel.stet)
-- **A reload loses none of the steps or help that this tab saved,** and keeps its knot and players, whatever another tab has saved. It may add to them, from any game that has the same knot and players and begins with those steps, even one that was started separately. (record.stet)
+- **A game or a match comes back the same from its saved text,** with the same id, players, legs and help. A save with an illegal step is played up to that step. That a later build ties the same knots is only tested. (record.stet, duel.stet)
+- **A reload loses none of the steps or help that this tab saved,** and keeps its knot and players, whatever another tab has saved. It adds steps or help just when the last save has the same id and carries on from this tab's, and a game keeps its id through steps, Undo and the second leg. That each game is given an id of its own is only tested. (record.stet, duel.stet)
 - **No button or key starts another game** unless the page has found that this one is finished or has no person's step in it, or has asked and been told yes. That it asks in no other case, and that a repeated press can't answer yes, is only tested. (duel.stet, app.stet)
 - **The next knot is one higher, or 1 after 100,** with the same players and the same kind of game. (record.stet)
 - **The opponent weighs both teams' crossings in every choice.** Its lead is its rival's crossings less its own. It always chooses a legal step, and no other that it noticed is sure of a larger lead, as far ahead as it looks. Playful notices every fifth legal step, and doesn't look ahead. Crafty and Ruthless notice them all, and look one and two turns ahead, but never past the last. That a hint is Crafty's choice is only tested. (minimax.stet, search.stet, opponent.stet)

@@ -9,7 +9,9 @@ import ./game { Game, Outcome, Turn, count_against, opening_of, team_on_turn }
 import ./knot { Knot, Step }
 import ./opening
 import ./opponent { Level, hint }
-import ./record { Record, Setup, a_record_reads_back, its_steps_replay_a_game, replay, steps_in }
+import ./record {
+  GameId, Record, Setup, a_record_reads_back, its_steps_replay_a_game, replay, steps_in,
+}
 import ./score { Team, score_of }
 
 pub type Duel {
@@ -22,6 +24,8 @@ pub type Duel {
   pub readonly had_help: Bool = false,
   // What the book made of this match, so that its ending says the same after a reload.
   pub readonly news: News = :nothing,
+  // Tabs that have resumed one game have the same id.
+  id: GameId? = none,
 }
   // The game began from the knot whose number will be saved with it.
   claim opening_of(@game) == opening.tie(@setup.knot)
@@ -30,17 +34,19 @@ pub type Duel {
     @setup.is_match and opening_of(first) == opening_of(@game) and first.outcome() is not none
   }
 
-pub fn Duel.new(setup: Setup) -> Duel {
+pub fn Duel.new(setup: Setup, id: GameId? = none) -> Duel {
   claim result.setup == setup and result.game.turns.is_empty() and result.first_leg is none
-  claim not result.had_help
+  claim not result.had_help and result.id == id
 
-  Duel { setup, game: Game(opening.tie(setup.knot)) }
+  Duel { setup, game: Game(opening.tie(setup.knot)), id }
 }
 
 pub fn Duel.resumed(record: Record) -> Duel {
   spec first = replay(opening.tie(record.setup.knot), record.steps)
   claim terminates
-  claim result.setup == record.setup and result.had_help == record.had_help
+  claim result.setup == record.setup
+    and result.had_help == record.had_help
+    and result.id == record.id
 
   // A second leg only counts if it follows the whole of a match's first.
   claim if record.second_leg is some(steps)
@@ -57,6 +63,7 @@ pub fn Duel.resumed(record: Record) -> Duel {
     game: replay(start, record.steps),
     had_help: record.had_help,
     news: record.news,
+    id: record.id,
   }
 
   if record.second_leg is some(steps) and duel.is_between_legs() {
@@ -73,6 +80,7 @@ pub fn Duel.record(self) -> Record {
     second_leg: if @first_leg is none { none } else { steps_in(@game) },
     had_help: @had_help,
     news: @news,
+    id: @id,
   }
 }
 
@@ -158,7 +166,7 @@ pub fn Duel.is_between_legs(self) -> Bool {
 }
 
 pub fn Duel.start_second_leg(edit self) {
-  claim @setup == old @setup and @had_help == old @had_help
+  claim @id == old @id and @setup == old @setup and @had_help == old @had_help
   claim if old @setup.is_match and old @first_leg is none and old @game.outcome() is not none {
     @first_leg == old @game
       and @game.turns.is_empty()
@@ -252,6 +260,7 @@ pub type Chooser = player | page
 pub fn Duel.offer(edit self, step: Step, chooser: Chooser) {
   spec is_their_turn = is_players(old self, old @game.turns.size) == (chooser == :player)
   claim @setup == old @setup and @first_leg == old @first_leg and @had_help == old @had_help
+  claim @id == old @id
   claim if is_their_turn and old @game.allows(step) {
     @game.turns == old @game.turns + [Turn { before: old @game.knot, step }]
   } else {
@@ -298,7 +307,7 @@ pub fn Duel.is_under_way(self) -> Bool {
 
 // Takes back a person's last step, and the page's answer to it.
 pub fn Duel.undo(edit self) {
-  claim @setup == old @setup and @first_leg == old @first_leg
+  claim @id == old @id and @setup == old @setup and @first_leg == old @first_leg
   claim if old @last_players_turn() is some(turn) {
     @game == (old @game).rewound(turn)
   } else {

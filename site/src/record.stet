@@ -69,10 +69,11 @@ pub fn steps_in(game: Game) -> List<Step> { game.turns.map(turn => turn.step) }
 // Chooses between a tab's own game, if it has one, and the last that any tab saved.
 pub fn to_resume(own: Record?, latest: Record) -> Record {
   claim if own is some(kept) { carries_on(result, kept) }
-  claim if own is some(kept) and not carries_on(latest, kept) {
+  claim if own is some(kept) and not (is_same_game(latest, kept) and carries_on(latest, kept)) {
     result == kept
   } else {
-    result.setup == latest.setup
+    result.id == latest.id
+      and result.setup == latest.setup
       and result.steps == latest.steps
       and result.second_leg == latest.second_leg
       and result.had_help == (latest.had_help or own?.had_help == true)
@@ -80,7 +81,7 @@ pub fn to_resume(own: Record?, latest: Record) -> Record {
 
   // A tab never gets another game, or anything from one, however alike the two are.
   claim if own is some(kept) {
-    result.id == kept.id and (result == kept or (kept.id is some(id) and latest.id == id))
+    result.id == kept.id and (result == kept or is_same_game(latest, kept))
   }
 
   // Help is never forgotten, whatever another tab has saved.
@@ -95,10 +96,12 @@ pub fn to_resume(own: Record?, latest: Record) -> Record {
 }
 
 fn Record.continues(self, earlier: Record) -> Bool {
-  if @setup != earlier.setup { return false }
+  if @id is none or @id != earlier.id or @setup != earlier.setup { return false }
   begun = earlier.second_leg else return @steps.starts_with(earlier.steps)
   @steps == earlier.steps and @second_leg is some(steps) and steps.starts_with(begun)
 }
+
+spec fn is_same_game(a: Record, b: Record) -> Bool { a.id is some(id) and b.id == id }
 
 // Whether the later record has the earlier one's knot, its players, its legs and every one of its
 // steps. A first leg can't grow once the second has begun.

@@ -13,7 +13,7 @@ test "the text that people have already saved still means the same" {
   loaded = json.decode<Record>(`{"setup":` + setup + `,"steps":[{"person":6,"to":{"x":5,"y":4}}]}`)
   expect loaded.setup == Setup { knot: 7, opponent: :playful, your_team: :blue }
   expect loaded.steps == [step(6, 5, 4)]
-  expect not loaded.setup.is_match and loaded.second_leg is none
+  expect not loaded.setup.is_match and loaded.second_leg is none and loaded.id is none
 }
 
 test "the text of a saved match still means the same" {
@@ -26,17 +26,18 @@ test "a reload follows a match into its second leg, and never back out of it" {
   setup = Setup { knot: 1, is_match: true }
   (one, two) = (step(6, 5, 5), step(4, 5, 2))
   stages = [
-    Record { setup, steps: [one] },
-    Record { setup, steps: [one, two] },
-    Record { setup, steps: [one, two], second_leg: [] },
-    Record { setup, steps: [one, two], second_leg: [one] },
+    Record { setup, id: 1, steps: [one] },
+    Record { setup, id: 1, steps: [one, two] },
+    Record { setup, id: 1, steps: [one, two], second_leg: [] },
+    Record { setup, id: 1, steps: [one, two], second_leg: [one] },
   ]
   (own, latest) = (each(0..4), each(0..4))
   expect to_resume(stages[own], stages[latest]) == stages[max(own, latest)]
   for other in [
-    Record { setup, steps: [one, two], second_leg: [two, one] },
-    Record { setup, steps: [two, one], second_leg: [one, two] },
+    Record { setup, id: 1, steps: [one, two], second_leg: [two, one] },
+    Record { setup, id: 1, steps: [two, one], second_leg: [one, two] },
     Record { ..stages[3], setup: Setup { knot: 1 } },
+    Record { ..stages[3], id: 2, second_leg: [one, two], had_help: true },
   ] {
     expect to_resume(stages[3], other) == stages[3]
   }

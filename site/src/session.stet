@@ -5,7 +5,7 @@ import worker
 import ./duel { Chooser, Duel }
 import ./knot { Step }
 import ./opponent { Level, choose }
-import ./record { Record, Setup, to_resume }
+import ./record { GameId, Record, Setup, to_resume }
 import ./score { Team }
 import ./shelf
 
@@ -21,7 +21,7 @@ const first_game = Record { setup: Setup { knot: 1, opponent: :crafty } }
 live saved = storage.slot("game", first_game)
 live saved_in_tab = storage.slot("tab-game", first_game, area: :session)
 
-pub var duel = Duel.resumed(to_resume(@saved_in_tab.found, @saved.value))
+pub var duel = Duel.resumed(with_id(to_resume(@saved_in_tab.found, @saved.value)))
 var looking_back_to: Size? = none
 
 pub live setup = @duel.setup
@@ -50,9 +50,14 @@ pub live is_players_turn = not @has_stopped and @thinker is none
 
 pub live last_players_turn = @duel.last_players_turn()
 
+fn new_id() -> GameId { Random.below(1 << 48) }
+
+// A first visit's game has no id yet, and nor has an older save.
+fn with_id(record: Record) -> Record { Record { ..record, id: record.id else new_id() } }
+
 pub fn start(chosen: Setup) {
   @looking_back_to = none
-  @duel = Duel(chosen)
+  @duel = Duel(chosen, id: new_id())
   save()
 }
 
@@ -93,6 +98,11 @@ pub fn look_back_to(moment: Size) {
 }
 
 fn save() { @saved.set(@duel.record()) }
+
+// If the last game played has just been given its id, tabs that resume it later need the same one.
+task share_id {
+  if @saved.value == Record { ..@duel.record(), id: none } { save() }
+}
 
 // This also runs when the page opens, since a game that has only been resumed is this tab's too.
 task save_in_tab {

@@ -1,9 +1,10 @@
 // Whatever is done in other tabs, a reload takes nothing away from this one, and adds only what was
 // played in the same game.
+import json
 import random
-import test_tabs { BrowserTab, css, open_tab, wait }
+import test_tabs { BrowserTab, css, open_blank_tab, open_tab, wait }
 import ./playing { join_hands, news, play_by_hints, resume, start_match, take_step, totals, turn }
-import ./record { Setup }
+import ./record { Record, Setup }
 import ./samples { played_match, step }
 
 with test_tabs
@@ -142,4 +143,20 @@ test "a reload brings in another tab's steps just when they were played in the s
 
     expect tabs[at].count(css(".played")) == held[at].steps
   }
+}
+
+test "a tab's older save resumes, and is joined only by tabs that resume it from then on" {
+  own = Record { setup: Setup { knot: 1 }, steps: [step(6, 5, 5)] }
+  (latest, after) = each(
+    (own, "Blue's turn, Turn 3 of 20"),
+    (Record { ..own, steps: own.steps + [step(4, 5, 2)] }, "Orange's turn, Turn 2 of 20"),
+  )
+  first = open_blank_tab()
+  first.store(:session, "tab-game", json.encode(own))
+  first.store(:local, "game", json.encode(latest))
+  first.visit("/")
+  expect turn(first) == "Orange's turn, Turn 2 of 20"
+  perform(open_tab("/"), :take_step)
+  first.reload()
+  expect turn(first) == after
 }

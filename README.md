@@ -11,9 +11,11 @@ Drag someone, or tap them and then a ringed dot. With a keyboard, Tab to someone
 
 It's written in Stet, whose pages are experimental. It has been tried only in Chromium.
 
-## A question for the owner
+## Limits
 
-- **Should looking back between a match's legs show hints, at the cost of its star?** The second leg starts from the same opening, so those hints would be help, and a star is only for a win without it. For now they stay hidden until the match is over, if it can still earn a star.
+- Help in another tab can be missed, so a match may earn a star in spite of it.
+- So can help that's given just before the browser is killed.
+- Very large text may overflow a phone.
 
 ## The rules
 
@@ -44,6 +46,7 @@ SPEC.md leaves the details below open, and this is how they were settled.
 - Two tabs have the same game only if one resumed it from the other, and never because the choices and steps are alike. Each game is given a random id for this. A save from before there were ids gets one when it's opened, so two tabs that each kept such a save go on separately.
 - Before another game replaces one that's unfinished and has a person's step in it, the page asks, and says that it will be lost. A step that was undone doesn't count. "Keep playing", or Escape, goes back to the game. That button has the focus, and "Give it up" is on the other side from "Join hands", so no repeated key or tap reaches it.
 - A hint names the guest, and says how to take the step. A tap on its ring's line or inside it means the ringed dot, and any other tap means the nearest dot. A preview shows what a tap there would do.
+- Enter takes the step that's being previewed, even if the mouse has moved it off the hint.
 - A name tag hangs below its guest, or moves round them to be clear of the crossings' marks and other tags. A mark may pass over it while people glide.
 - A browser that's killed may lose its last minute of steps.
 
@@ -61,7 +64,7 @@ SPEC.md leaves the details below open, and this is how they were settled.
 - Each position shows the step that a hint would have given there, whoever had the turn. Its dot is ringed in gold, and its guest has a gold glow, a name tag and an arrow to the ring. The last position of a game or a leg shows none.
 - A second sentence, below the buttons, names the guest, and says what the step would do to both counts. It says that the step was taken only if that guest went to that dot next.
 - The step is only to look at. It can't be taken, it doesn't count as help, and it's gone when play goes on.
-- Between the legs of a match that can still earn a star, no step is shown, and the page says why. That's a match against the page with no hint or Undo so far.
+- Between the legs of a match that can still earn a star, no step is shown, and the page says why. That's a match against the page with no hint or Undo so far. Its second leg has the same opening, so those steps would be help.
 - The slider keeps up with a drag, and stays put as the words change. While it shows, the whole floor stays in the window as the page scrolls, in any window from 320 wide and 300 tall. Where there's no room beside the floor, the words, the slider and the chart scroll underneath it.
 
 ### The book
@@ -73,7 +76,7 @@ SPEC.md leaves the details below open, and this is how they were settled.
 
 ## What's proved
 
-These proofs are about the rules. What joins the rules to the screen is only tested: which step a tap, a drag or a key means, whose step it's offered as, what's drawn and said, and writing to and reading from the browser's storage. REVIEWS.md lists the bugs that were found there.
+These proofs are about the rules. What joins the rules to the screen is only tested: which step a tap, a drag or a key means, whose step it's offered as, what's drawn and said, and writing to and reading from the browser's storage. REVIEWS.md lists the bugs that were found there, which have since been fixed.
 
 - **Hands never let go, and no arm exceeds its reach.** In every knot, nobody shares a dot or stands on another pair's arms. (knot.stet)
 - **The knot refuses a step exactly when** it stands still, goes further than an arm or would break those rules. The reason that it gives is true. A step moves nobody else. (knot.stet)
@@ -91,7 +94,7 @@ These proofs are about the rules. What joins the rules to the screen is only tes
 - **A knot's result is the best of its entries at that level.** It has a star if any of them does, and "Won … of 100" counts the knots with a win. Adding entries never makes a result worse or loses a star, and entering a match removes nothing from storage. A best or a star counts as new exactly when the knot had none as good. (book.stet, shelf.stet)
 - **A game or a match comes back the same from its saved text,** with the same id, players, legs and help. A save with an illegal step is played up to that step. That a later build ties the same knots is only tested. (record.stet, duel.stet)
 - **A reload loses none of the steps or help that this tab saved,** and keeps its knot and players, whatever another tab has saved. It adds steps or help just when the last save has the same id and carries on from this tab's, and a game keeps its id through steps, Undo and the second leg. That each game is given an id of its own is only tested. (record.stet, duel.stet)
-- **No button or key starts another game** unless the page has found that this one is finished or has no person's step in it, or has asked and been told yes. That it asks in no other case, and that a repeated press can't answer yes, is only tested. (duel.stet, app.stet)
+- **No button or key starts another game without a check or a yes.** The check passes exactly when a game is finished or has no person's step in it. That it's made of the game being played, that the page asks only if it fails, and that a repeated press can't answer yes, is only tested. (duel.stet, app.stet)
 - **The next knot is one higher, or 1 after 100,** with the same players and the same kind of game. (record.stet)
 - **The opponent weighs both teams' crossings in every choice.** Its lead is its rival's crossings less its own. It always chooses a legal step, and no other that it noticed is sure of a larger lead, as far ahead as it looks. Playful notices every fifth legal step, and doesn't look ahead. Crafty and Ruthless notice them all, and look one and two turns ahead, but never past the last. That a hint is Crafty's choice is only tested. (minimax.stet, search.stet, opponent.stet)
 - **The rules, the openings and the search never panic.** Replaying a saved game and choosing a step always end, though no proof says how soon. (duel.stet, record.stet, opponent.stet)

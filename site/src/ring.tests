@@ -116,3 +116,13 @@ test "on the ring and around it, a click takes just the step that was previewed 
     }
   }
 }
+
+test "Enter takes the step that's previewed, even if the mouse has moved it off the hint" {
+  set_time_limit(120s)
+  tab = resume([])
+  tab.press("h")
+  tab.point_at(css(".board"), 400.0, 400.0)
+  expect call(tab).starts_with("If Gus steps here")
+  tab.press("enter")
+  expect last_step(tab) == "Gus, column 5, row 5" and totals(tab) == "8 to 9"
+}

@@ -94,7 +94,7 @@ These proofs are about the rules. What joins the rules to the screen is only tes
 - **A knot's result is the best of its entries at that level.** It has a star if any of them does, and "Won … of 100" counts the knots with a win. Adding entries never makes a result worse or loses a star, and entering a match removes nothing from storage. A best or a star counts as new exactly when the knot had none as good. (book.stet, shelf.stet)
 - **A game or a match comes back the same from its saved text,** with the same id, players, legs and help. A save with an illegal step is played up to that step. That a later build ties the same knots is only tested. (record.stet, duel.stet)
 - **A reload loses none of the steps or help that this tab saved,** and keeps its knot and players, whatever another tab has saved. It adds steps or help just when the last save has the same id and carries on from this tab's, and a game keeps its id through steps, Undo and the second leg. That each game is given an id of its own is only tested. (record.stet, duel.stet)
-- **No button or key starts another game without a check or a yes.** The check passes exactly when a game is finished or has no person's step in it. That it's made of the game being played, that the page asks only if it fails, and that a repeated press can't answer yes, is only tested. (duel.stet, app.stet)
+- **No button or key starts another game without a check or a yes.** The check passes exactly when a game is finished or has no person's step in it. It's only tested that the game checked is the one on the floor, that the page asks in no other case, and that a repeated press can't answer yes. (duel.stet, app.stet)
 - **The next knot is one higher, or 1 after 100,** with the same players and the same kind of game. (record.stet)
 - **The opponent weighs both teams' crossings in every choice.** Its lead is its rival's crossings less its own. It always chooses a legal step, and no other that it noticed is sure of a larger lead, as far ahead as it looks. Playful notices every fifth legal step, and doesn't look ahead. Crafty and Ruthless notice them all, and look one and two turns ahead, but never past the last. That a hint is Crafty's choice is only tested. (minimax.stet, search.stet, opponent.stet)
 - **The rules, the openings and the search never panic.** Replaying a saved game and choosing a step always end, though no proof says how soon. (duel.stet, record.stet, opponent.stet)

@@ -12,6 +12,7 @@ import ./session
 type Order = hint | undo | put_down | show(Sheet) | start(Setup) | second_leg
 type Sheet = lobby | rules
 
+// This isn't a constant, because app.stet's claim couldn't then see that its keys are valid.
 fn commands() -> List<Command<Order>> {
   [
     Command { id: Order.put_down, label: "Put someone down", keys: "escape" },

@@ -1,7 +1,7 @@
 import test_tabs { css, open_tab, wait }
-import ./playing
+import ./playing { resume }
 import ./record { Record, Setup }
-import ./samples
+import ./samples { played_match }
 
 with test_tabs
 
@@ -36,8 +36,8 @@ test "the floor is square and fits the window, on a phone either way up and on a
 
 test "in a window of any shape, the whole floor and the score can be seen at once" {
   set_time_limit(240s)
-  friends = samples.played_match(Setup { knot: 1 }).record()
-  tab = playing.resume_record(
+  friends = played_match(Setup { knot: 1 }).record()
+  tab = resume(
     each(
       Record { setup: Setup { knot: 1 } },
       Record { ..friends, second_leg: none },
@@ -65,6 +65,8 @@ test "in a window of any shape, the whole floor and the score can be seen at onc
 test "the page survives being used at random" {
   set_time_limit(240s)
   tab = open_tab("/")
+
+  // This is often enough for some of the steps to catch people partway through a glide.
   tab.set_frame_rate(4)
   tab.run_random_steps(40)
 }

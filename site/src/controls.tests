@@ -1,5 +1,5 @@
-import test_tabs { BrowserTab, css, open_tab, wait }
-import ./playing { call, click_dot, hover, place_of, resume, totals, turn }
+import test_tabs { BrowserTab, css, wait }
+import ./playing { call, click_dot, game_after, hover, open_page, place_of, totals, turn }
 import ./samples { step }
 
 with test_tabs
@@ -12,7 +12,7 @@ fn hold(tab: BrowserTab, key: Str, repeats: Size) {
 
 test "a hint rings a good step, and leaves you to take it" {
   set_time_limit(120s)
-  tab = resume([])
+  tab = game_after([])
   tab.click("Hint")
   expect tab.count(css(".hinted[cx='500'][cy='500']")) == 1
   expect turn(tab) == "Hint: move Gus, Turn 1 of 20"
@@ -22,7 +22,7 @@ test "a hint rings a good step, and leaves you to take it" {
 }
 
 test "a hint says how to take its step, and offers Enter only while Enter would take it" {
-  tab = resume([])
+  tab = game_after([])
   tab.click("Hint")
   effect = "Blue falls from 8 to 6, and Orange falls from 9 to 8."
   expect call(tab) == "To step, tap the gold ring or press Enter. {effect}"
@@ -34,7 +34,7 @@ test "a hint says how to take its step, and offers Enter only while Enter would 
 }
 
 test "Escape turns down a hint" {
-  tab = resume([])
+  tab = game_after([])
   tab.press("h")
   expect totals(tab) == "6 to 8"
   tab.press("escape")
@@ -42,7 +42,7 @@ test "Escape turns down a hint" {
 }
 
 test "between two people, Undo takes back one step, and that's saved" {
-  tab = resume([step(6, 5, 5), step(4, 5, 2)])
+  tab = game_after([step(6, 5, 5), step(4, 5, 2)])
   tab.click("Undo")
   tab.reload()
   expect totals(tab) == "6 to 8" and turn(tab) == "Orange's turn, Turn 2 of 20"
@@ -51,8 +51,7 @@ test "between two people, Undo takes back one step, and that's saved" {
 }
 
 test "against the page, Undo goes back to your turn, whether or not the page has answered" {
-  tab = open_tab("/")
-  tab.set_frame_rate(4)
+  tab = open_page()
   wait(3s)
   expect tab.is_disabled("Undo")
   tab.press("h")
@@ -64,7 +63,7 @@ test "against the page, Undo goes back to your turn, whether or not the page has
 }
 
 test "holding U down takes back one step" {
-  tab = resume([step(6, 5, 5), step(4, 5, 2), step(1, 6, 3)])
+  tab = game_after([step(6, 5, 5), step(4, 5, 2), step(1, 6, 3)])
   hold(tab, "u", 5)
   expect turn(tab) == "Blue's turn, Turn 3 of 20"
 }
@@ -73,7 +72,7 @@ test "a shortcut that's held down does just what one press does" {
   keys = commands().map(command => "{command.keys}") + ["enter", "space"]
   key = keys[each(0..keys.size)]
   screens = [0, 3].map(repeats => {
-    tab = resume([step(6, 5, 5), step(4, 5, 2), step(1, 6, 3)])
+    tab = game_after([step(6, 5, 5), step(4, 5, 2), step(1, 6, 3)])
     tab.press_in(css("#person-8"), "right")
     hold(tab, key, repeats)
     wait(1s)
@@ -85,7 +84,7 @@ test "a shortcut that's held down does just what one press does" {
 
 test "Undo in the middle of a drag ends the drag" {
   set_time_limit(120s)
-  tab = resume([step(6, 5, 5)])
+  tab = game_after([step(6, 5, 5)])
   hover(tab, (7, 2))
   tab.pointer_down()
   hover(tab, (5, 2))
@@ -95,7 +94,7 @@ test "Undo in the middle of a drag ends the drag" {
 }
 
 test "the rules open and close, and keys do nothing to the game behind them" {
-  tab = resume([step(6, 5, 5)])
+  tab = game_after([step(6, 5, 5)])
   tab.click("Rules")
   expect tab.is_visible("Nobody may end up on another pair's arms.")
   tab.press("u")
@@ -104,7 +103,7 @@ test "the rules open and close, and keys do nothing to the game behind them" {
 }
 
 test "the rules explain matches and stars" {
-  tab = resume([])
+  tab = game_after([])
   tab.click("Rules")
   for phrase in ["two legs", "swap teams", "lower total", "no hint and no Undo", "gets a star"] {
     expect tab.has_text(css("dialog"), phrase)
@@ -112,7 +111,7 @@ test "the rules explain matches and stars" {
 }
 
 test "the rules explain looking back" {
-  tab = resume([])
+  tab = game_after([])
   tab.click("Rules")
   for phrase in ["drag Look back", "gold arrow and ring", "what a hint would have said"] {
     expect tab.has_text(css("dialog"), phrase)

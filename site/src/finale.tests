@@ -1,6 +1,6 @@
-import test_tabs { css, open_tab, wait }
+import test_tabs { css, wait }
 import ./knot { Step }
-import ./playing { call, place_of, resume, totals, turn }
+import ./playing { call, game_after, open_page, place_of, totals, turn }
 import ./samples { play_out, step }
 
 with test_tabs
@@ -21,12 +21,12 @@ test "the last step decides the game" {
     (step(8, 0, 8), "Blue wins!", "Blue ends with 6 crossings, and Orange with 7."),
     (step(4, 8, 2), "A dead heat!", "Blue ends with 6 crossings, and Orange with 6."),
   )
-  tab = resume(nineteen_steps() + [last])
+  tab = game_after(nineteen_steps() + [last])
   expect turn(tab) == "{verdict}, After turn 20" and call(tab) == counts
 }
 
 test "nobody can step once the game is over, but its last step can be undone" {
-  tab = resume(nineteen_steps() + [step(1, 4, 4)])
+  tab = game_after(nineteen_steps() + [step(1, 4, 4)])
   tab.press_in(css("#person-8"), "down")
   tab.press("enter")
   tab.press("h")
@@ -36,7 +36,7 @@ test "nobody can step once the game is over, but its last step can be undone" {
 }
 
 test "a finished game can be looked back over, and the next one starts afresh" {
-  tab = resume(nineteen_steps() + [step(1, 4, 4)])
+  tab = game_after(nineteen_steps() + [step(1, 4, 4)])
   tab.type("Look back", "2")
   expect turn(tab) == "Looking back, After turn 2" and totals(tab) == "10 to 9"
   expect call(tab) == "Orange moved Elsa. Orange stays at 9, and Blue rises from 8 to 10."
@@ -52,7 +52,7 @@ test "a finished game can be looked back over, and the next one starts afresh" {
 }
 
 test "looking back moves the chart's markers, and changes neither the save nor what Undo undoes" {
-  tab = resume(nineteen_steps() + [step(1, 4, 4)])
+  tab = game_after(nineteen_steps() + [step(1, 4, 4)])
   tab.type("Look back", "2")
   expect tab.count(css(".line.blue circle[cx='34']")) == 1 and tab.count(css(".played")) == 2
   marker = tab.attribute(css(".line.blue circle"), "cy") else panic("a circle has a height")
@@ -65,7 +65,7 @@ test "looking back moves the chart's markers, and changes neither the save nor w
 test "after knot 100, the next knot is knot 1" {
   set_time_limit(120s)
   finished = play_out(100, :playful, :playful)
-  tab = resume(finished.turns.map(played => played.step), setup: `{"knot":100}`)
+  tab = game_after(finished.turns.map(played => played.step), setup: `{"knot":100}`)
   expect tab.is_visible("Knot 100")
   tab.click("Next knot")
   expect tab.is_visible("Knot 1") and place_of(tab, 1) == "translate(600 100)"
@@ -74,8 +74,7 @@ test "after knot 100, the next knot is knot 1" {
 
 test "a whole game against the page ends after ten steps of yours" {
   set_time_limit(120s)
-  tab = open_tab("/")
-  tab.set_frame_rate(2)
+  tab = open_page()
   for _ in 0..10 {
     wait(3s)
     tab.click("Hint")
@@ -87,20 +86,20 @@ test "a whole game against the page ends after ten steps of yours" {
 }
 
 test "the page's win is announced by name, with no confetti" {
-  tab = resume(nineteen_steps(), setup: `{"knot":1,"opponent":"ruthless","your_team":"blue"}`)
+  tab = game_after(nineteen_steps(), setup: `{"knot":1,"opponent":"ruthless","your_team":"blue"}`)
   expect turn(tab) == "Ruthless wins!, After turn 20"
   expect tab.count(css(".finale.orange")) == 1 and tab.count(css(".finale i")) == 0
 }
 
 test "Orange's banner stays orange when you look back at Blue's turn" {
-  tab = resume(nineteen_steps() + [step(1, 4, 4)])
+  tab = game_after(nineteen_steps() + [step(1, 4, 4)])
   tab.type("Look back", "2")
   expect tab.attribute(css(".finale"), "class") == "finale orange"
 }
 
 test "the banner has the outcome's color, whichever turn is being shown" {
   (last, color) = each((step(1, 4, 4), "orange"), (step(8, 0, 8), "blue"), (step(4, 8, 2), "level"))
-  tab = resume(nineteen_steps() + [last])
+  tab = game_after(nineteen_steps() + [last])
   for played in 0..=20 {
     tab.type("Look back", "{played}")
     expect tab.attribute(css(".finale"), "class") == "finale {color}"

@@ -1,5 +1,5 @@
-import test_tabs { BrowserTab, css, open_blank_tab }
-import ./playing { resume }
+import test_tabs { BrowserTab, css }
+import ./playing { game_after, open_save }
 
 with test_tabs
 
@@ -8,7 +8,7 @@ const number_field = "Knot, from 1 to 100"
 fn picked(tab: BrowserTab) -> List<Text> { tab.texts(css(".knot:has(:checked) b")) }
 
 test "each of the 100 knots has a picture of its opening" {
-  tab = resume([])
+  tab = game_after([])
   tab.click("New game")
   expect tab.texts(css(".knot b")) == List.filled_by(100, at => "{at + 1}")
   expect tab.attribute(css("#knot-1 .blue"), "d")
@@ -20,7 +20,7 @@ test "each of the 100 knots has a picture of its opening" {
 }
 
 test "the pictures and the number follow each other" {
-  tab = resume([])
+  tab = game_after([])
   tab.click("New game")
   expect picked(tab) == ["2"]
   tab.type(number_field, "87")
@@ -35,7 +35,7 @@ test "the pictures and the number follow each other" {
 
 test "a knot can be picked with the keyboard" {
   set_time_limit(120s)
-  tab = resume([])
+  tab = game_after([])
   tab.press("n")
   for _ in 0..2 { tab.press("tab") }
   expect tab.is_focused("Knot 2")
@@ -46,11 +46,7 @@ test "a knot can be picked with the keyboard" {
 test "the form fits any window, opens at its top, and takes a tap on its last knot" {
   set_time_limit(120s)
   (width, height) = each((320, 568), (390, 800), (667, 375), (844, 390), (1280, 800))
-  tab = open_blank_tab()
-  tab.add_touch_screen()
-  tab.store(:local, "game", `{"setup":{"knot":60}}`)
-  tab.visit("/")
-  tab.resize(width, height)
+  tab = open_save(`{"setup":{"knot":60}}`, phone: (width, height))
   tab.click("New game")
   expect not tab.overflows_horizontally(css("dialog, dialog footer, .knots"))
   for target in [css("dialog h2"), "Join hands", number_field] {

@@ -1,6 +1,6 @@
 // Starting another game in place of one that's unfinished.
 import test_tabs { BrowserTab, css, wait }
-import ./playing { middle_of, resume_on_phone, resume_record, standing, tap_spot, totals, turn }
+import ./playing { middle_of, resume, standing, tap_spot, totals, turn }
 import ./record { Record, Setup }
 import ./samples { played_game, played_match }
 
@@ -28,7 +28,7 @@ fn expect_nearly_over(tab: BrowserTab) {
 
 test "the question says what will be lost, and declining or Escape leaves it as it was" {
   set_time_limit(120s)
-  tab = resume_record(nearly_over())
+  tab = resume(nearly_over())
   tab.click("New game")
   tab.click("Join hands")
   expect tab.has_text(css("dialog"), "Give up this match?")
@@ -40,7 +40,7 @@ test "the question says what will be lost, and declining or Escape leaves it as 
 
 test "giving the match up begins the next knot" {
   set_time_limit(120s)
-  tab = resume_record(nearly_over())
+  tab = resume(nearly_over())
   for button in ["New game", "Join hands", "Give it up"] { tab.click(button) }
   expect tab.is_visible("Knot 2") and standing(tab) == "First leg, You 9, Playful 8"
 }
@@ -60,7 +60,7 @@ test "it asks just when a person has stepped in a game or a match that's unfinis
     (friends.rewound(1), "Give up this game?"),
     (friends, ""),
   )
-  tab = resume_record(duel.record())
+  tab = resume(duel.record())
   if tab.is_visible("Look back") { tab.type("Look back", "1") }
   tab.click("New game")
   tab.click("Join hands")
@@ -70,7 +70,7 @@ test "it asks just when a person has stepped in a game or a match that's unfinis
 
 test "pressing Enter on New game again and again leaves the match as it was" {
   set_time_limit(120s)
-  tab = resume_record(nearly_over())
+  tab = resume(nearly_over())
   tab.focus("New game")
   for _ in 0..each(2, 3, 6) {
     tab.press("enter")
@@ -84,7 +84,7 @@ test "pressing Enter on New game again and again leaves the match as it was" {
 test "no key that opens the form gives the match up, however it's repeated" {
   set_time_limit(120s)
   (key, pause) = (each("enter", "space", "n"), each(0s, 3s))
-  tab = resume_record(nearly_over())
+  tab = resume(nearly_over())
   tab.focus("New game")
   for _ in 0..7 {
     tab.press(key)
@@ -97,7 +97,7 @@ test "no key that opens the form gives the match up, however it's repeated" {
 
 test "slow taps on New game's spot leave the match as it was" {
   set_time_limit(120s)
-  tab = resume_on_phone(nearly_over(), 390, 844)
+  tab = resume(nearly_over(), phone: (390, 844))
   spot = middle_of(tab, "New game")
   for _ in 0..each(2, 3, 6) {
     tap_spot(tab, spot)
@@ -113,7 +113,7 @@ test "slow taps on New game's spot leave the match as it was" {
 test "in a window of any shape, repeated taps on the form's button never give the match up" {
   set_time_limit(240s)
   (width, height) = each((320, 300), (320, 568), (390, 844), (568, 320), (768, 1024), (1366, 650))
-  tab = resume_on_phone(nearly_over(), width, height)
+  tab = resume(nearly_over(), phone: (width, height))
   for along in [0.05, 0.5, 0.95] {
     tab.press("n")
     box = tab.bounding_box("Join hands")

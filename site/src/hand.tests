@@ -1,13 +1,13 @@
 import test_tabs { css, wait }
 import ./cast
-import ./playing { call, click_dot, drag, hover, place_of, resume, totals, turn }
+import ./playing { call, click_dot, drag, game_after, hover, place_of, totals, turn }
 import ./samples { step }
 
 with test_tabs
 
 test "dragging someone takes a step and passes the turn" {
   set_time_limit(120s)
-  tab = resume([])
+  tab = game_after([])
   expect turn(tab) == "Blue's turn, Turn 1 of 20"
   drag(tab, (0, 5), (2, 6))
   expect place_of(tab, 11) == "translate(200 600)" and totals(tab) == "6 to 8"
@@ -19,7 +19,7 @@ test "dragging someone takes a step and passes the turn" {
 
 test "two clicks take a step, and hovering in between only previews it" {
   set_time_limit(120s)
-  tab = resume([])
+  tab = game_after([])
   click_dot(tab, (7, 2))
   expect call(tab) == "Take Elsa to one of the ringed dots."
   hover(tab, (5, 2))
@@ -37,7 +37,7 @@ test "the ringed dots are the ones that can be stepped to" {
 
   // Ivo must stay within five dots of Hana, off Lola's blue arms, and clear of the dot (1, 5),
   // which is on her orange ones.
-  tab = resume([])
+  tab = game_after([])
   click_dot(tab, (0, 7))
   expect tab.count(css(".target")) == 6
   for x in [100, 200] {
@@ -54,7 +54,7 @@ test "a refused step says why, and costs no turn" {
     ((5, 7), (4, 6), "That would put Ada on the arms of Gus and Hana."),
     ((3, 4), (4, 5), "Ada is already standing there."),
   )
-  tab = resume([])
+  tab = game_after([])
   drag(tab, from, to)
   expect call(tab) == reason
   named = cast.Guest.all.map(guest => guest.title).filter(name => reason.contains(name))
@@ -64,7 +64,7 @@ test "a refused step says why, and costs no turn" {
 
 test "whoever has just moved can't be picked up" {
   set_time_limit(120s)
-  tab = resume([step(1, 6, 3)])
+  tab = game_after([step(1, 6, 3)])
   drag(tab, (6, 3), (6, 1))
   expect call(tab) == "Ben has just moved, and sits this turn out. Pick someone else."
   expect place_of(tab, 1) == "translate(600 300)"
@@ -72,7 +72,7 @@ test "whoever has just moved can't be picked up" {
 
 test "a second click, or a drag back to the start, puts someone down" {
   set_time_limit(120s)
-  tab = resume([])
+  tab = game_after([])
   click_dot(tab, (7, 2))
   click_dot(tab, (7, 2))
   expect tab.count(css(".target")) == 0
@@ -86,14 +86,14 @@ test "a second click, or a drag back to the start, puts someone down" {
 
 test "a drag that ends off the floor takes no step" {
   set_time_limit(120s)
-  tab = resume([])
+  tab = game_after([])
   drag(tab, (7, 2), (9, 2))
   expect place_of(tab, 4) == "translate(700 200)" and turn(tab) == "Blue's turn, Turn 1 of 20"
 }
 
 test "an interrupted touch takes no step" {
   set_time_limit(120s)
-  tab = resume([])
+  tab = game_after([])
   tab.finger_down(css(".board"), 700.0, 200.0)
   tab.finger_move(css(".board"), 500.0, 200.0)
   expect totals(tab) == "9 to 8"
@@ -103,7 +103,7 @@ test "an interrupted touch takes no step" {
 
 test "a tap on someone's chin only picks them up, though the finger slips a little" {
   set_time_limit(120s)
-  tab = resume([])
+  tab = game_after([])
   tab.finger_down(css(".board"), 700.0, 240.0)
   tab.finger_move(css(".board"), 700.0, 253.0)
   tab.finger_up()
@@ -113,7 +113,7 @@ test "a tap on someone's chin only picks them up, though the finger slips a litt
 
 test "a tap that slips toward any other dot does what a still one does" {
   set_time_limit(120s)
-  tab = resume([])
+  tab = game_after([])
   for (x, y) in [(1, 0), (1, 1), (0, 1), (-1, 1), (-1, 0), (-1, -1), (0, -1), (1, -1)] {
     // The taps pick Elsa up, put her down, pick her up again and take her two dots to the left.
     for (column, held, stands_in) in [(7, 1, 7), (7, 0, 7), (7, 1, 7), (5, 0, 5)] {
@@ -131,7 +131,7 @@ test "a tap that slips toward any other dot does what a still one does" {
 
 test "a short drag, from someone's chin to the edge of the next ring, is still a step" {
   set_time_limit(120s)
-  tab = resume([])
+  tab = game_after([])
   tab.finger_down(css(".board"), 700.0, 240.0)
   tab.finger_move(css(".board"), 700.0, 286.0)
   tab.finger_up()
@@ -140,7 +140,7 @@ test "a short drag, from someone's chin to the edge of the next ring, is still a
 
 test "a second finger doesn't disturb a drag" {
   set_time_limit(120s)
-  tab = resume([])
+  tab = game_after([])
   tab.finger_down(css(".board"), 700.0, 200.0)
   tab.finger_move(css(".board"), 500.0, 200.0)
   tab.finger_down(css(".board"), 0.0, 500.0, finger: 2)
@@ -152,7 +152,7 @@ test "a second finger doesn't disturb a drag" {
 }
 
 test "the arrow keys aim within a step's reach, and Enter takes the step" {
-  tab = resume([])
+  tab = game_after([])
   tab.focus("Elsa, column 8, row 3, orange arm to Dev, blue arm to Femi")
   for key in ["left", "left", "left", "up", "down"] { tab.press(key) }
   expect totals(tab) == "9 to 8" and turn(tab) == "Blue's turn, Turn 1 of 20"
@@ -164,7 +164,7 @@ test "the arrow keys aim within a step's reach, and Enter takes the step" {
 }
 
 test "a second Enter puts someone down, and the browser's own shortcuts pick nobody up" {
-  tab = resume([])
+  tab = game_after([])
   tab.press_in(css("#person-4"), "enter")
   expect tab.count(css(".is-held")) == 1
   tab.press("enter")

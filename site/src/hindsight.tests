@@ -1,13 +1,13 @@
 // Looking back at what a hint would have said, on the page.
-import test_tabs { BrowserTab, css, open_tab, wait }
+import test_tabs { BrowserTab, css, wait }
+import ./opening
 import ./opponent { Level }
 import ./playing {
-  call, click_dot, news, play_by_hints, resume_record, standing, start_match, take_step, totals,
+  call, click_dot, news, open_page, play_by_hints, resume, standing, start_match, take_step, totals,
   turn,
 }
 import ./record { Record, Setup }
-import ./samples { played_game, played_match, step }
-import ./opening
+import ./samples { play_out, played_game, played_match, step }
 
 with test_tabs
 
@@ -43,7 +43,7 @@ fn would_have_said(name: Str, effect: Str) -> Text {
 // You are Blue, and lose by 8 to 4 with a last step of your own.
 fn lost_game() -> BrowserTab {
   hinted = played_game(Setup { knot: 1, opponent: :playful, your_team: :blue }).record()
-  tab = resume_record(Record { ..hinted, steps: hinted.steps[..18] + [step(6, 5, 3)] })
+  tab = resume(Record { ..hinted, steps: hinted.steps[..18] + [step(6, 5, 3)] })
   wait(3s)
   expect totals(tab) == "8 to 4" and turn(tab) == "Playful wins!, After turn 20"
   tab
@@ -88,7 +88,7 @@ test "the step can't be taken, is gone after Undo, and is then what Hint gives" 
 test "either team's step is shown, whoever played, and it says if that very step was taken" {
   set_time_limit(120s)
   played = by_hints(1, :playful)
-  tab = resume_record(Record { ..played, setup: each(played.setup, Setup { knot: 1 }) })
+  tab = resume(Record { ..played, setup: each(played.setup, Setup { knot: 1 }) })
   ending = tab.screen()
   expect shows_no_step(tab) and call(tab) == "Blue ends with 7 crossings, and Orange with 5."
   tab.type("Look back", "0")
@@ -111,7 +111,7 @@ test "either team's step is shown, whoever played, and it says if that very step
 
 test "on Ruthless's turn, the step shown is still a hint's" {
   set_time_limit(120s)
-  tab = resume_record(by_hints(2, :ruthless))
+  tab = resume(by_hints(2, :ruthless))
   expect totals(tab) == "5 to 7"
   tab.type("Look back", "0")
   expect step_shown(tab) == "June to 3, 9"
@@ -124,7 +124,7 @@ test "on Ruthless's turn, the step shown is still a hint's" {
 test "both legs of a match show their steps, and the totals stay as they stood" {
   set_time_limit(120s)
   played = played_match(Setup { knot: 1, opponent: :playful }).record()
-  tab = resume_record(Record { ..played, had_help: each(true, false) })
+  tab = resume(Record { ..played, had_help: each(true, false) })
   saved = tab.stored(:local, "game")
   tab.type("Look back", "2")
   expect step_shown(tab) == "Dev to 7, 2" and standing(tab) == "First leg, You 9, Playful 10"
@@ -139,7 +139,7 @@ test "both legs of a match show their steps, and the totals stay as they stood" 
 
 test "between the legs, steps are shown if you've had a hint, until the second leg begins" {
   set_time_limit(120s)
-  tab = open_tab("/")
+  tab = open_page()
   start_match(tab, 1, "Playful", "Orange")
   play_by_hints(tab)
   tab.type("Look back", "2")
@@ -151,7 +151,7 @@ test "between the legs, steps are shown if you've had a hint, until the second l
 test "looking back between the legs gives no help toward a star, and doesn't cost it" {
   set_time_limit(120s)
   played = played_match(Setup { knot: 1, opponent: :playful })
-  tab = resume_record(Record { ..played.record(), second_leg: none })
+  tab = resume(Record { ..played.record(), second_leg: none })
   expect shows_no_step(tab)
   tab.type("Look back", "0")
   expect tab.count(css(".hinted, .arrow, .is-suggested, .name")) == 0
@@ -170,9 +170,9 @@ test "looking back between the legs gives no help toward a star, and doesn't cos
 
 test "in every position of a game, looking back shows what the Hint button gave there" {
   set_time_limit(240s)
-  tab = resume_record(Record { setup: Setup { knot: 7 } })
+  tab = resume(Record { setup: Setup { knot: 7 } })
   var given = List<Text>()
-  for played in samples.play_out(7, :playful, :playful).turns {
+  for played in play_out(7, :playful, :playful).turns {
     tab.press("h")
     name = tab.name_of(css(".is-held")).cut(',').0
     given.push("{name} to {column_or_row(tab, "cx")}, {column_or_row(tab, "cy")}")
@@ -188,7 +188,7 @@ test "in every position of a game, looking back shows what the Hint button gave 
 
 test "no name tag touches a crossing's mark or another tag, at the ending or while looking back" {
   set_time_limit(240s)
-  tab = resume_record(by_hints(1, :playful))
+  tab = resume(by_hints(1, :playful))
   tab.set_reduced_motion(true)
   expect tab.texts(css(".name")) == ["Femi"]
   for moment in reverse 0..=20 {

@@ -1,11 +1,11 @@
-import test_tabs { css, wait }
-import ./playing { call, choose, place_of, resume, totals, turn }
+import test_tabs { css, open_tab, wait }
+import ./playing { call, choose, game_after, open_page, place_of, totals, turn }
 import ./samples { step }
 
 with test_tabs
 
 test "a new game has the opponent, team and knot that were chosen, even after a reload" {
-  tab = resume([step(6, 5, 5)])
+  tab = game_after([step(6, 5, 5)])
   tab.click("New game")
   choose(tab, "Playful")
   choose(tab, "Blue")
@@ -19,7 +19,7 @@ test "a new game has the opponent, team and knot that were chosen, even after a 
 }
 
 test "a knot that doesn't exist can't be started, and canceling keeps the game" {
-  tab = resume([step(6, 5, 5)])
+  tab = game_after([step(6, 5, 5)])
   tab.click("New game")
   choose(tab, "Ruthless")
   tab.type("Knot, from 1 to 100", each("", "0", "101", "huh"))
@@ -30,8 +30,7 @@ test "a knot that doesn't exist can't be started, and canceling keeps the game" 
 }
 
 test "a new game drops the step that the page was thinking about" {
-  tab = test_tabs.open_tab("/")
-  tab.set_frame_rate(4)
+  tab = open_page()
   tab.click("New game")
   choose(tab, "Ruthless")
   tab.type("Knot, from 1 to 100", "1")
@@ -42,7 +41,7 @@ test "a new game drops the step that the page was thinking about" {
 
 test "the form suggests the next knot, with the same players" {
   (number, suggestion) = each((1, "2"), (99, "100"), (100, "1"))
-  tab = resume([], setup: `{"opponent":"playful","your_team":"blue","knot":` + "{number}}")
+  tab = game_after([], setup: `{"opponent":"playful","your_team":"blue","knot":` + "{number}}")
   tab.click("New game")
   tab.click("Join hands")
   expect tab.is_visible("Knot {suggestion}")
@@ -50,7 +49,7 @@ test "the form suggests the next knot, with the same players" {
 }
 
 test "the form suggests the kind being played, which is one game on a first visit" {
-  tab = test_tabs.open_tab("/")
+  tab = open_tab("/")
   for (suggested, chosen) in [("One game", "A match"), ("A match", "One game")] {
     tab.click("New game")
     expect tab.texts(css(".choice:has([name='kind']:checked) strong")) == [suggested]

@@ -1,7 +1,7 @@
 // Matches, as they're played on the page.
-import test_tabs { css, open_tab, wait }
+import test_tabs { css, wait }
 import ./playing {
-  book_for, call, play_by_hints, resume_record, standing, start_match, take_step, teams, totals,
+  book_for, call, open_page, play_by_hints, resume, standing, start_match, take_step, teams, totals,
   turn,
 }
 import ./record { Record, Setup }
@@ -14,7 +14,7 @@ fn against_playful() -> Record { played_match(Setup { knot: 1, opponent: :playfu
 
 test "a match waits between its legs, swaps the teams, and can end in a dead heat" {
   set_time_limit(120s)
-  tab = open_tab("/")
+  tab = open_page()
   start_match(tab, 1, "Crafty", "Orange")
   expect standing(tab) == "First leg, You 9, Crafty 8"
   play_by_hints(tab)
@@ -45,7 +45,7 @@ test "a match waits between its legs, swaps the teams, and can end in a dead hea
 
 test "the verdict, banner and confetti go to the match's winner, who lost the second leg" {
   set_time_limit(120s)
-  tab = resume_record(against_playful())
+  tab = resume(against_playful())
   expect totals(tab) == "6 to 5" and standing(tab) == "Second leg, You 11, Playful 12"
   expect turn(tab) == "You win!, After turn 20" and tab.texts(css(".is-lit h2")) == ["Blue · You"]
   expect call(tab)
@@ -55,7 +55,7 @@ test "the verdict, banner and confetti go to the match's winner, who lost the se
 
 test "Look back covers both legs, with the teams, totals and chart as they stood" {
   set_time_limit(120s)
-  tab = resume_record(against_playful())
+  tab = resume(against_playful())
   expect tab.attribute("Look back", "max") == "41"
   tab.type("Look back", "20")
   expect teams(tab) == "Blue · Playful, Orange · You" and turn(tab) == "Looking back, After turn 20"
@@ -72,7 +72,7 @@ test "Look back covers both legs, with the teams, totals and chart as they stood
 
 test "the next match has the teams as this one began" {
   set_time_limit(120s)
-  tab = resume_record(against_playful())
+  tab = resume(against_playful())
   tab.type("Look back", each("3", "41"))
   if each(false, true) {
     tab.click("Next knot")
@@ -87,7 +87,7 @@ test "the next match has the teams as this one began" {
 
 test "between the legs, you can look back, and then undo or go on" {
   set_time_limit(120s)
-  tab = resume_record(Record { ..against_playful(), second_leg: none })
+  tab = resume(Record { ..against_playful(), second_leg: none })
   expect tab.attribute("Look back", "max") == "20"
   tab.type("Look back", "0")
   expect turn(tab) == "Looking back, After turn 0"
@@ -100,7 +100,7 @@ test "between the legs, you can look back, and then undo or go on" {
 
 test "a finished match can be undone and lost" {
   set_time_limit(120s)
-  tab = resume_record(against_playful())
+  tab = resume(against_playful())
   tab.click("Undo")
   expect turn(tab) == "Your last turn, Turn 19 of 20" and tab.count(css(".finale")) == 0
   take_step(tab, step(6, 5, 3))
@@ -112,7 +112,7 @@ test "a finished match can be undone and lost" {
 test "two friends are Player 1 and Player 2" {
   set_time_limit(120s)
   first = played_match(Setup { knot: 1, opponent: :crafty }).record().steps
-  tab = resume_record(Record { setup: Setup { knot: 1, is_match: true }, steps: first })
+  tab = resume(Record { setup: Setup { knot: 1, is_match: true }, steps: first })
   expect teams(tab) == "Blue · Player 1, Orange · Player 2"
   expect standing(tab) == "First leg, Player 1 9, Player 2 7"
   tab.click("Second leg")
@@ -126,8 +126,8 @@ test "two friends are Player 1 and Player 2" {
 
 test "a reload brings in a second leg that another tab began, and never goes back to the first" {
   set_time_limit(120s)
-  first = resume_record(Record { ..against_playful(), second_leg: none })
-  (second, third) = (open_tab("/"), open_tab("/"))
+  first = resume(Record { ..against_playful(), second_leg: none })
+  (second, third) = (open_page(), open_page())
   second.click("Second leg")
   first.reload()
   expect standing(first) == "Second leg, You 13, Playful 16"

@@ -2,7 +2,7 @@
 // page, and works in lengths and fractions where the page works in squares and signs.
 import random
 import test_tabs { BrowserTab, css }
-import ./playing { resume, standing, totals }
+import ./playing { game_after, standing, totals }
 
 type Guest = Int where 0 <= it < 12
 type Spot = (Int, Int)
@@ -132,7 +132,7 @@ fn play_at_random(tab: BrowserTab, edit rng: random.Rng, check: fn(Floor)) -> Mo
 test "a whole game, with refusals, Undo and reloads, agrees with the model" with test_tabs {
   set_time_limit(240s)
   var rng = random.new(each(1, 2))
-  tab = resume([])
+  tab = game_after([])
   tab.set_reduced_motion(true)
   model = play_at_random(tab, edit rng, floor => expect_floor(tab, floor))
   for turn, floor in model.floors {
@@ -158,7 +158,7 @@ fn expect_match(tab: BrowserTab, first: Floor?, floor: Floor) {
 test "a whole match, with refusals, Undo and reloads, agrees with the model" with test_tabs {
   set_time_limit(360s)
   var rng = random.new(3)
-  tab = resume([], setup: `{"knot":1,"is_match":true}`)
+  tab = game_after([], setup: `{"knot":1,"is_match":true}`)
   tab.set_reduced_motion(true)
   first = play_at_random(tab, edit rng, floor => expect_match(tab, none, floor))
   tab.click("Second leg")

@@ -1,6 +1,6 @@
 import test_tabs
 import ./listed { pictured, published }
-import ./playing { place_of, resume }
+import ./playing { game_after, place_of }
 
 test "every knot is flawless, with 8 crossings against Blue and 9 against Orange" {
   set_time_limit(120s)
@@ -24,7 +24,7 @@ test "there are 100 knots, and no two are the same" {
 test "a saved game is resumed on its own knot" with test_tabs {
   set_time_limit(120s)
   number = each(2, 51, 100)
-  tab = resume([], setup: "\{\"knot\":{number}}")
+  tab = game_after([], setup: "\{\"knot\":{number}}")
   for person, dot in published[number - 1].split(' ').list() {
     (x, y) = (Int(dot[0] - '0'), Int(dot[2] - '0'))
     expect place_of(tab, person) == "translate({x * 100} {y * 100})"

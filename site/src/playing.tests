@@ -1,37 +1,51 @@
-// Helpers for the page tests, which play on knot 1. Its people stand at these columns and rows:
+// Helpers for the page tests. Unless a test gives a setup, its game is between two friends on
+// knot 1, whose people start at these dots. As in the code, x and y count from 0.
 //
 //     Ada 4,5   Ben 6,1    Cleo 7,5   Dev 4,1    Elsa 7,2   Femi 8,4
 //     Gus 4,3   Hana 5,7   Ivo 0,7    June 3,4   Kai 4,8    Lola 0,5
 import json
-import test_tabs { BrowserTab, css, open_blank_tab, wait }
+import test_tabs { BrowserTab, css, open_blank_tab, open_tab, wait }
 import ./knot { Step }
 import ./record { Record }
 
-// Opens a saved game in which these steps have been taken. It's between two people by default.
-pub fn resume(steps: List<Step>, setup: Str = `{"knot":1}`) -> BrowserTab {
+// A test's clock skips ahead, but every frame still has to be run, so tests ask for few. One a
+// second is enough to play. It takes ten for people to glide to their places within a second.
+const frames_to_play = 1
+const frames_to_glide = 10
+
+// Opens another tab, which resumes the last game played, or else is a first visit.
+pub fn open_page() -> BrowserTab {
+  tab = open_tab("/")
+  tab.set_frame_rate(frames_to_play)
+  tab
+}
+
+// Opens a tab with this text as the last save, and `own` as the one that the tab kept for itself.
+// A phone has a touch screen of that width and height.
+pub fn open_save(text: Str, own: Text? = none, phone: (Int, Int)? = none) -> BrowserTab {
   tab = open_blank_tab()
-  tab.store(:local, "game", `{"setup":` + setup + `,"steps":` + json.encode(steps) + "}")
+  if phone is some((width, height)) {
+    tab.add_touch_screen()
+    tab.resize(width, height)
+  }
+
+  tab.store(:local, "game", text)
+  if own is some(kept) { tab.store(:session, "tab-game", kept) }
   tab.visit("/")
-  tab.set_frame_rate(10)
+  tab.set_frame_rate(frames_to_play)
+  tab
+}
+
+pub fn resume(record: Record, phone: (Int, Int)? = none) -> BrowserTab {
+  open_save(json.encode(record), phone: phone)
+}
+
+// Opens a game in which these steps have been taken, and waits for everyone to come to rest. Its
+// text is written out as the first version saved it, with no id, to check that such saves open.
+pub fn game_after(steps: List<Step>, setup: Str = `{"knot":1}`) -> BrowserTab {
+  tab = open_save(`{"setup":` + setup + `,"steps":` + json.encode(steps) + "}")
+  tab.set_frame_rate(frames_to_glide)
   wait(2s)
-  tab
-}
-
-pub fn resume_record(record: Record) -> BrowserTab {
-  tab = open_blank_tab()
-  tab.store(:local, "game", json.encode(record))
-  tab.visit("/")
-  tab.set_frame_rate(1)
-  tab
-}
-
-pub fn resume_on_phone(record: Record, width: Int, height: Int) -> BrowserTab {
-  tab = open_blank_tab()
-  tab.add_touch_screen()
-  tab.resize(width, height)
-  tab.store(:local, "game", json.encode(record))
-  tab.visit("/")
-  tab.set_frame_rate(1)
   tab
 }
 
@@ -52,7 +66,6 @@ pub fn tap_spot(tab: BrowserTab, spot: (F64, F64)) {
 pub fn choose(tab: BrowserTab, title: Str) { tab.click(css(".choice strong", text: title)) }
 
 pub fn start_match(tab: BrowserTab, knot: Int, opponent: Str, team: Str) {
-  tab.set_frame_rate(1)
   tab.click("New game")
   for title in ["A match", opponent, team] { choose(tab, title) }
   tab.type("Knot, from 1 to 100", "{knot}")

@@ -2,7 +2,7 @@
 import math
 import random
 import test_tabs { BrowserTab, css }
-import ./playing { call, resume, totals, turn }
+import ./playing { call, game_after, totals, turn }
 
 with test_tabs
 
@@ -33,7 +33,7 @@ test "each side of the ring's line takes the hint, and the next dot's middle tak
     (400.0, 652.0, 5, "8 to 10"),
     (300.0, 600.0, 4, "8 to 9"),
   )
-  tab = resume([], setup: `{"knot":5,"opponent":"crafty","your_team":"blue"}`)
+  tab = game_after([], setup: `{"knot":5,"opponent":"crafty","your_team":"blue"}`)
   tab.click("Hint")
   tap_floor(tab, each(Pointer.mouse, Pointer.finger), x, y)
   expect last_step(tab) == "Hana, column {column}, row 7" and totals(tab) == counts
@@ -42,7 +42,7 @@ test "each side of the ring's line takes the hint, and the next dot's middle tak
 test "the ring's line takes the hint beside another guest, whose middle picks them up" {
   set_time_limit(120s)
   pointer = each(Pointer.mouse, Pointer.finger)
-  tab = resume([])
+  tab = game_after([])
   for (x, y) in [(448.0, 500.0), (500.0, 448.0)] {
     tab.click("Hint")
     tap_floor(tab, pointer, x, y)
@@ -75,7 +75,7 @@ test "in every position of a game, a tap anywhere on the ring as it's drawn take
   set_time_limit(240s)
   (knot, width, height) = each((3, 1280, 800), (8, 390, 844))
   var rng = random.new(knot)
-  tab = resume([], setup: "\{\"knot\":{knot}}")
+  tab = game_after([], setup: "\{\"knot\":{knot}}")
   tab.resize(width, height)
   for played in 0..20 {
     for pointer in Pointer.all {
@@ -98,7 +98,7 @@ test "in every position of a game, a tap anywhere on the ring as it's drawn take
 
 test "on the ring and around it, a click takes just the step that was previewed there" {
   set_time_limit(240s)
-  tab = resume([])
+  tab = game_after([])
   for right in [-100.0, -70.0, -54.0, 0.0, 54.0, 70.0, 100.0] {
     for down in [-100.0, -54.0, 0.0, 54.0, 100.0] {
       ring = ask_for_hint(tab)
@@ -119,7 +119,7 @@ test "on the ring and around it, a click takes just the step that was previewed 
 
 test "Enter takes the step that's previewed, even if the mouse has moved it off the hint" {
   set_time_limit(120s)
-  tab = resume([])
+  tab = game_after([])
   tab.press("h")
   tab.point_at(css(".board"), 400.0, 400.0)
   expect call(tab).starts_with("If Gus steps here")

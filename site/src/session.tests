@@ -1,34 +1,31 @@
 import json
-import test_tabs { css, open_blank_tab, open_tab, wait }
+import test_tabs { css, open_tab, wait }
 import ./game { Game }
 import ./opening
-import ./playing { call, drag, place_of, resume, totals, turn }
+import ./playing { call, drag, game_after, open_page, open_save, place_of, totals, turn }
 import ./samples { step }
 
 with test_tabs
 
 test "the score adds each team's own crossings to the shared ones" {
-  tab = resume([])
+  tab = game_after([])
   expect totals(tab) == "8 to 9"
   expect tab.texts(css(".team li")) == ["3 all blue", "5 shared", "4 all orange", "5 shared"]
 }
 
 test "a saved game is played up to its first illegal step" {
-  tab = resume([step(1, 6, 3), step(1, 6, 2), step(8, 0, 8)])
+  tab = game_after([step(1, 6, 3), step(1, 6, 2), step(8, 0, 8)])
   expect place_of(tab, 1) == "translate(600 300)" and place_of(tab, 8) == "translate(0 700)"
 }
 
 test "a save that can't be read gives a fresh game" {
-  tab = open_blank_tab()
-  tab.store(:local, "game", `{"setup":{"knot":0}}`)
-  tab.visit("/")
+  tab = open_save(`{"setup":{"knot":0}}`)
   expect totals(tab) == "8 to 9"
 }
 
 test "the page opens the game, and answers each of your steps once" {
   set_time_limit(120s)
-  tab = open_tab("/")
-  tab.set_frame_rate(4)
+  tab = open_page()
   expect tab.texts(css(".team h2")) == ["Blue · Crafty", "Orange · You"]
   wait(3s)
   expect call(tab) == "Crafty moved Gus. Blue falls from 8 to 6, and Orange falls from 9 to 8."
@@ -57,7 +54,7 @@ test "two tabs that think at once each take one step, and don't disturb each oth
 }
 
 test "a new game in another tab doesn't take the place of this tab's" {
-  first = resume([step(6, 5, 5), step(4, 5, 2), step(1, 6, 3)])
+  first = game_after([step(6, 5, 5), step(4, 5, 2), step(1, 6, 3)])
   second = open_tab("/")
   second.click("New game")
   second.click("Join hands")
@@ -75,7 +72,7 @@ test "the game goes on when it can't be saved" {
 }
 
 test "the floor shows whose turn it is, who rests, and where they came from" {
-  tab = resume([step(6, 5, 5), step(4, 5, 2), step(1, 6, 3)])
+  tab = game_after([step(6, 5, 5), step(4, 5, 2), step(1, 6, 3)])
   expect tab.texts(css(".is-lit h2")) == ["Orange"]
   expect tab.attribute(css(".is-resting"), "id") == "person-1"
   expect tab.attribute(css(".person[aria-disabled='true']"), "id") == "person-1"
@@ -94,7 +91,7 @@ test "the page plays at the level that was chosen" {
   choices = Level.all.filter_map(level => choose(fresh, level))
   expect Set.of(choices).size == 3
   level = Level.all[each(0..3)]
-  tab = resume([], setup: json.encode(Setup { knot: 1, opponent: level }))
+  tab = game_after([], setup: json.encode(Setup { knot: 1, opponent: level }))
   wait(2s)
   (person, to) = (choices[Int(level)].person, choices[Int(level)].to)
   expect place_of(tab, person) == "translate({to.x * 100} {to.y * 100})"

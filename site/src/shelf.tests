@@ -1,8 +1,8 @@
 // What goes in the book, as matches are played on the page.
-import test_tabs { css, open_tab, wait }
+import test_tabs { css, wait }
 import ./playing {
-  book_for, news, play_by_hints, resume, resume_record, standing, start_match, take_step, totals,
-  turn,
+  book_for, game_after, news, open_page, play_by_hints, resume, standing, start_match, take_step,
+  totals, turn,
 }
 import ./record { Record, Setup }
 import ./samples { played_match, step }
@@ -16,7 +16,7 @@ fn nearly_over(setup: Setup) -> Record {
 
 test "a win stays in the book when it's undone and lost, and is only its own level's" {
   set_time_limit(120s)
-  tab = resume_record(nearly_over(Setup { knot: 1, opponent: :playful }))
+  tab = resume(nearly_over(Setup { knot: 1, opponent: :playful }))
   expect book_for(tab, "Playful") == ["Won 0 of 100"]
   play_by_hints(tab, turns: 1)
   expect book_for(tab, "Playful") == ["Won 1 of 100", "1 Won by 1"]
@@ -32,8 +32,8 @@ test "a win stays in the book when it's undone and lost, and is only its own lev
 
 test "the ending says that it set a new best, after a reload too, but not when it's played again" {
   set_time_limit(120s)
-  tab = resume_record(nearly_over(Setup { knot: 1, opponent: :playful }))
-  other = open_tab("/")
+  tab = resume(nearly_over(Setup { knot: 1, opponent: :playful }))
+  other = open_page()
   for player in [tab, other] { play_by_hints(player, turns: 1) }
   tab.reload()
   expect news(tab) == "That's a new best on this knot." and news(other) == ""
@@ -46,7 +46,7 @@ test "the ending says that it set a new best, after a reload too, but not when i
 
 test "the ending says if the book couldn't be saved" {
   set_time_limit(120s)
-  tab = resume_record(nearly_over(Setup { knot: 1, opponent: :playful }))
+  tab = resume(nearly_over(Setup { knot: 1, opponent: :playful }))
   tab.set_storage_full(true)
   play_by_hints(tab, turns: 1)
   expect news(tab) == "This result couldn't be saved in the book."
@@ -55,7 +55,7 @@ test "the ending says if the book couldn't be saved" {
 
 test "two tabs keep their own matches, and share one book" {
   set_time_limit(240s)
-  tabs = [open_tab("/"), open_tab("/")]
+  tabs = [open_page(), open_page()]
   start_match(tabs[0], 1, "Playful", "Orange")
   start_match(tabs[1], 2, "Playful", "Blue")
   for tab in tabs { play_by_hints(tab) }
@@ -69,15 +69,15 @@ test "two tabs keep their own matches, and share one book" {
   for tab in tabs { play_by_hints(tab, turns: 7) }
   expect tabs.map(totals) == ["6 to 5", "9 to 6"]
   expect tabs.map(standing) == ["Second leg, You 11, Playful 12", "Second leg, You 13, Playful 18"]
-  for tab in [tabs[0], tabs[1], open_tab("/")] {
+  for tab in [tabs[0], tabs[1], open_page()] {
     expect book_for(tab, "Playful") == ["Won 2 of 100", "1 Won by 1", "2 Won by 5"]
   }
 }
 
 test "two matches that end at the same moment are both entered" {
   set_time_limit(120s)
-  first = resume_record(nearly_over(Setup { knot: 1, opponent: :playful }))
-  second = resume_record(nearly_over(Setup { knot: 1, opponent: :crafty }))
+  first = resume(nearly_over(Setup { knot: 1, opponent: :playful }))
+  second = resume(nearly_over(Setup { knot: 1, opponent: :crafty }))
   for tab in [first, second] {
     tab.press("h")
     tab.press("enter")
@@ -92,7 +92,7 @@ test "two matches that end at the same moment are both entered" {
 
 test "a loss is entered, and a match that's left after its first leg isn't" {
   set_time_limit(240s)
-  tab = resume_record(nearly_over(Setup { knot: 2, opponent: :ruthless }))
+  tab = resume(nearly_over(Setup { knot: 2, opponent: :ruthless }))
   play_by_hints(tab, turns: 1)
   expect totals(tab) == "8 to 7" and standing(tab) == "Second leg, You 15, Ruthless 12"
   expect book_for(tab, "Ruthless") == ["Won 0 of 100", "2 Lost by 3"]
@@ -105,8 +105,7 @@ test "a loss is entered, and a match that's left after its first leg isn't" {
 
 test "a game that was saved before there were matches is one game, and isn't entered" {
   set_time_limit(120s)
-  tab = resume([step(6, 5, 5), step(4, 6, 4)], setup: `{"knot":1,"opponent":"crafty"}`)
-  tab.set_frame_rate(1)
+  tab = game_after([step(6, 5, 5), step(4, 6, 4)], setup: `{"knot":1,"opponent":"crafty"}`)
   expect turn(tab) == "Your turn, Turn 4 of 20" and tab.count(css(".match")) == 0
   play_by_hints(tab, turns: 9)
   expect totals(tab) == "9 to 7" and turn(tab) == "You win!, After turn 20"
@@ -114,7 +113,7 @@ test "a game that was saved before there were matches is one game, and isn't ent
 }
 
 test "an open form hears of another tab's result, and passes over one that can't be read" {
-  tab = resume([], setup: `{"knot":1,"opponent":"crafty","your_team":"blue"}`)
+  tab = game_after([], setup: `{"knot":1,"opponent":"crafty","your_team":"blue"}`)
   tab.click("New game")
   tab.store(:unsent, `book/{"level":"crafty","knot":101,"margin":2}`, "")
   tab.store(:unsent, `book/{"level":"crafty","knot":7,"margin":2}`, "")

@@ -1,11 +1,11 @@
 // Stars, which are for matches that are won with no help.
-import test_tabs { BoundingBox, BrowserTab, css, open_tab, wait }
+import test_tabs { BoundingBox, BrowserTab, css, wait }
 import ./duel
 import ./playing {
-  book_for, middle_of, news, play_by_hints, resume_on_phone, resume_record, standing, start_match,
-  take_step, tap_spot, totals, turn,
+  book_for, middle_of, news, open_page, play_by_hints, resume, standing, start_match, take_step,
+  tap_spot, totals, turn,
 }
-import ./record { Record, Setup }
+import ./record { Setup }
 import ./samples { played_match }
 
 with test_tabs
@@ -34,7 +34,7 @@ fn play_by_hand(tab: BrowserTab, from: Int, to: Int = 41) {
 
 test "a win by hand earns a star, which a later win by hints leaves" {
   set_time_limit(240s)
-  tab = open_tab("/")
+  tab = open_page()
   start_match(tab, 1, "Playful", "Orange")
 
   // These do nothing while the page is thinking, so they're no help.
@@ -54,15 +54,14 @@ test "a win by hand earns a star, which a later win by hints leaves" {
 
 test "one hint in the first leg costs the star, even after a reload or in a new tab" {
   set_time_limit(240s)
-  var tab = resume_record(winning().rewound(19).record())
+  var tab = resume(winning().rewound(19).record())
   tab.click("Hint")
   tab.press("escape")
   if each(false, true) {
     tab.reload()
   } else {
     tab.close()
-    tab = open_tab("/")
-    tab.set_frame_rate(1)
+    tab = open_page()
   }
 
   play_by_hand(tab, 19)
@@ -72,7 +71,7 @@ test "one hint in the first leg costs the star, even after a reload or in a new 
 test "one step that's undone and taken again costs the star" {
   set_time_limit(240s)
   moment = each(19, 37)
-  tab = resume_record(winning().rewound(moment).record())
+  tab = resume(winning().rewound(moment).record())
   play_by_hand(tab, moment, to: moment + 1)
   tab.click("Undo")
   tab.reload()
@@ -82,7 +81,7 @@ test "one step that's undone and taken again costs the star" {
 
 test "a reload that brings in another tab's steps remembers either tab's help" {
   set_time_limit(240s)
-  tabs = [resume_record(winning().rewound(37).record()), open_tab("/")]
+  tabs = [resume(winning().rewound(37).record()), open_page()]
   helped = each(0, 1, 2)
   if helped < 2 {
     tabs[helped].press("h")
@@ -97,7 +96,7 @@ test "a reload that brings in another tab's steps remembers either tab's help" {
 
 test "a star can come from a narrower win than the best" {
   set_time_limit(120s)
-  tab = resume_record(winning().rewound(39).record())
+  tab = resume(winning().rewound(39).record())
   tab.store(:unsent, `book/{"level":"playful","knot":1,"margin":4}`, "")
   play_by_hand(tab, 39)
   expect news(tab) == "You've earned this knot's star!"
@@ -108,21 +107,21 @@ test "a star can come from a narrower win than the best" {
 test "a dead heat earns no star" {
   set_time_limit(120s)
   drawn = played_match(Setup { knot: 1, opponent: :crafty })
-  tab = resume_record(drawn.rewound(40).record())
+  tab = resume(drawn.rewound(40).record())
   wait(3s)
   expect book_for(tab, "Crafty") == ["Won 0 of 100", "1 Drawn"]
 }
 
 test "a double click on Second leg doesn't ask for a hint" {
   set_time_limit(120s)
-  tab = resume_record(winning().rewound(20).record())
+  tab = resume(winning().rewound(20).record())
   tab.double_click("Second leg")
   expect turn(tab) == "Your turn, Turn 1 of 20"
 }
 
 test "a slow second tap on Second leg gives no hint, and the star is still earned" {
   set_time_limit(240s)
-  tab = resume_on_phone(winning().rewound(20).record(), 390, 844)
+  tab = resume(winning().rewound(20).record(), phone: (390, 844))
   expect totals(tab) == "7 to 5"
   spot = middle_of(tab, "Second leg")
   tap_spot(tab, spot)
@@ -136,7 +135,7 @@ test "a slow second tap on Second leg gives no hint, and the star is still earne
 
 test "a slow second tap on Next knot gives no hint" {
   set_time_limit(120s)
-  tab = resume_on_phone(winning().record(), 390, 844)
+  tab = resume(winning().record(), phone: (390, 844))
   spot = middle_of(tab, "Next knot")
   tap_spot(tab, spot)
   wait(3s)
@@ -150,7 +149,7 @@ test "in a window of any shape, no button comes where Second leg or Next knot wa
   set_time_limit(240s)
   (moment, onward) = each((20, "Second leg"), (41, "Next knot"))
   windows = [(320, 300), (360, 640), (390, 844), (568, 320), (844, 390), (768, 1024), (1366, 650)]
-  tab = resume_record(winning().rewound(moment).record())
+  tab = resume(winning().rewound(moment).record())
   spots = windows.map(((width, height)) => {
     tab.resize(width, height)
     tab.bounding_box(onward)
@@ -170,7 +169,7 @@ test "pressing a key again and again on Second leg or Next knot gives no help" {
   set_time_limit(120s)
   (moment, onward, after) = each((20, "Second leg", 1), (41, "Next knot", 2))
   key = each("enter", "space")
-  tab = resume_record(winning().rewound(moment).record())
+  tab = resume(winning().rewound(moment).record())
   tab.focus(onward)
   for _ in 0..4 {
     tab.press(key)

@@ -2,8 +2,11 @@
 // played in the same game.
 import json
 import random
-import test_tabs { BrowserTab, css, open_blank_tab, open_tab, wait }
-import ./playing { join_hands, news, play_by_hints, resume, start_match, take_step, totals, turn }
+import test_tabs { BrowserTab, css, wait }
+import ./playing {
+  game_after, join_hands, news, open_page, open_save, play_by_hints, start_match, take_step, totals,
+  turn,
+}
 import ./record { Record, Setup }
 import ./samples { played_match, step }
 
@@ -37,8 +40,7 @@ test "a reload loses nothing of a tab's game, and a new tab has the one that was
   set_time_limit(240s)
   (seed, setup) = each((1, `{"knot":1}`), (2, `{"knot":1,"opponent":"playful"}`))
   var rng = random.new(seed)
-  tabs = [resume([], setup: setup), open_tab("/")]
-  for tab in tabs { tab.set_frame_rate(2) }
+  tabs = [game_after([], setup: setup), open_page()]
   for _ in 0..60 {
     (tab, deed) = (tabs[rng.below(2)], Deed.all[rng.below(Deed.all.size)])
     before = story(tab)
@@ -46,7 +48,7 @@ test "a reload loses nothing of a tab's game, and a new tab has the one that was
     if deed == :reload {
       expect story(tab).starts_with(before)
     } else if deed != :let_the_page_think and story(tab) != before {
-      fresh = open_tab("/")
+      fresh = open_page()
       expect story(fresh) == story(tab)
       fresh.close()
     }
@@ -55,7 +57,7 @@ test "a reload loses nothing of a tab's game, and a new tab has the one that was
 
 // A match at turn 4, with Elsa moved by hand just as a hint would have said.
 fn begin_by_hand() -> BrowserTab {
-  tab = open_tab("/")
+  tab = open_page()
   start_match(tab, 1, "Playful", "Orange")
   wait(3s)
   take_step(tab, step(4, 5, 3))
@@ -83,7 +85,7 @@ fn finish_by_hand(tab: BrowserTab, from_turn: Int) -> Text {
 
 test "a reload keeps a match, and its star, though another tab has started one just like it" {
   set_time_limit(240s)
-  (first, second) = (begin_by_hand(), open_tab("/"))
+  (first, second) = (begin_by_hand(), open_page())
   start_match(second, 1, "Playful", "Orange")
   play_by_hints(second, turns: 5)
   for tab in [first, second] { tab.reload() }
@@ -94,8 +96,7 @@ test "a reload keeps a match, and its star, though another tab has started one j
 
 test "a reload brings in the steps and the help of a tab that resumed the same match" {
   set_time_limit(240s)
-  (first, second) = (begin_by_hand(), open_tab("/"))
-  second.set_frame_rate(1)
+  (first, second) = (begin_by_hand(), open_page())
   play_by_hints(second, turns: 4)
   first.reload()
   expect turn(first) == "Your turn, Turn 12 of 20" and totals(first) == "7 to 6"
@@ -110,10 +111,9 @@ data Holding { game: Int, steps: Int }
 test "a reload brings in another tab's steps just when they were played in the same game" {
   set_time_limit(240s)
   var rng = random.new(each(1, 2, 3))
-  var tabs = [resume([]), open_tab("/"), open_tab("/")]
+  var tabs = [game_after([]), open_page(), open_page()]
   var latest = Holding { game: 0, steps: 0 }
   var held = [latest; 3]
-  for tab in tabs { tab.set_frame_rate(1) }
   for deed in 1..=50 {
     at = rng.below(3)
     match rng.below(10) {
@@ -126,8 +126,7 @@ test "a reload brings in another tab's steps just when they were played in the s
       }
       1 => {
         tabs[at].close()
-        tabs[at] = open_tab("/")
-        tabs[at].set_frame_rate(1)
+        tabs[at] = open_page()
         held[at] = latest
       }
       2..=5 => {
@@ -151,12 +150,9 @@ test "a tab's older save resumes, and is joined only by tabs that resume it from
     (own, "Blue's turn, Turn 3 of 20"),
     (Record { ..own, steps: own.steps + [step(4, 5, 2)] }, "Orange's turn, Turn 2 of 20"),
   )
-  first = open_blank_tab()
-  first.store(:session, "tab-game", json.encode(own))
-  first.store(:local, "game", json.encode(latest))
-  first.visit("/")
+  first = open_save(json.encode(latest), own: json.encode(own))
   expect turn(first) == "Orange's turn, Turn 2 of 20"
-  perform(open_tab("/"), :take_step)
+  perform(open_page(), :take_step)
   first.reload()
   expect turn(first) == after
 }

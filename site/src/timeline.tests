@@ -1,13 +1,12 @@
-import json
-import test_tabs { BoundingBox, BrowserTab, css, open_blank_tab }
-import ./playing { resume, resume_on_phone, resume_record, turn }
+import test_tabs { BoundingBox, BrowserTab, css }
+import ./playing { game_after, resume, turn }
 import ./record { Record, Setup }
 import ./samples { played_game, played_match, step }
 
 with test_tabs
 
 test "the chart has each team's count after every turn" {
-  tab = resume([step(6, 5, 5), step(4, 5, 2), step(1, 4, 2)])
+  tab = game_after([step(6, 5, 5), step(4, 5, 2), step(1, 4, 2)])
   expect tab.name_of(css(".timeline svg")) == "Blue: 8, 6, 7, 4. Orange: 9, 8, 7, 6."
   expect tab.texts(css(".timeline text")) == ["0", "5", "10"]
 
@@ -23,7 +22,7 @@ test "the chart has each team's count after every turn" {
 test "the slider stays put as the words change, and they all fit, in windows of any shape" {
   set_time_limit(360s)
   played = played_match(Setup { knot: 2, opponent: :ruthless }).record()
-  tab = resume_record(
+  tab = resume(
     each(
       Record { ..played, news: :best_and_star },
       Record { ..played, setup: Setup { knot: 2, is_match: true } },
@@ -50,15 +49,7 @@ test "the slider stays put as the words change, and they all fit, in windows of 
 
 test "on a phone, a finger drags the slider from end to end, with room for the whole floor" {
   set_time_limit(240s)
-  tab = open_blank_tab()
-  tab.add_touch_screen()
-  tab.resize(390, 664)
-  tab.store(
-    :local,
-    "game",
-    json.encode(played_game(Setup { knot: 1, opponent: :playful }).record()),
-  )
-  tab.visit("/")
+  tab = resume(played_game(Setup { knot: 1, opponent: :playful }).record(), phone: (390, 664))
   tab.set_reduced_motion(true)
   tab.focus("Look back")
   (slider, floor) = (tab.bounding_box("Look back"), tab.bounding_box(css(".board")))
@@ -92,7 +83,7 @@ test "on a small phone either way up, the step that's looked back at is on the s
   set_time_limit(240s)
   (width, height) = each((844, 390), (667, 375), (568, 320), (375, 553), (320, 300))
   played = played_match(Setup { knot: 1, opponent: :playful }).record()
-  tab = resume_on_phone(Record { ..played, had_help: true }, width, height)
+  tab = resume(Record { ..played, had_help: true }, phone: (width, height))
   tab.focus("Look back")
   slider = tab.bounding_box("Look back")
   (notch, middle) = ((slider.width - 16.0) / 41.0, slider.height / 2.0)
@@ -109,7 +100,7 @@ test "in a window of any shape, the whole floor shows with the slider, and furth
   set_time_limit(360s)
   whole = played_match(Setup { knot: 1, opponent: :playful }).record()
   one_game = Record { setup: Setup { knot: 1 }, steps: whole.steps }
-  tab = resume_record(each(one_game, whole))
+  tab = resume(each(one_game, whole))
   var misfits = List<(Int, Int)>()
   for width in [320, 390, 544, 568, 740, 900, 1280, 2560] {
     for height in [300, 375, 480, 553, 720, 1024] {

@@ -1,6 +1,7 @@
-import ./samples { finish_leg, played_game, played_match, step }
-
-const against_playful = Setup { knot: 1, opponent: :playful, is_match: true }
+import ./samples {
+  against_playful, finish_leg, first_leg_end, match_end, played_game, played_match,
+  second_leg_start, step,
+}
 
 fn counts(game: Game) -> (Int, Int) {
   (score_of(game.knot).against(:blue), score_of(game.knot).against(:orange))
@@ -78,9 +79,11 @@ test "hindsight is the hint for either team, and was taken only if guest and dot
 test "in a match played by hints, each of your steps was taken, and neither leg's end has one" {
   set_time_limit(120s)
   duel = played_match(against_playful)
-  expect duel.hindsight(20) is none and duel.hindsight(41) is none
+  expect duel.hindsight(first_leg_end) is none and duel.hindsight(match_end) is none
   for turn in 0..10 {
-    for moment in [2 * turn + 1, 21 + 2 * turn] { expect duel.hindsight(moment)?.was_taken == true }
+    for moment in [2 * turn + 1, second_leg_start + 2 * turn] {
+      expect duel.hindsight(moment)?.was_taken == true
+    }
   }
 }
 

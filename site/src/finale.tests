@@ -1,6 +1,6 @@
-import test_tabs { css, wait }
+import test_tabs { css }
 import ./knot { Step }
-import ./playing { call, game_after, open_page, place_of, totals, turn }
+import ./playing { call, game_after, open_page, place_of, play_by_hints, totals, turn }
 import ./samples { play_out, step }
 
 with test_tabs
@@ -75,12 +75,7 @@ test "after knot 100, the next knot is knot 1" {
 test "a whole game against the page ends after ten steps of yours" {
   set_time_limit(120s)
   tab = open_page()
-  for _ in 0..10 {
-    wait(3s)
-    tab.click("Hint")
-    tab.press("enter")
-  }
-
+  play_by_hints(tab)
   expect totals(tab) == "9 to 7" and turn(tab) == "You win!, After turn 20"
   expect tab.count(css(".finale i")) > 0
 }

@@ -1,18 +1,12 @@
 // Starting another game in place of one that's unfinished.
 import test_tabs { BrowserTab, css, wait }
 import ./playing { middle_of, resume, standing, tap_spot, totals, turn }
-import ./record { Record, Setup }
-import ./samples { played_game, played_match }
+import ./record { Setup }
+import ./samples {
+  against_playful, first_leg_end, nearly_over, played_game, played_match, second_leg_start,
+}
 
 with test_tabs
-
-// The match by hints, at turn 19 of its second leg.
-fn nearly_over() -> Record {
-  Record {
-    ..played_match(Setup { knot: 1, opponent: :playful }).rewound(39).record(),
-    had_help: true,
-  }
-}
 
 fn close_all(tab: BrowserTab) {
   while tab.count(css("dialog")) > 0 { tab.press("escape") }
@@ -47,14 +41,14 @@ test "giving the match up begins the next knot" {
 
 test "it asks just when a person has stepped in a game or a match that's unfinished" {
   set_time_limit(120s)
-  whole = played_match(Setup { knot: 1, opponent: :playful })
+  whole = played_match(against_playful)
   friends = played_game(Setup { knot: 1 })
   (duel, question) = each(
     (whole.rewound(0), ""),
     (whole.rewound(1), ""),
     (whole.rewound(2), "Give up this match?"),
-    (whole.rewound(20), "Give up this match?"),
-    (whole.rewound(21), "Give up this match?"),
+    (whole.rewound(first_leg_end), "Give up this match?"),
+    (whole.rewound(second_leg_start), "Give up this match?"),
     (whole, ""),
     (friends.rewound(0), ""),
     (friends.rewound(1), "Give up this game?"),

@@ -3,11 +3,13 @@ import test_tabs { BrowserTab, css, wait }
 import ./opening
 import ./opponent { Level }
 import ./playing {
-  call, click_dot, news, open_page, play_by_hints, resume, standing, start_match, take_step, totals,
-  turn,
+  call, click_dot, news, open_page, play_by_hand, play_by_hints, resume, standing, start_match,
+  take_step, totals, turn,
 }
 import ./record { Record, Setup }
-import ./samples { play_out, played_game, played_match, step }
+import ./samples {
+  first_leg_end, match_at, match_end, play_out, played_game, second_leg_start, step,
+}
 
 with test_tabs
 
@@ -123,14 +125,13 @@ test "on Ruthless's turn, the step shown is still a hint's" {
 
 test "both legs of a match show their steps, and the totals stay as they stood" {
   set_time_limit(120s)
-  played = played_match(Setup { knot: 1, opponent: :playful }).record()
-  tab = resume(Record { ..played, had_help: each(true, false) })
+  tab = resume(Record { ..match_at(match_end), had_help: each(true, false) })
   saved = tab.stored(:local, "game")
   tab.type("Look back", "2")
   expect step_shown(tab) == "Dev to 7, 2" and standing(tab) == "First leg, You 9, Playful 10"
-  tab.type("Look back", "20")
+  tab.type("Look back", "{first_leg_end}")
   expect shows_no_step(tab)
-  tab.type("Look back", "22")
+  tab.type("Look back", "{second_leg_start + 1}")
   expect step_shown(tab) == "Elsa to 7, 5" and standing(tab) == "Second leg, You 11, Playful 15"
   expect tab.stored(:local, "game") == saved
   tab.click("Next knot")
@@ -150,19 +151,13 @@ test "between the legs, steps are shown if you've had a hint, until the second l
 
 test "looking back between the legs gives no help toward a star, and doesn't cost it" {
   set_time_limit(120s)
-  played = played_match(Setup { knot: 1, opponent: :playful })
-  tab = resume(Record { ..played.record(), second_leg: none })
+  tab = resume(match_at(first_leg_end))
   expect shows_no_step(tab)
   tab.type("Look back", "0")
   expect tab.count(css(".hinted, .arrow, .is-suggested, .name")) == 0
   expect afterthought(tab)
     == "Hints stay hidden until the match is over, since you can still earn a star."
-  tab.click("Second leg")
-  for at in 0..20 by 2 {
-    take_step(tab, played.game.turns[at].step)
-    wait(3s)
-  }
-
+  play_by_hand(tab, first_leg_end)
   expect news(tab) == "A new best, and you've earned a star!"
   tab.type("Look back", "0")
   expect step_shown(tab) == "Gus to 6, 6"

@@ -5,12 +5,9 @@ import ./playing {
   turn,
 }
 import ./record { Record, Setup }
-import ./samples { played_match, step }
+import ./samples { first_leg_end, match_at, match_end, played_match, second_leg_start, step }
 
 with test_tabs
-
-// You win this by 11 to 12, after legs of 7 to 5 and 6 to 5.
-fn against_playful() -> Record { played_match(Setup { knot: 1, opponent: :playful }).record() }
 
 test "a match waits between its legs, swaps the teams, and can end in a dead heat" {
   set_time_limit(120s)
@@ -45,7 +42,7 @@ test "a match waits between its legs, swaps the teams, and can end in a dead hea
 
 test "the verdict, banner and confetti go to the match's winner, who lost the second leg" {
   set_time_limit(120s)
-  tab = resume(against_playful())
+  tab = resume(match_at(match_end))
   expect totals(tab) == "6 to 5" and standing(tab) == "Second leg, You 11, Playful 12"
   expect turn(tab) == "You win!, After turn 20" and tab.texts(css(".is-lit h2")) == ["Blue · You"]
   expect call(tab)
@@ -55,25 +52,25 @@ test "the verdict, banner and confetti go to the match's winner, who lost the se
 
 test "Look back covers both legs, with the teams, totals and chart as they stood" {
   set_time_limit(120s)
-  tab = resume(against_playful())
-  expect tab.attribute("Look back", "max") == "41"
-  tab.type("Look back", "20")
+  tab = resume(match_at(match_end))
+  expect tab.attribute("Look back", "max") == "{match_end}"
+  tab.type("Look back", "{first_leg_end}")
   expect teams(tab) == "Blue · Playful, Orange · You" and turn(tab) == "Looking back, After turn 20"
   expect totals(tab) == "7 to 5" and standing(tab) == "First leg, You 5, Playful 7"
   expect call(tab).starts_with("You moved") and tab.count(css(".is-lit")) == 0
   expect tab.name_of(css(".timeline svg")).contains(", 7. Orange:")
-  tab.type("Look back", "21")
+  tab.type("Look back", "{second_leg_start}")
   expect teams(tab) == "Blue · You, Orange · Playful" and turn(tab) == "Looking back, After turn 0"
   expect standing(tab) == "Second leg, You 13, Playful 16"
   expect tab.name_of(css(".timeline svg")).contains(", 6. Orange:")
-  tab.type("Look back", "41")
+  tab.type("Look back", "{match_end}")
   expect turn(tab) == "You win!, After turn 20"
 }
 
 test "the next match has the teams as this one began" {
   set_time_limit(120s)
-  tab = resume(against_playful())
-  tab.type("Look back", each("3", "41"))
+  tab = resume(match_at(match_end))
+  tab.type("Look back", each("3", "{match_end}"))
   if each(false, true) {
     tab.click("Next knot")
   } else {
@@ -87,8 +84,8 @@ test "the next match has the teams as this one began" {
 
 test "between the legs, you can look back, and then undo or go on" {
   set_time_limit(120s)
-  tab = resume(Record { ..against_playful(), second_leg: none })
-  expect tab.attribute("Look back", "max") == "20"
+  tab = resume(match_at(first_leg_end))
+  expect tab.attribute("Look back", "max") == "{first_leg_end}"
   tab.type("Look back", "0")
   expect turn(tab) == "Looking back, After turn 0"
     and standing(tab) == "First leg, You 9, Playful 8"
@@ -100,7 +97,7 @@ test "between the legs, you can look back, and then undo or go on" {
 
 test "a finished match can be undone and lost" {
   set_time_limit(120s)
-  tab = resume(against_playful())
+  tab = resume(match_at(match_end))
   tab.click("Undo")
   expect turn(tab) == "Your last turn, Turn 19 of 20" and tab.count(css(".finale")) == 0
   take_step(tab, step(6, 5, 3))
@@ -118,7 +115,7 @@ test "two friends are Player 1 and Player 2" {
   tab.click("Second leg")
   expect teams(tab) == "Blue · Player 2, Orange · Player 1"
   expect turn(tab) == "Player 2's turn, Turn 1 of 20"
-  for taken in against_playful().second_leg else [] { take_step(tab, taken) }
+  for taken in match_at(match_end).second_leg else [] { take_step(tab, taken) }
   expect totals(tab) == "6 to 5" and standing(tab) == "Second leg, Player 1 14, Player 2 13"
   expect turn(tab) == "Player 2 wins!, After turn 20" and tab.count(css(".finale.blue i")) > 0
   expect tab.stored_keys(:unsent) == []
@@ -126,7 +123,7 @@ test "two friends are Player 1 and Player 2" {
 
 test "a reload brings in a second leg that another tab began, and never goes back to the first" {
   set_time_limit(120s)
-  first = resume(Record { ..against_playful(), second_leg: none })
+  first = resume(match_at(first_leg_end))
   (second, third) = (open_page(), open_page())
   second.click("Second leg")
   first.reload()

@@ -7,6 +7,7 @@ import json
 import test_tabs { BrowserTab, css, open_blank_tab, open_tab, wait }
 import ./knot { Step }
 import ./record { Record }
+import ./samples { against_playful, first_leg_end, match_end, played_match }
 
 // A test's clock skips ahead, but every frame still has to be run, so tests ask for few. One a
 // second is enough to play. It takes ten for people to glide to their places within a second.
@@ -84,6 +85,23 @@ pub fn play_by_hints(tab: BrowserTab, turns: Int = 10) {
     wait(3s)
     tab.click("Hint")
     tab.press("enter")
+  }
+
+  wait(3s)
+}
+
+// Plays the match against Playful between two of its moments, with the steps that hints would give,
+// but with no hint. Your turns in both legs come at odd moments.
+pub fn play_by_hand(tab: BrowserTab, from: Size, to: Size = match_end) {
+  whole = played_match(against_playful)
+  for moment in from..to {
+    wait(3s)
+    if moment == first_leg_end {
+      tab.click("Second leg")
+    } else if moment % 2 == 1 {
+      played = whole.rewound(moment + 1).game.turns.last() else panic("you stepped then")
+      take_step(tab, played.step)
+    }
   }
 
   wait(3s)

@@ -5,7 +5,7 @@ import ./game { Game }
 import ./knot { Knot, Person, Step, ring_size }
 import ./opening
 import ./opponent { Level, choose }
-import ./record { Setup }
+import ./record { Record, Setup }
 
 pub fn step(person: Person, x: Coordinate, y: Coordinate) -> Step {
   Step { person, to: Dot { x, y } }
@@ -68,4 +68,28 @@ pub fn played_match(setup: Setup) -> Duel {
   duel.start_second_leg()
   finish_leg(edit duel)
   duel
+}
+
+// Most tests of matches use this one. You are Orange and then Blue, and by hints you win by 11 to
+// 12, after legs of 7 to 5 and 6 to 5.
+pub const against_playful = Setup { knot: 1, opponent: :playful, is_match: true }
+
+// The moments of a match, as Look back counts them. Each turn is one, and so is changing legs.
+pub const first_leg_end = 20
+pub const second_leg_start = first_leg_end + 1
+pub const match_end = second_leg_start + 20
+
+// If you begin as Orange, you take the first leg's last step, and the page takes the second's.
+pub const your_last_turn_as_orange = first_leg_end - 1
+pub const your_last_turn = match_end - 2
+pub const your_last_turn_but_one = your_last_turn - 2
+
+// A match's save at that moment. Your steps were those that hints would give, but taken by hand.
+pub fn match_at(moment: Size, setup: Setup = against_playful) -> Record {
+  played_match(setup).rewound(moment).record()
+}
+
+// A match's save on your last turn, with help on record.
+pub fn nearly_over(setup: Setup = against_playful) -> Record {
+  Record { ..match_at(your_last_turn, setup: setup), had_help: true }
 }

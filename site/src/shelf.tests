@@ -4,19 +4,14 @@ import ./playing {
   book_for, game_after, news, open_page, play_by_hints, resume, standing, start_match, take_step,
   totals, turn,
 }
-import ./record { Record, Setup }
-import ./samples { played_match, step }
+import ./record { Setup }
+import ./samples { nearly_over, step }
 
 with test_tabs
 
-// The match that hints would play, but for the last two turns.
-fn nearly_over(setup: Setup) -> Record {
-  Record { ..played_match(setup).rewound(39).record(), had_help: true }
-}
-
 test "a win stays in the book when it's undone and lost, and is only its own level's" {
   set_time_limit(120s)
-  tab = resume(nearly_over(Setup { knot: 1, opponent: :playful }))
+  tab = resume(nearly_over())
   expect book_for(tab, "Playful") == ["Won 0 of 100"]
   play_by_hints(tab, turns: 1)
   expect book_for(tab, "Playful") == ["Won 1 of 100", "1 Won by 1"]
@@ -32,7 +27,7 @@ test "a win stays in the book when it's undone and lost, and is only its own lev
 
 test "the ending says that it set a new best, after a reload too, but not when it's played again" {
   set_time_limit(120s)
-  tab = resume(nearly_over(Setup { knot: 1, opponent: :playful }))
+  tab = resume(nearly_over())
   other = open_page()
   for player in [tab, other] { play_by_hints(player, turns: 1) }
   tab.reload()
@@ -46,7 +41,7 @@ test "the ending says that it set a new best, after a reload too, but not when i
 
 test "the ending says if the book couldn't be saved" {
   set_time_limit(120s)
-  tab = resume(nearly_over(Setup { knot: 1, opponent: :playful }))
+  tab = resume(nearly_over())
   tab.set_storage_full(true)
   play_by_hints(tab, turns: 1)
   expect news(tab) == "This result couldn't be saved in the book."
@@ -76,8 +71,8 @@ test "two tabs keep their own matches, and share one book" {
 
 test "two matches that end at the same moment are both entered" {
   set_time_limit(120s)
-  first = resume(nearly_over(Setup { knot: 1, opponent: :playful }))
-  second = resume(nearly_over(Setup { knot: 1, opponent: :crafty }))
+  first = resume(nearly_over())
+  second = resume(nearly_over(setup: Setup { knot: 1, opponent: :crafty }))
   for tab in [first, second] {
     tab.press("h")
     tab.press("enter")
@@ -92,7 +87,7 @@ test "two matches that end at the same moment are both entered" {
 
 test "a loss is entered, and a match that's left after its first leg isn't" {
   set_time_limit(240s)
-  tab = resume(nearly_over(Setup { knot: 2, opponent: :ruthless }))
+  tab = resume(nearly_over(setup: Setup { knot: 2, opponent: :ruthless }))
   play_by_hints(tab, turns: 1)
   expect totals(tab) == "8 to 7" and standing(tab) == "Second leg, You 15, Ruthless 12"
   expect book_for(tab, "Ruthless") == ["Won 0 of 100", "2 Lost by 3"]

@@ -1,36 +1,19 @@
 // Stars, which are for matches that are won with no help.
-import test_tabs { BoundingBox, BrowserTab, css, wait }
-import ./duel
+import test_tabs { BoundingBox, css, wait }
 import ./playing {
-  book_for, middle_of, news, open_page, play_by_hints, resume, standing, start_match, take_step,
+  book_for, middle_of, news, open_page, play_by_hand, play_by_hints, resume, standing, start_match,
   tap_spot, totals, turn,
 }
 import ./record { Setup }
-import ./samples { played_match }
+import ./samples {
+  first_leg_end, match_at, match_end, second_leg_start, your_last_turn, your_last_turn_as_orange,
+  your_last_turn_but_one,
+}
 
 with test_tabs
 
 const starred: List<Text> = ["Won 1 of 100", "★ 1 Won by 1"]
 const unstarred: List<Text> = ["Won 1 of 100", "1 Won by 1"]
-
-// These steps win by 1. You take the first leg's odd turns, and the second's even ones.
-fn winning() -> duel.Duel { played_match(Setup { knot: 1, opponent: :playful }) }
-
-// Takes your winning steps by hand, between two of the match's moments.
-fn play_by_hand(tab: BrowserTab, from: Int, to: Int = 41) {
-  record = winning().record()
-  second_leg = record.second_leg else panic("the match is over")
-  for moment in from..to {
-    wait(3s)
-    if moment == 20 {
-      tab.click("Second leg")
-    } else if moment % 2 == 1 {
-      take_step(tab, if moment < 20 { record.steps[moment] } else { second_leg[moment - 21] })
-    }
-  }
-
-  wait(3s)
-}
 
 test "a win by hand earns a star, which a later win by hints leaves" {
   set_time_limit(240s)
@@ -54,7 +37,7 @@ test "a win by hand earns a star, which a later win by hints leaves" {
 
 test "one hint in the first leg costs the star, even after a reload or in a new tab" {
   set_time_limit(240s)
-  var tab = resume(winning().rewound(19).record())
+  var tab = resume(match_at(your_last_turn_as_orange))
   tab.click("Hint")
   tab.press("escape")
   if each(false, true) {
@@ -64,14 +47,14 @@ test "one hint in the first leg costs the star, even after a reload or in a new 
     tab = open_page()
   }
 
-  play_by_hand(tab, 19)
+  play_by_hand(tab, your_last_turn_as_orange)
   expect book_for(tab, "Playful") == unstarred
 }
 
 test "one step that's undone and taken again costs the star" {
   set_time_limit(240s)
-  moment = each(19, 37)
-  tab = resume(winning().rewound(moment).record())
+  moment = each(your_last_turn_as_orange, your_last_turn_but_one)
+  tab = resume(match_at(moment))
   play_by_hand(tab, moment, to: moment + 1)
   tab.click("Undo")
   tab.reload()
@@ -81,24 +64,24 @@ test "one step that's undone and taken again costs the star" {
 
 test "a reload that brings in another tab's steps remembers either tab's help" {
   set_time_limit(240s)
-  tabs = [resume(winning().rewound(37).record()), open_page()]
+  tabs = [resume(match_at(your_last_turn_but_one)), open_page()]
   helped = each(0, 1, 2)
   if helped < 2 {
     tabs[helped].press("h")
     tabs[helped].press("escape")
   }
 
-  play_by_hand(tabs[1], 37, to: 39)
+  play_by_hand(tabs[1], your_last_turn_but_one, to: your_last_turn)
   tabs[0].reload()
-  play_by_hand(tabs[0], 39)
+  play_by_hand(tabs[0], your_last_turn)
   expect book_for(tabs[0], "Playful") == if helped < 2 { unstarred } else { starred }
 }
 
 test "a star can come from a narrower win than the best" {
   set_time_limit(120s)
-  tab = resume(winning().rewound(39).record())
+  tab = resume(match_at(your_last_turn))
   tab.store(:unsent, `book/{"level":"playful","knot":1,"margin":4}`, "")
-  play_by_hand(tab, 39)
+  play_by_hand(tab, your_last_turn)
   expect news(tab) == "You've earned this knot's star!"
   tab.click("New game")
   expect tab.name_of(css("#knot-1 input")) == "Knot 1, Won by 4, with a star"
@@ -106,36 +89,35 @@ test "a star can come from a narrower win than the best" {
 
 test "a dead heat earns no star" {
   set_time_limit(120s)
-  drawn = played_match(Setup { knot: 1, opponent: :crafty })
-  tab = resume(drawn.rewound(40).record())
+  tab = resume(match_at(match_end - 1, setup: Setup { knot: 1, opponent: :crafty }))
   wait(3s)
   expect book_for(tab, "Crafty") == ["Won 0 of 100", "1 Drawn"]
 }
 
 test "a double click on Second leg doesn't ask for a hint" {
   set_time_limit(120s)
-  tab = resume(winning().rewound(20).record())
+  tab = resume(match_at(first_leg_end))
   tab.double_click("Second leg")
   expect turn(tab) == "Your turn, Turn 1 of 20"
 }
 
 test "a slow second tap on Second leg gives no hint, and the star is still earned" {
   set_time_limit(240s)
-  tab = resume(winning().rewound(20).record(), phone: (390, 844))
+  tab = resume(match_at(first_leg_end), phone: (390, 844))
   expect totals(tab) == "7 to 5"
   spot = middle_of(tab, "Second leg")
   tap_spot(tab, spot)
   wait(each(600ms, 3s))
   tap_spot(tab, spot)
   expect turn(tab) == "Your turn, Turn 1 of 20" and tab.count(css(".hinted, dialog")) == 0
-  play_by_hand(tab, 21)
+  play_by_hand(tab, second_leg_start)
   expect standing(tab) == "Second leg, You 11, Playful 12"
   expect news(tab) == "A new best, and you've earned a star!"
 }
 
 test "a slow second tap on Next knot gives no hint" {
   set_time_limit(120s)
-  tab = resume(winning().record(), phone: (390, 844))
+  tab = resume(match_at(match_end), phone: (390, 844))
   spot = middle_of(tab, "Next knot")
   tap_spot(tab, spot)
   wait(3s)
@@ -147,9 +129,9 @@ test "a slow second tap on Next knot gives no hint" {
 // only safe from a second tap if it's off to one side, at whatever height.
 test "in a window of any shape, no button comes where Second leg or Next knot was, or in line" {
   set_time_limit(240s)
-  (moment, onward) = each((20, "Second leg"), (41, "Next knot"))
+  (moment, onward) = each((first_leg_end, "Second leg"), (match_end, "Next knot"))
   windows = [(320, 300), (360, 640), (390, 844), (568, 320), (844, 390), (768, 1024), (1366, 650)]
-  tab = resume(winning().rewound(moment).record())
+  tab = resume(match_at(moment))
   spots = windows.map(((width, height)) => {
     tab.resize(width, height)
     tab.bounding_box(onward)
@@ -167,9 +149,9 @@ test "in a window of any shape, no button comes where Second leg or Next knot wa
 
 test "pressing a key again and again on Second leg or Next knot gives no help" {
   set_time_limit(120s)
-  (moment, onward, after) = each((20, "Second leg", 1), (41, "Next knot", 2))
+  (moment, onward, after) = each((first_leg_end, "Second leg", 1), (match_end, "Next knot", 2))
   key = each("enter", "space")
-  tab = resume(winning().rewound(moment).record())
+  tab = resume(match_at(moment))
   tab.focus(onward)
   for _ in 0..4 {
     tab.press(key)

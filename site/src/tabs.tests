@@ -4,11 +4,11 @@ import json
 import random
 import test_tabs { BrowserTab, css, wait }
 import ./playing {
-  game_after, join_hands, news, open_page, open_save, play_by_hints, start_match, take_step, totals,
-  turn,
+  game_after, join_hands, news, open_page, open_save, play_by_hand, play_by_hints, start_match,
+  totals, turn,
 }
 import ./record { Record, Setup }
-import ./samples { played_match, step }
+import ./samples { step }
 
 with test_tabs
 
@@ -59,28 +59,9 @@ test "a reload loses nothing of a tab's game, and a new tab has the one that was
 fn begin_by_hand() -> BrowserTab {
   tab = open_page()
   start_match(tab, 1, "Playful", "Orange")
-  wait(3s)
-  take_step(tab, step(4, 5, 3))
-  wait(3s)
+  play_by_hand(tab, 0, to: 3)
   expect turn(tab) == "Your turn, Turn 4 of 20" and totals(tab) == "10 to 10"
   tab
-}
-
-// Takes the rest of the steps that hints would give, and returns what the ending says of the book.
-fn finish_by_hand(tab: BrowserTab, from_turn: Int) -> Text {
-  won = played_match(Setup { knot: 1, opponent: :playful })
-  for at in from_turn - 1..20 by 2 {
-    take_step(tab, won.record().steps[at])
-    wait(3s)
-  }
-
-  tab.click("Second leg")
-  for at in 0..20 by 2 {
-    take_step(tab, won.game.turns[at].step)
-    wait(3s)
-  }
-
-  news(tab)
 }
 
 test "a reload keeps a match, and its star, though another tab has started one just like it" {
@@ -91,7 +72,8 @@ test "a reload keeps a match, and its star, though another tab has started one j
   for tab in [first, second] { tab.reload() }
   expect turn(first) == "Your turn, Turn 4 of 20" and totals(first) == "10 to 10"
   expect turn(second) == "Your turn, Turn 12 of 20" and totals(second) == "7 to 6"
-  expect finish_by_hand(first, 4) == "A new best, and you've earned a star!"
+  play_by_hand(first, 3)
+  expect news(first) == "A new best, and you've earned a star!"
 }
 
 test "a reload brings in the steps and the help of a tab that resumed the same match" {
@@ -100,7 +82,8 @@ test "a reload brings in the steps and the help of a tab that resumed the same m
   play_by_hints(second, turns: 4)
   first.reload()
   expect turn(first) == "Your turn, Turn 12 of 20" and totals(first) == "7 to 6"
-  expect finish_by_hand(first, 12) == "That's a new best on this knot."
+  play_by_hand(first, 11)
+  expect news(first) == "That's a new best on this knot."
 }
 
 // Which of the games that have been started a tab has, and how many steps are in it.

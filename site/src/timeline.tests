@@ -1,7 +1,7 @@
 import test_tabs { BoundingBox, BrowserTab, css }
 import ./playing { game_after, resume, turn }
 import ./record { Record, Setup }
-import ./samples { played_game, played_match, step }
+import ./samples { match_at, match_end, played_game, played_match, step }
 
 with test_tabs
 
@@ -34,7 +34,7 @@ test "the slider stays put as the words change, and they all fit, in windows of 
     tab.resize(width, height)
     tab.type("Look back", "0")
     first = tab.bounding_box("Look back")
-    for moment in 0..=41 {
+    for moment in 0..=match_end {
       tab.type("Look back", "{moment}")
       boxes = tab.bounding_boxes(css(".prompts, .game-buttons, .hindsight, .timeline input"))
       (room, words, slider) = (boxes[0], boxes[boxes.size - 2], boxes[boxes.size - 1])
@@ -82,12 +82,11 @@ fn shows_both(tab: BrowserTab, height: Int) -> Bool {
 test "on a small phone either way up, the step that's looked back at is on the screen" {
   set_time_limit(240s)
   (width, height) = each((844, 390), (667, 375), (568, 320), (375, 553), (320, 300))
-  played = played_match(Setup { knot: 1, opponent: :playful }).record()
-  tab = resume(Record { ..played, had_help: true }, phone: (width, height))
+  tab = resume(Record { ..match_at(match_end), had_help: true }, phone: (width, height))
   tab.focus("Look back")
   slider = tab.bounding_box("Look back")
-  (notch, middle) = ((slider.width - 16.0) / 41.0, slider.height / 2.0)
-  tab.finger_down("Look back", 8.0 + 41.0 * notch, middle)
+  (notch, middle) = ((slider.width - 16.0) / F64(match_end), slider.height / 2.0)
+  tab.finger_down("Look back", 8.0 + F64(match_end) * notch, middle)
   tab.finger_move("Look back", 8.0 + 2.0 * notch, middle)
   expect turn(tab) == "Looking back, After turn 2"
   expect tab.name_of(css(".is-suggested")).starts_with("Dev,")
@@ -98,7 +97,7 @@ test "on a small phone either way up, the step that's looked back at is on the s
 
 test "in a window of any shape, the whole floor shows with the slider, and further down too" {
   set_time_limit(360s)
-  whole = played_match(Setup { knot: 1, opponent: :playful }).record()
+  whole = match_at(match_end)
   one_game = Record { setup: Setup { knot: 1 }, steps: whole.steps }
   tab = resume(each(one_game, whole))
   var misfits = List<(Int, Int)>()

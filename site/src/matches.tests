@@ -5,7 +5,7 @@ import ./playing {
   turn,
 }
 import ./record { Record, Setup }
-import ./samples { first_leg_end, match_at, match_end, played_match, second_leg_start, step }
+import ./samples { match_at, match_end, played_match, step }
 
 with test_tabs
 
@@ -50,23 +50,6 @@ test "the verdict, banner and confetti go to the match's winner, who lost the se
   expect tab.texts(css(".finale.blue p")) == ["You win!"] and tab.count(css(".finale i")) > 0
 }
 
-test "Look back covers both legs, with the teams, totals and chart as they stood" {
-  set_time_limit(120s)
-  tab = resume(match_at(match_end))
-  expect tab.attribute("Look back", "max") == "{match_end}"
-  tab.type("Look back", "{first_leg_end}")
-  expect teams(tab) == "Blue · Playful, Orange · You" and turn(tab) == "Looking back, After turn 20"
-  expect totals(tab) == "7 to 5" and standing(tab) == "First leg, You 5, Playful 7"
-  expect call(tab).starts_with("You moved") and tab.count(css(".is-lit")) == 0
-  expect tab.name_of(css(".timeline svg")).contains(", 7. Orange:")
-  tab.type("Look back", "{second_leg_start}")
-  expect teams(tab) == "Blue · You, Orange · Playful" and turn(tab) == "Looking back, After turn 0"
-  expect standing(tab) == "Second leg, You 13, Playful 16"
-  expect tab.name_of(css(".timeline svg")).contains(", 6. Orange:")
-  tab.type("Look back", "{match_end}")
-  expect turn(tab) == "You win!, After turn 20"
-}
-
 test "the next match has the teams as this one began" {
   set_time_limit(120s)
   tab = resume(match_at(match_end))
@@ -80,19 +63,6 @@ test "the next match has the teams as this one began" {
 
   expect tab.is_visible("Knot 2") and teams(tab) == "Blue · Playful, Orange · You"
   expect standing(tab) == "First leg, You 9, Playful 8"
-}
-
-test "between the legs, you can look back, and then undo or go on" {
-  set_time_limit(120s)
-  tab = resume(match_at(first_leg_end))
-  expect tab.attribute("Look back", "max") == "{first_leg_end}"
-  tab.type("Look back", "0")
-  expect turn(tab) == "Looking back, After turn 0"
-    and standing(tab) == "First leg, You 9, Playful 8"
-  (button, after) =
-    each(("Undo", "Your last turn, Turn 20 of 20"), ("Second leg", "Your turn, Turn 1 of 20"))
-  tab.click(button)
-  expect turn(tab) == after
 }
 
 test "a finished match can be undone and lost" {
@@ -119,16 +89,4 @@ test "two friends are Player 1 and Player 2" {
   expect totals(tab) == "6 to 5" and standing(tab) == "Second leg, Player 1 14, Player 2 13"
   expect turn(tab) == "Player 2 wins!, After turn 20" and tab.count(css(".finale.blue i")) > 0
   expect tab.stored_keys(:unsent) == []
-}
-
-test "a reload brings in a second leg that another tab began, and never goes back to the first" {
-  set_time_limit(120s)
-  first = resume(match_at(first_leg_end))
-  (second, third) = (open_page(), open_page())
-  second.click("Second leg")
-  first.reload()
-  expect standing(first) == "Second leg, You 13, Playful 16"
-  third.click("Undo")
-  first.reload()
-  expect standing(first) == "Second leg, You 13, Playful 16" and first.is_disabled("Undo")
 }

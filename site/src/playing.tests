@@ -165,5 +165,9 @@ pub fn book_for(tab: BrowserTab, opponent: Str) -> List<Text> {
   shown
 }
 
+// What it shows for Playful once the match on knot 1 has been won.
+pub const starred: List<Text> = ["Won 1 of 100", "★ 1 Won by 1"]
+pub const unstarred: List<Text> = ["Won 1 of 100", "1 Won by 1"]
+
 // What a match's ending says about the book.
 pub fn news(tab: BrowserTab) -> Text { tab.texts(css(".news")).join("") }

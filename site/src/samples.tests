@@ -93,3 +93,13 @@ pub fn match_at(moment: Size, setup: Setup = against_playful) -> Record {
 pub fn nearly_over(setup: Setup = against_playful) -> Record {
   Record { ..match_at(your_last_turn, setup: setup), had_help: true }
 }
+
+// On knot 1, these leave Blue with 6 crossings and Orange with 7.
+pub fn nineteen_steps() -> List<Step> {
+  [
+    step(1, 5, 1), step(4, 5, 3), step(5, 7, 2), step(1, 6, 2), step(4, 6, 3), step(5, 8, 4),
+    step(0, 5, 5), step(5, 6, 5), step(4, 8, 4), step(0, 3, 5), step(5, 8, 5), step(2, 7, 3),
+    step(1, 5, 4), step(0, 1, 5), step(1, 3, 5), step(2, 6, 5), step(1, 2, 4), step(7, 3, 7),
+    step(5, 8, 3),
+  ]
+}

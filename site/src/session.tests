@@ -42,27 +42,6 @@ test "you can't step while the page is thinking" {
   expect turn(tab) == "Crafty is thinking…, Turn 1 of 20" and totals(tab) == "8 to 9"
 }
 
-test "two tabs that think at once each take one step, and don't disturb each other" {
-  (first, second) = (open_tab("/"), open_tab("/"))
-  wait(3s)
-  second.press("h")
-  second.press("enter")
-  wait(3s)
-  expect turn(first) == "Your turn, Turn 2 of 20" and turn(second) == "Your turn, Turn 4 of 20"
-  first.reload()
-  expect turn(first) == "Your turn, Turn 4 of 20"
-}
-
-test "a new game in another tab doesn't take the place of this tab's" {
-  first = game_after([step(6, 5, 5), step(4, 5, 2), step(1, 6, 3)])
-  second = open_tab("/")
-  second.click("New game")
-  second.click("Join hands")
-  second.click("Give it up")
-  first.reload()
-  expect turn(first) == "Orange's turn, Turn 4 of 20" and first.is_visible("Knot 1")
-}
-
 test "the game goes on when it can't be saved" {
   tab = open_tab("/")
   tab.set_storage_full(true)

@@ -1,8 +1,8 @@
 // Stars, which are for matches that are won with no help.
 import test_tabs { BoundingBox, css, wait }
 import ./playing {
-  book_for, middle_of, news, open_page, play_by_hand, play_by_hints, resume, standing, start_match,
-  tap_spot, totals, turn,
+  book_for, middle_of, news, open_page, play_by_hand, play_by_hints, resume, standing, starred,
+  start_match, tap_spot, totals, turn, unstarred,
 }
 import ./record { Setup }
 import ./samples {
@@ -11,9 +11,6 @@ import ./samples {
 }
 
 with test_tabs
-
-const starred: List<Text> = ["Won 1 of 100", "★ 1 Won by 1"]
-const unstarred: List<Text> = ["Won 1 of 100", "1 Won by 1"]
 
 test "a win by hand earns a star, which a later win by hints leaves" {
   set_time_limit(240s)
@@ -60,21 +57,6 @@ test "one step that's undone and taken again costs the star" {
   tab.reload()
   play_by_hand(tab, moment)
   expect book_for(tab, "Playful") == unstarred
-}
-
-test "a reload that brings in another tab's steps remembers either tab's help" {
-  set_time_limit(240s)
-  tabs = [resume(match_at(your_last_turn_but_one)), open_page()]
-  helped = each(0, 1, 2)
-  if helped < 2 {
-    tabs[helped].press("h")
-    tabs[helped].press("escape")
-  }
-
-  play_by_hand(tabs[1], your_last_turn_but_one, to: your_last_turn)
-  tabs[0].reload()
-  play_by_hand(tabs[0], your_last_turn)
-  expect book_for(tabs[0], "Playful") == if helped < 2 { unstarred } else { starred }
 }
 
 test "a star can come from a narrower win than the best" {

@@ -4,11 +4,11 @@ import json
 import random
 import test_tabs { BrowserTab, css, wait }
 import ./playing {
-  game_after, join_hands, news, open_page, open_save, play_by_hand, play_by_hints, start_match,
-  totals, turn,
+  book_for, game_after, join_hands, news, open_page, open_save, play_by_hand, play_by_hints, resume,
+  standing, starred, start_match, totals, turn, unstarred,
 }
 import ./record { Record, Setup }
-import ./samples { step }
+import ./samples { first_leg_end, match_at, step, your_last_turn, your_last_turn_but_one }
 
 with test_tabs
 
@@ -138,4 +138,52 @@ test "a tab's older save resumes, and is joined only by tabs that resume it from
   perform(open_page(), :take_step)
   first.reload()
   expect turn(first) == after
+}
+
+test "two tabs that think at once each take one step, and don't disturb each other" {
+  (first, second) = (open_page(), open_page())
+  wait(3s)
+  second.press("h")
+  second.press("enter")
+  wait(3s)
+  expect turn(first) == "Your turn, Turn 2 of 20" and turn(second) == "Your turn, Turn 4 of 20"
+  first.reload()
+  expect turn(first) == "Your turn, Turn 4 of 20"
+}
+
+test "a new game in another tab doesn't take the place of this tab's" {
+  first = game_after([step(6, 5, 5), step(4, 5, 2), step(1, 6, 3)])
+  second = open_page()
+  second.click("New game")
+  second.click("Join hands")
+  second.click("Give it up")
+  first.reload()
+  expect turn(first) == "Orange's turn, Turn 4 of 20" and first.is_visible("Knot 1")
+}
+
+test "a reload brings in a second leg that another tab began, and never goes back to the first" {
+  set_time_limit(120s)
+  first = resume(match_at(first_leg_end))
+  (second, third) = (open_page(), open_page())
+  second.click("Second leg")
+  first.reload()
+  expect standing(first) == "Second leg, You 13, Playful 16"
+  third.click("Undo")
+  first.reload()
+  expect standing(first) == "Second leg, You 13, Playful 16" and first.is_disabled("Undo")
+}
+
+test "a reload that brings in another tab's steps remembers either tab's help" {
+  set_time_limit(240s)
+  tabs = [resume(match_at(your_last_turn_but_one)), open_page()]
+  helped = each(0, 1, 2)
+  if helped < 2 {
+    tabs[helped].press("h")
+    tabs[helped].press("escape")
+  }
+
+  play_by_hand(tabs[1], your_last_turn_but_one, to: your_last_turn)
+  tabs[0].reload()
+  play_by_hand(tabs[0], your_last_turn)
+  expect book_for(tabs[0], "Playful") == if helped < 2 { unstarred } else { starred }
 }

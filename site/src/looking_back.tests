@@ -1,14 +1,15 @@
-// Looking back at what a hint would have said, on the page.
-import test_tabs { BrowserTab, css, wait }
+// Looking back over a game or a match, and at what a hint would have said.
+import test_tabs { BoundingBox, BrowserTab, css, wait }
 import ./opening
 import ./opponent { Level }
 import ./playing {
-  call, click_dot, news, open_page, play_by_hand, play_by_hints, resume, standing, start_match,
-  take_step, totals, turn,
+  call, click_dot, game_after, news, open_page, place_of, play_by_hand, play_by_hints, resume,
+  standing, start_match, take_step, teams, totals, turn,
 }
 import ./record { Record, Setup }
 import ./samples {
-  first_leg_end, match_at, match_end, play_out, played_game, second_leg_start, step,
+  first_leg_end, match_at, match_end, nineteen_steps, play_out, played_game, played_match,
+  second_leg_start, step,
 }
 
 with test_tabs
@@ -194,6 +195,173 @@ test "no name tag touches a crossing's mark or another tag, at the ending or whi
       expect labels.count(label => label.overlaps(name)) == 1
     }
   }
+}
+
+test "a finished game can be looked back over, and the next one starts afresh" {
+  tab = game_after(nineteen_steps() + [step(1, 4, 4)])
+  tab.type("Look back", "2")
+  expect turn(tab) == "Looking back, After turn 2" and totals(tab) == "10 to 9"
+  expect call(tab) == "Orange moved Elsa. Orange stays at 9, and Blue rises from 8 to 10."
+  expect place_of(tab, 4) == "translate(500 300)" and tab.count(css(".change")) == 0
+  tab.click("Next knot")
+  expect tab.is_visible("Knot 2")
+  for _ in 0..3 {
+    tab.press("h")
+    tab.press("enter")
+  }
+
+  expect turn(tab) == "Orange's turn, Turn 4 of 20"
+}
+
+test "looking back moves the chart's markers, and changes neither the save nor what Undo undoes" {
+  tab = game_after(nineteen_steps() + [step(1, 4, 4)])
+  tab.type("Look back", "2")
+  expect tab.count(css(".line.blue circle[cx='34']")) == 1 and tab.count(css(".played")) == 2
+  marker = tab.attribute(css(".line.blue circle"), "cy") else panic("a circle has a height")
+  expect tab.count(css(".line.blue polyline[points*=' 34,{marker} ']")) == 1
+  if each(false, true) { tab.reload() }
+  tab.click("Undo")
+  expect turn(tab) == "Orange's last turn, Turn 20 of 20" and totals(tab) == "6 to 7"
+}
+
+test "the banner has the outcome's color, whichever turn is being shown" {
+  (last, color) = each((step(1, 4, 4), "orange"), (step(8, 0, 8), "blue"), (step(4, 8, 2), "level"))
+  tab = game_after(nineteen_steps() + [last])
+  for played in 0..=20 {
+    tab.type("Look back", "{played}")
+    expect tab.attribute(css(".finale"), "class") == "finale {color}"
+  }
+}
+
+test "Look back covers both legs, with the teams, totals and chart as they stood" {
+  set_time_limit(120s)
+  tab = resume(match_at(match_end))
+  expect tab.attribute("Look back", "max") == "{match_end}"
+  tab.type("Look back", "{first_leg_end}")
+  expect teams(tab) == "Blue · Playful, Orange · You" and turn(tab) == "Looking back, After turn 20"
+  expect totals(tab) == "7 to 5" and standing(tab) == "First leg, You 5, Playful 7"
+  expect call(tab).starts_with("You moved") and tab.count(css(".is-lit")) == 0
+  expect tab.name_of(css(".timeline svg")).contains(", 7. Orange:")
+  tab.type("Look back", "{second_leg_start}")
+  expect teams(tab) == "Blue · You, Orange · Playful" and turn(tab) == "Looking back, After turn 0"
+  expect standing(tab) == "Second leg, You 13, Playful 16"
+  expect tab.name_of(css(".timeline svg")).contains(", 6. Orange:")
+  tab.type("Look back", "{match_end}")
+  expect turn(tab) == "You win!, After turn 20"
+}
+
+test "between the legs, you can look back, and then undo or go on" {
+  set_time_limit(120s)
+  tab = resume(match_at(first_leg_end))
+  expect tab.attribute("Look back", "max") == "{first_leg_end}"
+  tab.type("Look back", "0")
+  expect turn(tab) == "Looking back, After turn 0"
+    and standing(tab) == "First leg, You 9, Playful 8"
+  (button, after) =
+    each(("Undo", "Your last turn, Turn 20 of 20"), ("Second leg", "Your turn, Turn 1 of 20"))
+  tab.click(button)
+  expect turn(tab) == after
+}
+
+// The rest are about where the slider and the floor are in the window.
+
+// A match's ending has the most words, and these have the longest names, which swap for a leg.
+test "the slider stays put as the words change, and they all fit, in windows of any shape" {
+  set_time_limit(360s)
+  played = played_match(Setup { knot: 2, opponent: :ruthless }).record()
+  tab = resume(
+    each(
+      Record { ..played, news: :best_and_star },
+      Record { ..played, setup: Setup { knot: 2, is_match: true } },
+    )
+  )
+  tab.set_reduced_motion(true)
+  var misfits = List<(Int, Int, Int)>()
+  for (width, height) in [(320, 568), (390, 664), (568, 320), (1366, 650)] {
+    tab.resize(width, height)
+    tab.type("Look back", "0")
+    first = tab.bounding_box("Look back")
+    for moment in 0..=match_end {
+      tab.type("Look back", "{moment}")
+      boxes = tab.bounding_boxes(css(".prompts, .game-buttons, .hindsight, .timeline input"))
+      (room, words, slider) = (boxes[0], boxes[boxes.size - 2], boxes[boxes.size - 1])
+      if slider != first or words.y + words.height > room.y + room.height {
+        misfits.push((width, height, moment))
+      }
+    }
+  }
+
+  expect misfits == []
+}
+
+test "on a phone, a finger drags the slider from end to end, with room for the whole floor" {
+  set_time_limit(240s)
+  tab = resume(played_game(Setup { knot: 1, opponent: :playful }).record(), phone: (390, 664))
+  tab.set_reduced_motion(true)
+  tab.focus("Look back")
+  (slider, floor) = (tab.bounding_box("Look back"), tab.bounding_box(css(".board")))
+  expect slider.y + slider.height - floor.y <= 664.0
+  (notch, middle) = ((slider.width - 16.0) / 20.0, slider.height / 2.0)
+  tab.finger_down("Look back", 8.0 + 20.0 * notch, middle)
+  held = tab.bounding_box("Look back")
+
+  // The browser ignores a finger until it has gone further than one notch.
+  tab.finger_move("Look back", 8.0 + 17.0 * notch, middle)
+  for moment in reverse 0..20 {
+    tab.finger_move("Look back", 8.0 + F64(moment) * notch, middle)
+    expect turn(tab) == "Looking back, After turn {moment}" and tab.count(css(".hinted")) == 1
+    expect tab.bounding_box("Look back") == held
+  }
+
+  tab.finger_up()
+}
+
+fn is_in_window(box: BoundingBox, height: Int) -> Bool {
+  box.y >= -0.5 and box.y + box.height <= F64(height) + 0.5
+}
+
+// Whether the slider and the whole floor are in the window, with neither over the other.
+fn shows_both(tab: BrowserTab, height: Int) -> Bool {
+  [floor, slider] = tab.bounding_boxes(css(".board, .timeline input")) else panic("there are two")
+  is_in_window(floor, height) and is_in_window(slider, height) and not floor.overlaps(slider)
+}
+
+test "on a small phone either way up, the step that's looked back at is on the screen" {
+  set_time_limit(240s)
+  (width, height) = each((844, 390), (667, 375), (568, 320), (375, 553), (320, 300))
+  tab = resume(Record { ..match_at(match_end), had_help: true }, phone: (width, height))
+  tab.focus("Look back")
+  slider = tab.bounding_box("Look back")
+  (notch, middle) = ((slider.width - 16.0) / F64(match_end), slider.height / 2.0)
+  tab.finger_down("Look back", 8.0 + F64(match_end) * notch, middle)
+  tab.finger_move("Look back", 8.0 + 2.0 * notch, middle)
+  expect turn(tab) == "Looking back, After turn 2"
+  expect tab.name_of(css(".is-suggested")).starts_with("Dev,")
+  expect tab.count(css(".hinted[cx='600'][cy='100']")) == 1
+  expect shows_both(tab, height) and tab.bounding_box("Look back") == slider
+  tab.finger_up()
+}
+
+test "in a window of any shape, the whole floor shows with the slider, and further down too" {
+  set_time_limit(360s)
+  whole = match_at(match_end)
+  one_game = Record { setup: Setup { knot: 1 }, steps: whole.steps }
+  tab = resume(each(one_game, whole))
+  var misfits = List<(Int, Int)>()
+  for width in [320, 390, 544, 568, 740, 900, 1280, 2560] {
+    for height in [300, 375, 480, 553, 720, 1024] {
+      tab.resize(width, height)
+      tab.focus("Rules")
+      tab.focus("Look back")
+      fits = shows_both(tab, height)
+      tab.scroll_by("Look back", 0.0, 2000.0)
+      if not fits or not is_in_window(tab.bounding_box(css(".board")), height) {
+        misfits.push((width, height))
+      }
+    }
+  }
+
+  expect misfits == []
 }
 
 test "Undo stays where it is while you look back, and when play goes on" {

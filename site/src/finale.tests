@@ -1,5 +1,4 @@
 import test_tabs { css }
-import ./knot { Step }
 import ./playing { call, game_after, open_page, place_of, play_by_hints, totals, turn }
 import ./samples { nineteen_steps, play_out, step }
 

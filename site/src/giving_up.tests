@@ -1,9 +1,12 @@
 // Starting another game in place of one that's unfinished.
 import test_tabs { BrowserTab, css, wait }
-import ./playing { middle_of, resume, standing, tap_spot, totals, turn }
+import ./playing {
+  book_for, call, game_after, middle_of, open_page, play_by_hints, resume, standing, start_match,
+  take_step, tap_spot, totals, turn, unstarred,
+}
 import ./record { Setup }
 import ./samples {
-  against_playful, first_leg_end, nearly_over, played_game, played_match, second_leg_start,
+  against_playful, first_leg_end, nearly_over, played_game, played_match, second_leg_start, step,
 }
 
 with test_tabs
@@ -119,4 +122,44 @@ test "in a window of any shape, repeated taps on the form's button never give th
     close_all(tab)
     expect standing(tab) == "Second leg, You 10, Playful 12"
   }
+}
+
+test "a game whose only step was undone is replaced with no question" {
+  tab = game_after([])
+  take_step(tab, step(6, 5, 5))
+  expect totals(tab) == "6 to 8"
+  for button in ["Undo", "New game", "Join hands"] { tab.click(button) }
+  expect tab.count(css("dialog")) == 0 and tab.is_visible("Knot 2") and totals(tab) == "8 to 9"
+}
+
+test "the page takes its turn behind the question, where the keys do nothing" {
+  set_time_limit(120s)
+  tab = open_page()
+  wait(3s)
+  expect call(tab).starts_with("Crafty moved Gus.")
+  take_step(tab, step(4, 5, 2))
+  expect totals(tab) == "7 to 7" and turn(tab) == "Crafty is thinking…, Turn 3 of 20"
+  for key in ["n", "enter"] { tab.press(key) }
+  expect tab.texts(css("dialog h2")) == ["Give up this game?"]
+  wait(3s)
+  for key in ["u", "h"] { tab.press(key) }
+  tab.click("Keep playing")
+  expect turn(tab) == "Your turn, Turn 4 of 20" and totals(tab) == "4 to 6"
+  expect tab.count(css(".hinted, dialog")) == 0
+}
+
+test "a finished match is under way again after Undo, and giving it up leaves its result" {
+  set_time_limit(240s)
+  tab = open_page()
+  start_match(tab, 1, "Playful", "Orange")
+  play_by_hints(tab)
+  tab.click("Second leg")
+  play_by_hints(tab)
+  expect totals(tab) == "6 to 5" and tab.is_disabled("Hint")
+  tab.click("Undo")
+  expect turn(tab) == "Your last turn, Turn 19 of 20" and totals(tab) == "5 to 5"
+  for button in ["New game", "Join hands"] { tab.click(button) }
+  expect tab.texts(css("dialog h2")) == ["Give up this match?"]
+  tab.click("Give it up")
+  expect tab.is_visible("Knot 2") and book_for(tab, "Playful") == unstarred
 }

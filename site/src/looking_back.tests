@@ -164,6 +164,21 @@ test "looking back between the legs gives no help toward a star, and doesn't cos
   expect step_shown(tab) == "Gus to 6, 6"
 }
 
+test "between the legs, steps are shown once an Undo has cost the star" {
+  set_time_limit(240s)
+  tab = open_page()
+  start_match(tab, 1, "Playful", "Orange")
+  play_by_hand(tab, 0, to: first_leg_end)
+  expect totals(tab) == "7 to 5"
+  tab.type("Look back", "2")
+  expect tab.count(css(".hinted, .arrow, .is-suggested")) == 0
+  tab.click("Undo")
+  expect turn(tab) == "Your last turn, Turn 20 of 20" and totals(tab) == "6 to 5"
+  take_step(tab, step(5, 5, 2))
+  tab.type("Look back", "2")
+  expect step_shown(tab) == "Dev to 7, 2"
+}
+
 test "in every position of a game, looking back shows what the Hint button gave there" {
   set_time_limit(240s)
   tab = resume(Record { setup: Setup { knot: 7 } })

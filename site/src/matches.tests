@@ -90,3 +90,18 @@ test "two friends are Player 1 and Player 2" {
   expect turn(tab) == "Player 2 wins!, After turn 20" and tab.count(css(".finale.blue i")) > 0
   expect tab.stored_keys(:unsent) == []
 }
+
+test "two friends who play alike draw their match, and knot 1 follows knot 100" {
+  set_time_limit(240s)
+  tab = resume(Record { setup: Setup { knot: 100, is_match: true } })
+  play_by_hints(tab, turns: 20)
+  expect totals(tab) == "6 to 5"
+  tab.click("Second leg")
+  play_by_hints(tab, turns: 20)
+  expect totals(tab) == "6 to 5" and turn(tab) == "A dead heat!, After turn 20"
+  expect standing(tab) == "Second leg, Player 1 11, Player 2 11"
+  tab.click("Next knot")
+  expect tab.count(css("dialog")) == 0 and tab.is_visible("Knot 1")
+  expect turn(tab) == "Player 1's turn, Turn 1 of 20"
+  expect standing(tab) == "First leg, Player 1 8, Player 2 9"
+}

@@ -39,6 +39,22 @@ test "each side of the ring's line takes the hint, and the next dot's middle tak
   expect last_step(tab) == "Hana, column {column}, row 7" and totals(tab) == counts
 }
 
+test "a spot means the nearest dot until the ring's line is on it, for a drag as for a tap" {
+  set_time_limit(120s)
+  tab = game_after([], setup: `{"knot":5,"opponent":"crafty","your_team":"blue"}`)
+  hana = (300.0, 800.0)
+  tap_floor(tab, :mouse, hana.0, hana.1)
+  tap_floor(tab, :mouse, 348.0, 600.0)
+  expect last_step(tab) == "Hana, column 4, row 7" and totals(tab) == "8 to 9"
+  tab.click("Undo")
+  tab.click("Hint")
+  tab.point_at(css(".board"), hana.0, hana.1)
+  tab.pointer_down()
+  tab.point_at(css(".board"), 348.0, 600.0)
+  tab.pointer_up()
+  expect last_step(tab) == "Hana, column 5, row 7" and totals(tab) == "8 to 10"
+}
+
 test "the ring's line takes the hint beside another guest, whose middle picks them up" {
   set_time_limit(120s)
   pointer = each(Pointer.mouse, Pointer.finger)

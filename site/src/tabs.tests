@@ -187,3 +187,20 @@ test "a reload that brings in another tab's steps remembers either tab's help" {
   play_by_hand(tabs[0], your_last_turn)
   expect book_for(tabs[0], "Playful") == if helped < 2 { unstarred } else { starred }
 }
+
+test "a hint makes a match the last one played, but not a single game" {
+  (setup, resumed) = each((`{"knot":1}`, "Knot 2"), (`{"knot":1,"is_match":true}`, "Knot 1"))
+  (first, second) = (game_after([], setup: setup), open_page())
+  for button in ["New game", "Join hands"] { second.click(button) }
+  expect second.is_visible("Knot 2")
+  first.click("Hint")
+  expect open_page().texts(css(".timeline h2 span")) == [resumed]
+}
+
+test "a match that was saved before there were ids is shared with the next tab to open" {
+  set_time_limit(120s)
+  first = resume(Record { ..match_at(your_last_turn_but_one), id: none })
+  play_by_hand(open_page(), your_last_turn_but_one, to: your_last_turn)
+  first.reload()
+  expect turn(first) == "Your last turn, Turn 19 of 20"
+}

@@ -7,6 +7,7 @@ import json
 import ./book { Entry, News }
 import ./game { Game, Outcome, Turn, count_against, opening_of, team_on_turn }
 import ./knot { Knot, Step }
+import ./legs { Leg, Legs, are_in_same_leg }
 import ./opening
 import ./opponent { Level, hint }
 import ./record {
@@ -14,12 +15,10 @@ import ./record {
 }
 import ./score { Team, score_of }
 
+// The methods here take and give the teams of the leg that's on the floor.
 pub type Duel {
   pub readonly setup: Setup,
-  // The game or the leg that's on the floor. The methods here take and give its teams.
-  pub readonly game: Game,
-  // This is none until a match's second leg begins.
-  pub readonly first_leg: Game? = none,
+  pub readonly legs: Legs,
   // Whether a hint has been given or a step undone, in either leg, which costs a match its star.
   pub readonly had_help: Bool = false,
   // What the book made of this match, so that its ending says the same after a reload.
@@ -28,17 +27,15 @@ pub type Duel {
   id: GameId? = none,
 }
   // The game began from the knot whose number will be saved with it.
-  claim opening_of(@game) == opening.tie(@setup.knot)
-  // Only a match has a second leg. The first began from the same knot, and was played to its end.
-  claim if @first_leg is some(first) {
-    @setup.is_match and opening_of(first) == opening_of(@game) and first.outcome() is not none
-  }
+  claim opening_of(@legs.first) == opening.tie(@setup.knot)
+  // Only a match has a second leg.
+  claim @legs.second is none or @setup.is_match
 
 pub fn Duel.new(setup: Setup, id: GameId? = none) -> Duel {
-  claim result.setup == setup and result.game.turns.is_empty() and result.first_leg is none
+  claim result.setup == setup and result.legs.first.turns.is_empty() and result.legs.second is none
   claim not result.had_help and result.id == id
 
-  Duel { setup, game: Game(opening.tie(setup.knot)), id }
+  Duel { setup, legs: Legs(Game(opening.tie(setup.knot))), id }
 }
 
 pub fn Duel.resumed(record: Record) -> Duel {
@@ -52,22 +49,23 @@ pub fn Duel.resumed(record: Record) -> Duel {
   claim if record.second_leg is some(steps)
       and record.setup.is_match
       and first.outcome() is not none {
-    result.first_leg == first and result.game == replay(opening.tie(record.setup.knot), steps)
+    result.legs.first == first
+      and result.legs.second == replay(opening.tie(record.setup.knot), steps)
   } else {
-    result.first_leg is none and result.game == first
+    result.legs.first == first and result.legs.second is none
   }
 
   start = opening.tie(record.setup.knot)
   duel = Duel {
     setup: record.setup,
-    game: replay(start, record.steps),
+    legs: Legs(replay(start, record.steps)),
     had_help: record.had_help,
     news: record.news,
     id: record.id,
   }
 
   if record.second_leg is some(steps) and duel.is_between_legs() {
-    return Duel { ..duel, game: replay(start, steps), first_leg: duel.game }
+    return Duel { ..duel, legs: Legs(duel.legs.first, second: replay(start, steps)) }
   }
 
   duel
@@ -76,8 +74,8 @@ pub fn Duel.resumed(record: Record) -> Duel {
 pub fn Duel.record(self) -> Record {
   Record {
     setup: @setup,
-    steps: steps_in(@first_leg else @game),
-    second_leg: if @first_leg is none { none } else { steps_in(@game) },
+    steps: steps_in(@legs.first),
+    second_leg: @legs.second.map(steps_in),
     had_help: @had_help,
     news: @news,
     id: @id,
@@ -90,61 +88,71 @@ pub proof fn a_saved_duel_comes_back(duel: Duel) {
 
   // The text gives back the record, and the record gives back each leg.
   a_record_reads_back(duel.record())
-  its_steps_replay_a_game(duel.game)
-  if duel.first_leg is some(first) { its_steps_replay_a_game(first) }
+  its_steps_replay_a_game(duel.legs.first)
+  if duel.legs.second is some(second) { its_steps_replay_a_game(second) }
 }
 
-// The team that this team's player began with. The players swap for a match's second leg.
-pub fn Duel.first_team(self, team: Team) -> Team {
-  if @first_leg is none { team } else { team.rival }
+pub fn Duel.leg(self) -> Leg { @legs.current() }
+pub fn Duel.game(self) -> read Game { @legs.game() }
+pub fn Duel.moment(self) -> Size { @legs.moment() }
+
+// The game or the match as it stood at that moment.
+pub fn Duel.rewound(self, moment: Size) -> Duel {
+  claim result.setup == @setup and result.legs == @legs.rewound(moment)
+
+  Duel { ..self, legs: @legs.rewound(moment) }
 }
 
-pub fn Duel.level_of(self, team: Team) -> Level? { @setup.level_of(@first_team(team)) }
-pub fn Duel.is_yours(self, team: Team) -> Bool { @setup.is_yours(@first_team(team)) }
-pub fn Duel.name_of(self, team: Team) -> Text { @setup.name_of(@first_team(team)) }
+pub fn Duel.level_of(self, team: Team) -> Level? { @setup.level_of(@leg().first_team(team)) }
+pub fn Duel.is_yours(self, team: Team) -> Bool { @setup.is_yours(@leg().first_team(team)) }
+pub fn Duel.name_of(self, team: Team) -> Text { @setup.name_of(@leg().first_team(team)) }
 
 // The crossings against this team's player in all, were this the knot on the floor.
 pub fn Duel.total(self, team: Team, floor: Knot) -> Int {
   claim result == count_against(floor, team) + carried_over(self, team)
 
   on_floor = score_of(floor).against(team)
-  first = @first_leg else return on_floor
-  on_floor + score_of(first.knot).against(@first_team(team))
+  if @leg() == :first { return on_floor }
+  on_floor + score_of(@legs.first.knot).against(@leg().first_team(team))
 }
 
 // The final count of the other team in the first leg, which this team's player had then.
 spec fn carried_over(duel: Duel, team: Team) -> Int {
-  if duel.first_leg is some(first) { count_against(first.knot, team.rival) } else { 0 }
+  if duel.legs.second is not none { count_against(duel.legs.first.knot, team.rival) } else { 0 }
 }
 
 // How many fewer crossings this team's player has in all than their rival.
-fn Duel.lead(self, team: Team) -> Int { @total(team.rival, @game.knot) - @total(team, @game.knot) }
+fn Duel.lead(self, team: Team) -> Int {
+  @total(team.rival, @game().knot) - @total(team, @game().knot)
+}
 
 // This is none until the game is over, or both legs of a match are.
 pub fn Duel.outcome(self) -> Outcome? {
-  claim if not @setup.is_match { result == @game.outcome() }
+  claim if not @setup.is_match { result == @game().outcome() }
   claim if @setup.is_match {
-    (result is not none) == (@first_leg is not none and @game.outcome() is not none)
+    (result is not none) == (@legs.second is some(second) and second.outcome() is not none)
   }
 
   claim result is none or every team: Team {
     (result == Outcome.won(team))
-      == (count_against(@game.knot, team) + carried_over(self, team)
-        < count_against(@game.knot, team.rival) + carried_over(self, team.rival))
+      == (count_against(@game().knot, team) + carried_over(self, team)
+        < count_against(@game().knot, team.rival) + carried_over(self, team.rival))
   }
 
-  if @game.outcome() is none or @is_between_legs() { return none }
+  if @game().outcome() is none or @is_between_legs() { return none }
   if @lead(:blue) > 0 { :won(:blue) } else if @lead(:orange) > 0 { :won(:orange) } else { :drawn }
 }
 
 // What goes in the book, which only takes finished matches against the page.
 pub fn Duel.entry(self) -> Entry? {
   claim (result is not none)
-    == (@setup.opponent is not none and @first_leg is not none and @game.outcome() is not none)
-  claim if result is some(entry) and @first_leg is some(first) {
+    == (@setup.opponent is not none
+      and @legs.second is some(second)
+      and second.outcome() is not none)
+  claim if result is some(entry) and @legs.second is some(second) {
     (chosen, other) = (@setup.your_team, @setup.your_team.rival)
-    yours = count_against(first.knot, chosen) + count_against(@game.knot, other)
-    theirs = count_against(first.knot, other) + count_against(@game.knot, chosen)
+    yours = count_against(@legs.first.knot, chosen) + count_against(second.knot, other)
+    theirs = count_against(@legs.first.knot, other) + count_against(second.knot, chosen)
     entry.level == @setup.opponent
       and entry.knot == @setup.knot
       and entry.margin == theirs - yours
@@ -162,15 +170,18 @@ pub fn Duel.entry(self) -> Entry? {
 }
 
 pub fn Duel.is_between_legs(self) -> Bool {
-  @setup.is_match and @first_leg is none and @game.outcome() is not none
+  @setup.is_match and @leg() == :first and @game().outcome() is not none
 }
 
 pub fn Duel.start_second_leg(edit self) {
   claim @id == old @id and @setup == old @setup and @had_help == old @had_help
-  claim if old @setup.is_match and old @first_leg is none and old @game.outcome() is not none {
-    @first_leg == old @game
-      and @game.turns.is_empty()
-      and @game.knot == opening_of(old @game)
+  claim if old @setup.is_match
+      and old @legs.second is none
+      and old @legs.first.outcome() is not none {
+    @legs.first == old @legs.first
+      and @legs.second is some(second)
+      and second.turns.is_empty()
+      and second.knot == opening_of(@legs.first)
       // Each player now has the team that the other had.
       and every team: Team {
         @level_of(team) == (old self).level_of(team.rival)
@@ -180,32 +191,7 @@ pub fn Duel.start_second_leg(edit self) {
     self == old self
   }
 
-  if @is_between_legs() {
-    self = Duel { ..self, game: @game.rewound(0), first_leg: @game }
-  }
-}
-
-// How far play has come. Each turn is one moment on, and so is the start of a second leg.
-pub fn Duel.moment(self) -> Size {
-  if @first_leg is some(first) { first.turns.size + 1 + @game.turns.size } else { @game.turns.size }
-}
-
-// The game or the match as it stood at that moment.
-pub fn Duel.rewound(self, moment: Size) -> Duel {
-  spec first = @first_leg else @game
-  claim result.setup == @setup and result.moment() == min(moment, @moment())
-  claim if @first_leg is none or moment <= first.turns.size {
-    result.first_leg is none and result.game == first.rewound(moment)
-  } else {
-    result.first_leg == @first_leg and result.game == @game.rewound(moment - first.turns.size - 1)
-  }
-
-  earlier = @first_leg else return Duel { ..self, game: @game.rewound(moment) }
-  if moment <= earlier.turns.size {
-    Duel { ..self, game: earlier.rewound(moment), first_leg: none }
-  } else {
-    Duel { ..self, game: @game.rewound(moment - earlier.turns.size - 1) }
-  }
+  if @is_between_legs() { @legs.start_second() }
 }
 
 // The step that a hint would have given, where it would have led, and whether it was played next.
@@ -217,23 +203,23 @@ pub fn Duel.hides_hints(self) -> Bool {
     == (@setup.is_match
       and @setup.opponent is not none
       and not @had_help
-      and @first_leg is none
-      and @game.outcome() is not none)
+      and @legs.second is none
+      and @legs.first.outcome() is not none)
 
   @is_between_legs() and @setup.opponent is not none and not @had_help
 }
 
 // What's shown to someone who looks back to that moment.
 pub fn Duel.hindsight(self, moment: Size) -> Hindsight? {
-  spec position = @rewound(moment).game
+  spec position = @rewound(moment).game()
   claim (result is not none)
-    == (@game.outcome() is not none and position.outcome() is none and not @hides_hints())
+    == (@game().outcome() is not none and position.outcome() is none and not @hides_hints())
   claim if result is some(shown) {
     shown.step == hint(position)
       and position.allows(shown.step)
       and shown.after == position.knot.after(shown.step)
       and shown.was_taken
-        == (@rewound(moment + 1).game.turns
+        == (@rewound(moment + 1).game().turns
           == position.turns + [Turn { before: position.knot, step: shown.step }])
   }
 
@@ -242,44 +228,43 @@ pub fn Duel.hindsight(self, moment: Size) -> Hindsight? {
     @had_help or @entry() is not none
   }
 
-  if @game.outcome() is none or @hides_hints() { return none }
+  if @game().outcome() is none or @hides_hints() { return none }
   then = @rewound(moment)
-  step = try hint(then.game)
-  played = @leg_of(then).turns.get(then.game.turns.size)
-  Hindsight { step, after: then.game.knot.after(step), was_taken: played?.step == step }
-}
-
-// The whole of the game or the leg that an earlier state was partway through.
-pub fn Duel.leg_of(self, earlier: Duel) -> Game {
-  if earlier.first_leg is none { @first_leg else @game } else { @game }
+  step = try hint(then.game())
+  played = @legs.whole_leg_at(moment).turns.get(then.game().turns.size)
+  Hindsight { step, after: then.game().knot.after(step), was_taken: played?.step == step }
 }
 
 pub type Chooser = player | page
 
 // Takes the step if it's legal, and it's the turn of whoever chose it.
 pub fn Duel.offer(edit self, step: Step, chooser: Chooser) {
-  spec is_their_turn = is_players(old self, old @game.turns.size) == (chooser == :player)
-  claim @setup == old @setup and @first_leg == old @first_leg and @had_help == old @had_help
+  spec is_their_turn = is_players(old self, old @game().turns.size) == (chooser == :player)
+  claim @setup == old @setup and are_in_same_leg(@legs, old @legs) and @had_help == old @had_help
   claim @id == old @id
-  claim if is_their_turn and old @game.allows(step) {
-    @game.turns == old @game.turns + [Turn { before: old @game.knot, step }]
+  claim if is_their_turn and old @game().allows(step) {
+    @game().turns == old @game().turns + [Turn { before: old @game().knot, step }]
   } else {
-    @game == old @game
+    @game() == old @game()
   }
 
-  due: Chooser = if @level_of(@game.mover()) is none { :player } else { :page }
-  if chooser == due and @game.allows(step) { @game.play(step) }
+  due: Chooser = if @level_of(@game().mover()) is none { :player } else { :page }
+  if chooser == due and @game().allows(step) { @legs.play(step) }
 }
 
 // The latest turn of this game or leg that a person took, and not the page.
 pub fn Duel.last_players_turn(self) -> Size? {
-  claim if result is some(turn) { turn < @game.turns.size and is_players(self, turn) }
-  claim every turn in 0..@game.turns.size {
+  claim if result is some(turn) { turn < @game().turns.size and is_players(self, turn) }
+  claim every turn in 0..@game().turns.size {
     if is_players(self, turn) { result is some(latest) and turn <= latest }
   }
 
-  for turn in reverse 0..@game.turns.size {
-    if @level_of(team_on_turn(turn)) is none { return turn }
+  last_by_a_person(@setup, @leg(), @game().turns.size)
+}
+
+fn last_by_a_person(setup: Setup, leg: Leg, turn_count: Size) -> Size? {
+  for turn in reverse 0..turn_count {
+    if setup.level_of(leg.first_team(team_on_turn(turn))) is none { return turn }
   }
 
   none
@@ -288,43 +273,43 @@ pub fn Duel.last_players_turn(self) -> Size? {
 // You have the team that you chose, and in a second leg the other.
 spec fn is_players(duel: Duel, turn: Size) -> Bool {
   duel.setup.opponent is none
-    or (team_on_turn(turn) == duel.setup.your_team) == (duel.first_leg is none)
+    or (team_on_turn(turn) == duel.setup.your_team) == (duel.legs.second is none)
 }
 
 // Whether it's unfinished and has a person's step in it, which starting another would lose.
 pub fn Duel.is_under_way(self) -> Bool {
-  spec has_step_here = any turn in 0..@game.turns.size { is_players(self, turn) }
-  spec had_step_before = @first_leg is some(first) and any turn in 0..first.turns.size {
+  spec has_step_here = any turn in 0..@game().turns.size { is_players(self, turn) }
+  spec had_step_before = @legs.second is not none and any turn in 0..@legs.first.turns.size {
     @setup.opponent is none or team_on_turn(turn) == @setup.your_team
   }
 
   claim result == (@outcome() is none and (has_step_here or had_step_before))
 
   if @outcome() is not none { return false }
-  first_leg = Duel { ..self, game: @first_leg else @game, first_leg: none }
-  @last_players_turn() is not none or first_leg.last_players_turn() is not none
+  @last_players_turn() is not none
+    or last_by_a_person(@setup, :first, @legs.first.turns.size) is not none
 }
 
 // Takes back a person's last step, and the page's answer to it.
 pub fn Duel.undo(edit self) {
-  claim @id == old @id and @setup == old @setup and @first_leg == old @first_leg
+  claim @id == old @id and @setup == old @setup and are_in_same_leg(@legs, old @legs)
   claim if old @last_players_turn() is some(turn) {
-    @game == (old @game).rewound(turn)
+    @game() == (old @game()).rewound(turn)
   } else {
-    @game == old @game
+    @game() == old @game()
   }
 
-  claim @had_help == (old @had_help or @game != old @game)
+  claim @had_help == (old @had_help or @game() != old @game())
 
   // Nobody loses more than one step of their own.
-  claim @game.turns.size >= old @game.turns.size - 2
+  claim @game().turns.size >= old @game().turns.size - 2
 
   // The page never has two turns running.
-  spec played = @game.turns.size
+  spec played = @game().turns.size
   prove played < 2 or is_players(self, played - 1) or is_players(self, played - 2)
 
   if @last_players_turn() is some(turn) {
-    @game = @game.rewound(turn)
+    @legs.take_back(turn)
     @had_help = true
     @news = :nothing
   }

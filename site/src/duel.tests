@@ -16,10 +16,10 @@ test "a match goes to the lower total, whoever won the second leg" {
     (2, Level.ruthless, Team.orange, (5, 7), (8, 7), 15, 12, Outcome.won(:orange)),
   )
   duel = played_match(Setup { knot, opponent: level, your_team: team })
-  expect duel.first_leg.map(counts) == first and counts(duel.game) == second
+  expect counts(duel.legs.first) == first and duel.legs.second.map(counts) == second
   expect duel.name_of(team.rival) == "You" and duel.name_of(team) == level.title
-  expect duel.total(team.rival, duel.game.knot) == yours
-  expect duel.total(team, duel.game.knot) == theirs and duel.outcome() == outcome
+  expect duel.total(team.rival, duel.game().knot) == yours
+  expect duel.total(team, duel.game().knot) == theirs and duel.outcome() == outcome
 }
 
 test "the second leg begins only when the first is over, and Undo never leaves it" {
@@ -34,7 +34,7 @@ test "the second leg begins only when the first is over, and Undo never leaves i
   duel.start_second_leg()
   expect duel.outcome() is not none
   for _ in 0..30 { duel.undo() }
-  expect duel == Duel { ..begun, had_help: true } and duel.game.knot == opening.tie(1)
+  expect duel == Duel { ..begun, had_help: true } and duel.game().knot == opening.tie(1)
 }
 
 test "Player 1 is Blue first, whichever team the form was left on" {
@@ -66,13 +66,13 @@ test "hindsight is the hint for either team, and was taken only if guest and dot
   expect hinted_and_taken(duel, 0) == (step(6, 5, 5), false)
   expect hinted_and_taken(duel, 1) == (step(4, 5, 3), true)
   expect hinted_and_taken(duel, 10) == (step(6, 6, 3), false)
-  expect duel.game.turns[10].step == step(6, 5, 5)
+  expect duel.game().turns[10].step == step(6, 5, 5)
   expect duel.hindsight(20) is none and duel.rewound(19).hindsight(0) is none
 
   var other_guest = Duel(Setup { knot: 1 })
   other_guest.offer(step(0, 5, 5), :player)
   finish_leg(edit other_guest)
-  expect other_guest.game.turns[0].step == step(0, 5, 5)
+  expect other_guest.game().turns[0].step == step(0, 5, 5)
   expect hinted_and_taken(other_guest, 0) == (step(6, 5, 5), false)
 }
 

@@ -99,7 +99,7 @@ pub fn play_by_hand(tab: BrowserTab, from: Size, to: Size = match_end) {
     if moment == first_leg_end {
       tab.click("Second leg")
     } else if moment % 2 == 1 {
-      played = whole.rewound(moment + 1).game.turns.last() else panic("you stepped then")
+      played = whole.rewound(moment + 1).game().turns.last() else panic("you stepped then")
       take_step(tab, played.step)
     }
   }

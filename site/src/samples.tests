@@ -50,8 +50,8 @@ pub fn play_out(number: opening.KnotNumber, blue: Level, orange: Level) -> Game 
 // Plays to the end of the game or the leg. People take the steps that a hint would give them.
 pub fn finish_leg(edit duel: Duel) {
   loop {
-    level = duel.level_of(duel.game.mover())
-    chosen = choose(duel.game, level else :crafty) else return
+    level = duel.level_of(duel.game().mover())
+    chosen = choose(duel.game(), level else :crafty) else return
     duel.offer(chosen, if level is none { :player } else { :page })
   }
 }

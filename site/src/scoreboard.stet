@@ -20,7 +20,7 @@ view MatchTotals() {
 
   <div class="match" role="group" aria-label="The match">
     <h3>
-      if duel.first_leg is none { "First leg" } else { "Second leg" }
+      if duel.leg() == :first { "First leg" } else { "Second leg" }
     </h3>
     <small>"Totals"</small>
     for team in words.in_players_order(duel) {

@@ -25,11 +25,11 @@ pub var duel = Duel.resumed(with_id(to_resume(@saved_in_tab.found, @saved.value)
 var looking_back_to: Size? = none
 
 pub live setup = @duel.setup
-pub live game = @duel.game
+pub live game = @duel.game()
 
 // What the page shows, which is an earlier state while someone looks back.
 pub live shown_duel = if @looking_back_to is some(moment) { @duel.rewound(moment) } else { @duel }
-pub live shown = @shown_duel.game
+pub live shown = @shown_duel.game()
 pub live shows_ending = @has_stopped and @shown_duel.moment() == @duel.moment()
 pub live hindsight = @duel.hindsight(@shown_duel.moment())
 

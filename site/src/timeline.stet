@@ -6,7 +6,7 @@ import ./session
 const turn_width = 17
 const plot_height = 120
 
-live scores = session.duel.leg_of(session.shown_duel).scores()
+live scores = session.duel.legs.whole_leg_at(session.shown_duel.moment()).scores()
 live top = scale_for(@scores)
 
 type Scale = Size where it >= 5

@@ -52,7 +52,7 @@ pub fn hindsight(position: Game, shown: Hindsight) -> Text {
 }
 
 pub fn welcome(duel: Duel) -> Text {
-  if duel.first_leg is none {
+  if duel.leg() == :first {
     return "Twelve guests have joined hands, and nobody may let go."
   }
 
@@ -68,10 +68,10 @@ pub fn verdict(outcome: Outcome, duel: Duel) -> Text {
 }
 
 pub fn final_count(duel: Duel) -> Text {
-  knot = duel.game.knot
+  knot = duel.game().knot
   blue = score_of(knot).against(:blue).with_noun("crossing", "crossings")
   counts = "Blue ends with {blue}, and Orange with {score_of(knot).against(:orange)}."
-  if duel.first_leg is none { return counts }
+  if duel.leg() == :first { return counts }
   totals = in_players_order(duel).map(team => {
     "{duel.total(team, knot)} for {if duel.is_yours(team) { "you" } else { duel.name_of(team) }}"
   })
@@ -82,7 +82,7 @@ pub fn final_count(duel: Duel) -> Text {
 // You come first, or else Player 1, so that the totals keep their places when the teams swap.
 pub fn in_players_order(duel: Duel) -> List<Team> {
   leader = if duel.setup.opponent is none { Team.blue } else { duel.setup.your_team }
-  Team.all.sorted_by(team => duel.first_team(team) != leader)
+  Team.all.sorted_by(team => duel.leg().first_team(team) != leader)
 }
 
 pub fn margin_of(margin: Margin) -> Text {

@@ -1,7 +1,8 @@
 import test_tabs { css, open_tab, wait }
 import ./playing { resume }
-import ./record { Record, Setup }
+import ./record { Record, record_of }
 import ./samples { played_match }
+import ./setup { Setup }
 
 with test_tabs
 
@@ -36,7 +37,7 @@ test "the floor is square and fits the window, on a phone either way up and on a
 
 test "in a window of any shape, the whole floor and the score can be seen at once" {
   set_time_limit(240s)
-  friends = played_match(Setup { knot: 1 }).record()
+  friends = record_of(played_match(Setup { knot: 1 }))
   tab = resume(
     each(
       Record { setup: Setup { knot: 1 } },

@@ -2,6 +2,7 @@
 import ./cast { name_of }
 import ./game { turns_per_game }
 import ./hand
+import ./looking_back { hides_hints }
 import ./session
 import ./words
 
@@ -39,7 +40,7 @@ fn commentary() -> Text {
 
 fn afterthought() -> Text? {
   if session.hindsight is some(shown) { return words.hindsight(session.shown, shown) }
-  if session.shows_ending or not session.duel.hides_hints() { return none }
+  if session.shows_ending or not hides_hints(session.duel) { return none }
   "Hints stay hidden until the match is over, since you can still earn a star."
 }
 

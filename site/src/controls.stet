@@ -5,9 +5,10 @@ import widgets/shortcuts { Command }
 import ./hand
 import ./lobby { Lobby }
 import ./opponent { hint }
-import ./record { Setup }
+import ./record
 import ./rules_sheet { FullRules }
 import ./session
+import ./setup { Setup }
 
 type Order = hint | undo | put_down | show(Sheet) | start(Setup) | second_leg
 type Sheet = lobby | rules

@@ -3,17 +3,17 @@
 // This covers all that this file imports too, which is the rules, the openings and the search.
 must not panic
 
-import json
-import ./book { Entry, News }
+import ./book { News }
 import ./game { Game, Outcome, Turn, count_against, opening_of, team_on_turn }
 import ./knot { Knot, Step }
 import ./legs { Leg, Legs, are_in_same_leg }
 import ./opening
-import ./opponent { Level, hint }
-import ./record {
-  GameId, Record, Setup, a_record_reads_back, its_steps_replay_a_game, replay, steps_in,
-}
+import ./opponent { Level }
 import ./score { Team, score_of }
+import ./setup { Setup }
+
+// Each game that's started draws one of these, since two games can be alike in every other way.
+pub type GameId = Int
 
 // The methods here take and give the teams of the leg that's on the floor.
 pub type Duel {
@@ -24,7 +24,7 @@ pub type Duel {
   // What the book made of this match, so that its ending says the same after a reload.
   pub readonly news: News = :nothing,
   // Tabs that have resumed one game have the same id.
-  id: GameId? = none,
+  pub readonly id: GameId? = none,
 }
   // The game began from the knot whose number will be saved with it.
   claim opening_of(@legs.first) == opening.tie(@setup.knot)
@@ -38,58 +38,12 @@ pub fn Duel.new(setup: Setup, id: GameId? = none) -> Duel {
   Duel { setup, legs: Legs(Game(opening.tie(setup.knot))), id }
 }
 
-pub fn Duel.resumed(record: Record) -> Duel {
-  spec first = replay(opening.tie(record.setup.knot), record.steps)
-  claim terminates
-  claim result.setup == record.setup
-    and result.had_help == record.had_help
-    and result.id == record.id
+// A duel that's taken up where it was left.
+pub fn Duel.restored(setup: Setup, id: GameId?, legs: Legs, had_help: Bool, news: News) -> Duel {
+  proved require opening_of(legs.first) == opening.tie(setup.knot)
+  proved require legs.second is none or setup.is_match
 
-  // A second leg only counts if it follows the whole of a match's first.
-  claim if record.second_leg is some(steps)
-      and record.setup.is_match
-      and first.outcome() is not none {
-    result.legs.first == first
-      and result.legs.second == replay(opening.tie(record.setup.knot), steps)
-  } else {
-    result.legs.first == first and result.legs.second is none
-  }
-
-  start = opening.tie(record.setup.knot)
-  duel = Duel {
-    setup: record.setup,
-    legs: Legs(replay(start, record.steps)),
-    had_help: record.had_help,
-    news: record.news,
-    id: record.id,
-  }
-
-  if record.second_leg is some(steps) and duel.is_between_legs() {
-    return Duel { ..duel, legs: Legs(duel.legs.first, second: replay(start, steps)) }
-  }
-
-  duel
-}
-
-pub fn Duel.record(self) -> Record {
-  Record {
-    setup: @setup,
-    steps: steps_in(@legs.first),
-    second_leg: @legs.second.map(steps_in),
-    had_help: @had_help,
-    news: @news,
-    id: @id,
-  }
-}
-
-pub proof fn a_saved_duel_comes_back(duel: Duel) {
-  claim json.try_decode<Record>(json.encode(duel.record())) is some(loaded)
-    and Duel.resumed(loaded) == duel
-
-  // The text gives back the record, and the record gives back each leg.
-  a_record_reads_back(duel.record())
-  its_steps_replay_a_game(duel.legs.first)
-  if duel.legs.second is some(second) { its_steps_replay_a_game(second) }
+  Duel { setup, legs, had_help, news, id }
 }
 
 pub fn Duel.leg(self) -> Leg { @legs.current() }
@@ -122,7 +76,7 @@ spec fn carried_over(duel: Duel, team: Team) -> Int {
 }
 
 // How many fewer crossings this team's player has in all than their rival.
-fn Duel.lead(self, team: Team) -> Int {
+pub fn Duel.lead(self, team: Team) -> Int {
   @total(team.rival, @game().knot) - @total(team, @game().knot)
 }
 
@@ -141,32 +95,6 @@ pub fn Duel.outcome(self) -> Outcome? {
 
   if @game().outcome() is none or @is_between_legs() { return none }
   if @lead(:blue) > 0 { :won(:blue) } else if @lead(:orange) > 0 { :won(:orange) } else { :drawn }
-}
-
-// What goes in the book, which only takes finished matches against the page.
-pub fn Duel.entry(self) -> Entry? {
-  claim (result is not none)
-    == (@setup.opponent is not none
-      and @legs.second is some(second)
-      and second.outcome() is not none)
-  claim if result is some(entry) and @legs.second is some(second) {
-    (chosen, other) = (@setup.your_team, @setup.your_team.rival)
-    yours = count_against(@legs.first.knot, chosen) + count_against(second.knot, other)
-    theirs = count_against(@legs.first.knot, other) + count_against(second.knot, chosen)
-    entry.level == @setup.opponent
-      and entry.knot == @setup.knot
-      and entry.margin == theirs - yours
-      and entry.has_star == (yours < theirs and not @had_help)
-  }
-
-  if not @setup.is_match or @outcome() is none { return none }
-  margin = @lead(@setup.your_team.rival)
-  Entry {
-    level: try @setup.opponent,
-    knot: @setup.knot,
-    margin,
-    has_star: margin > 0 and not @had_help,
-  }
 }
 
 pub fn Duel.is_between_legs(self) -> Bool {
@@ -192,47 +120,6 @@ pub fn Duel.start_second_leg(edit self) {
   }
 
   if @is_between_legs() { @legs.start_second() }
-}
-
-// The step that a hint would have given, where it would have led, and whether it was played next.
-pub data Hindsight { step: Step, after: Knot, was_taken: Bool }
-
-// The second leg has the same opening as the first, so the first's hints would help to win a star.
-pub fn Duel.hides_hints(self) -> Bool {
-  claim result
-    == (@setup.is_match
-      and @setup.opponent is not none
-      and not @had_help
-      and @legs.second is none
-      and @legs.first.outcome() is not none)
-
-  @is_between_legs() and @setup.opponent is not none and not @had_help
-}
-
-// What's shown to someone who looks back to that moment.
-pub fn Duel.hindsight(self, moment: Size) -> Hindsight? {
-  spec position = @rewound(moment).game()
-  claim (result is not none)
-    == (@game().outcome() is not none and position.outcome() is none and not @hides_hints())
-  claim if result is some(shown) {
-    shown.step == hint(position)
-      and position.allows(shown.step)
-      and shown.after == position.knot.after(shown.step)
-      and shown.was_taken
-        == (@rewound(moment + 1).game().turns
-          == position.turns + [Turn { before: position.knot, step: shown.step }])
-  }
-
-  // Nobody is shown a step in a match that could still go into the book with a star.
-  claim if result is not none and @setup.is_match and @setup.opponent is not none {
-    @had_help or @entry() is not none
-  }
-
-  if @game().outcome() is none or @hides_hints() { return none }
-  then = @rewound(moment)
-  step = try hint(then.game())
-  played = @legs.whole_leg_at(moment).turns.get(then.game().turns.size)
-  Hindsight { step, after: then.game().knot.after(step), was_taken: played?.step == step }
 }
 
 pub type Chooser = player | page

@@ -1,7 +1,4 @@
-import ./samples {
-  against_playful, finish_leg, first_leg_end, match_end, played_game, played_match,
-  second_leg_start, step,
-}
+import ./samples { against_playful, finish_leg, played_match }
 
 fn counts(game: Game) -> (Int, Int) {
   (score_of(game.knot).against(:blue), score_of(game.knot).against(:orange))
@@ -43,55 +40,4 @@ test "Player 1 is Blue first, whichever team the form was left on" {
   finish_leg(edit duel)
   duel.start_second_leg()
   expect Team.all.map(team => duel.name_of(team)) == ["Player 2", "Player 1"]
-}
-
-test "a saved second leg is dropped unless it follows a match's whole first leg" {
-  whole = played_match(against_playful).record()
-  expect Duel.resumed(whole) == played_match(against_playful)
-  damaged = each(
-    Record { ..whole, steps: whole.steps[..19] },
-    Record { ..whole, steps: [step(0, 0, 0)] + whole.steps },
-    Record { ..whole, setup: Setup { ..whole.setup, is_match: false } },
-  )
-  expect Duel.resumed(damaged) == Duel.resumed(Record { ..damaged, second_leg: none })
-}
-
-fn hinted_and_taken(duel: Duel, moment: Size) -> (Step, Bool)? {
-  duel.hindsight(moment).map(shown => (shown.step, shown.was_taken))
-}
-
-test "hindsight is the hint for either team, and was taken only if guest and dot both agree" {
-  set_time_limit(120s)
-  duel = played_game(Setup { knot: 1, opponent: :playful })
-  expect hinted_and_taken(duel, 0) == (step(6, 5, 5), false)
-  expect hinted_and_taken(duel, 1) == (step(4, 5, 3), true)
-  expect hinted_and_taken(duel, 10) == (step(6, 6, 3), false)
-  expect duel.game().turns[10].step == step(6, 5, 5)
-  expect duel.hindsight(20) is none and duel.rewound(19).hindsight(0) is none
-
-  var other_guest = Duel(Setup { knot: 1 })
-  other_guest.offer(step(0, 5, 5), :player)
-  finish_leg(edit other_guest)
-  expect other_guest.game().turns[0].step == step(0, 5, 5)
-  expect hinted_and_taken(other_guest, 0) == (step(6, 5, 5), false)
-}
-
-test "in a match played by hints, each of your steps was taken, and neither leg's end has one" {
-  set_time_limit(120s)
-  duel = played_match(against_playful)
-  expect duel.hindsight(first_leg_end) is none and duel.hindsight(match_end) is none
-  for turn in 0..10 {
-    for moment in [2 * turn + 1, second_leg_start + 2 * turn] {
-      expect duel.hindsight(moment)?.was_taken == true
-    }
-  }
-}
-
-test "between the legs, hindsight is hidden only if there's a star to play for" {
-  set_time_limit(120s)
-  var duel = played_game(against_playful)
-  expect duel.hindsight(0) is none
-  friends = Duel.resumed(Record { ..duel.record(), setup: Setup { knot: 1, is_match: true } })
-  duel.note_hint()
-  for starless in [duel, friends] { expect starless.hindsight(0)?.step == step(6, 5, 5) }
 }

@@ -4,10 +4,11 @@ import ./playing {
   book_for, call, game_after, middle_of, open_page, play_by_hints, resume, standing, start_match,
   take_step, tap_spot, totals, turn, unstarred,
 }
-import ./record { Setup }
+import ./record { record_of }
 import ./samples {
   against_playful, first_leg_end, nearly_over, played_game, played_match, second_leg_start, step,
 }
+import ./setup { Setup }
 
 with test_tabs
 
@@ -57,7 +58,7 @@ test "it asks just when a person has stepped in a game or a match that's unfinis
     (friends.rewound(1), "Give up this game?"),
     (friends, ""),
   )
-  tab = resume(duel.record())
+  tab = resume(record_of(duel))
   if tab.is_visible("Look back") { tab.type("Look back", "1") }
   tab.click("New game")
   tab.click("Join hands")

@@ -3,8 +3,9 @@ import widgets/dialog { Dialog }
 import ./gallery { Gallery, reveal_knot }
 import ./opening { KnotNumber, knot_count }
 import ./opponent { Level }
-import ./record { Setup }
+import ./record
 import ./score { Team }
+import ./setup { Setup }
 
 table terms(team: Team) -> Str {
   :blue   => "Steps first, and starts one crossing ahead."

@@ -6,19 +6,60 @@ import ./playing {
   call, click_dot, game_after, news, open_page, place_of, play_by_hand, play_by_hints, resume,
   standing, start_match, take_step, teams, totals, turn,
 }
-import ./record { Record, Setup }
+import ./record { Record, duel_of, record_of }
 import ./samples {
-  first_leg_end, match_at, match_end, nineteen_steps, play_out, played_game, played_match,
-  second_leg_start, step,
+  against_playful, finish_leg, first_leg_end, match_at, match_end, nineteen_steps, play_out,
+  played_game, played_match, second_leg_start, step,
 }
+import ./setup { Setup }
 
 with test_tabs
 
 const taken = " That's the step that was taken."
 
+fn hinted_and_taken(duel: Duel, moment: Size) -> (Step, Bool)? {
+  hindsight_at(duel, moment).map(it => (it.step, it.was_taken))
+}
+
+test "hindsight is the hint for either team, and was taken only if guest and dot both agree" {
+  set_time_limit(120s)
+  duel = played_game(Setup { knot: 1, opponent: :playful })
+  expect hinted_and_taken(duel, 0) == (step(6, 5, 5), false)
+  expect hinted_and_taken(duel, 1) == (step(4, 5, 3), true)
+  expect hinted_and_taken(duel, 10) == (step(6, 6, 3), false)
+  expect duel.game().turns[10].step == step(6, 5, 5)
+  expect hindsight_at(duel, 20) is none and hindsight_at(duel.rewound(19), 0) is none
+
+  var other_guest = Duel(Setup { knot: 1 })
+  other_guest.offer(step(0, 5, 5), :player)
+  finish_leg(edit other_guest)
+  expect other_guest.game().turns[0].step == step(0, 5, 5)
+  expect hinted_and_taken(other_guest, 0) == (step(6, 5, 5), false)
+}
+
+test "in a match played by hints, each of your steps was taken, and neither leg's end has one" {
+  set_time_limit(120s)
+  duel = played_match(against_playful)
+  expect hindsight_at(duel, first_leg_end) is none and hindsight_at(duel, match_end) is none
+  for turn in 0..10 {
+    for moment in [2 * turn + 1, second_leg_start + 2 * turn] {
+      expect hindsight_at(duel, moment)?.was_taken == true
+    }
+  }
+}
+
+test "between the legs, hindsight is hidden only if there's a star to play for" {
+  set_time_limit(120s)
+  var duel = played_game(against_playful)
+  expect hindsight_at(duel, 0) is none
+  friends = duel_of(Record { ..record_of(duel), setup: Setup { knot: 1, is_match: true } })
+  duel.note_hint()
+  for starless in [duel, friends] { expect hindsight_at(starless, 0)?.step == step(6, 5, 5) }
+}
+
 // You are Orange, and take the hint on each of your turns.
 fn by_hints(knot: opening.KnotNumber, opponent: Level) -> Record {
-  played_game(Setup { knot, opponent }).record()
+  record_of(played_game(Setup { knot, opponent }))
 }
 
 fn column_or_row(tab: BrowserTab, attribute: Str) -> Int {
@@ -45,7 +86,7 @@ fn would_have_said(name: Str, effect: Str) -> Text {
 
 // You are Blue, and lose by 8 to 4 with a last step of your own.
 fn lost_game() -> BrowserTab {
-  hinted = played_game(Setup { knot: 1, opponent: :playful, your_team: :blue }).record()
+  hinted = record_of(played_game(Setup { knot: 1, opponent: :playful, your_team: :blue }))
   tab = resume(Record { ..hinted, steps: hinted.steps[..18] + [step(6, 5, 3)] })
   wait(3s)
   expect totals(tab) == "8 to 4" and turn(tab) == "Playful wins!, After turn 20"
@@ -283,7 +324,7 @@ test "between the legs, you can look back, and then undo or go on" {
 // A match's ending has the most words, and these have the longest names, which swap for a leg.
 test "the slider stays put as the words change, and they all fit, in windows of any shape" {
   set_time_limit(360s)
-  played = played_match(Setup { knot: 2, opponent: :ruthless }).record()
+  played = record_of(played_match(Setup { knot: 2, opponent: :ruthless }))
   tab = resume(
     each(
       Record { ..played, news: :best_and_star },
@@ -311,7 +352,7 @@ test "the slider stays put as the words change, and they all fit, in windows of 
 
 test "on a phone, a finger drags the slider from end to end, with room for the whole floor" {
   set_time_limit(240s)
-  tab = resume(played_game(Setup { knot: 1, opponent: :playful }).record(), phone: (390, 664))
+  tab = resume(record_of(played_game(Setup { knot: 1, opponent: :playful })), phone: (390, 664))
   tab.set_reduced_motion(true)
   tab.focus("Look back")
   (slider, floor) = (tab.bounding_box("Look back"), tab.bounding_box(css(".board")))

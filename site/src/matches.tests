@@ -4,8 +4,9 @@ import ./playing {
   book_for, call, open_page, play_by_hints, resume, standing, start_match, take_step, teams, totals,
   turn,
 }
-import ./record { Record, Setup }
+import ./record { Record, record_of }
 import ./samples { match_at, match_end, played_match, step }
+import ./setup { Setup }
 
 with test_tabs
 
@@ -78,7 +79,7 @@ test "a finished match can be undone and lost" {
 
 test "two friends are Player 1 and Player 2" {
   set_time_limit(120s)
-  first = played_match(Setup { knot: 1, opponent: :crafty }).record().steps
+  first = record_of(played_match(Setup { knot: 1, opponent: :crafty })).steps
   tab = resume(Record { setup: Setup { knot: 1, is_match: true }, steps: first })
   expect teams(tab) == "Blue · Player 1, Orange · Player 2"
   expect standing(tab) == "First leg, Player 1 9, Player 2 7"

@@ -1,23 +1,15 @@
 // A game or a match as it's saved. Only the steps are kept, and they're played through the rules
 // again on loading, so a damaged record can't make an illegal game.
+must not panic
+
 import json { Json }
 import ./book { News }
+import ./duel { Duel, GameId }
 import ./game { Game, knot_after, opening_of }
 import ./knot { Knot, Step }
-import ./opening { KnotNumber, knot_count }
-import ./opponent { Level }
-import ./score { Team }
-
-// With no opponent, two people share the screen. In a match, the teams here are the first leg's.
-pub data Setup {
-  knot: KnotNumber,
-  opponent: Level? = none,
-  your_team: Team = :orange,
-  is_match: Bool = false,
-}
-
-// Each game that's started draws one of these, since two games can be alike in every other way.
-pub type GameId = Int
+import ./legs { Legs }
+import ./opening
+import ./setup { Setup }
 
 // In a match, `steps` are the first leg's, and `second_leg` is none until that has begun.
 pub data Record {
@@ -30,41 +22,48 @@ pub data Record {
   id: GameId? = none,
 }
 
-pub Setup is Json
 pub Record is Json
 
-// The level at which the page plays this team, or none if a person plays it.
-pub fn Setup.level_of(self, team: Team) -> Level? {
-  // The page never plays your team, and plays the other at the level that you chose.
-  claim if team == @your_team { result is none }
-  claim if team == @your_team.rival { result == @opponent }
-
-  if team == @your_team { none } else { @opponent }
+pub fn record_of(duel: Duel) -> Record {
+  Record {
+    setup: duel.setup,
+    steps: steps_in(duel.legs.first),
+    second_leg: duel.legs.second.map(steps_in),
+    had_help: duel.had_help,
+    news: duel.news,
+    id: duel.id,
+  }
 }
 
-pub fn Setup.is_yours(self, team: Team) -> Bool {
-  // The page only says "you" of the team that it's playing against.
-  claim result == (@level_of(team.rival) is not none)
+pub fn duel_of(record: Record) -> Duel {
+  spec replayed = replay(opening.tie(record.setup.knot), record.steps)
+  claim terminates
+  claim result.setup == record.setup and result.had_help == record.had_help
+  claim result.id == record.id and result.legs.first == replayed
 
-  @opponent is not none and team == @your_team
+  // A second leg only counts if it follows the whole of a match's first.
+  claim if record.second_leg is some(steps)
+      and record.setup.is_match
+      and replayed.outcome() is not none {
+    result.legs.second == replay(opening.tie(record.setup.knot), steps)
+  } else {
+    result.legs.second is none
+  }
+
+  start = opening.tie(record.setup.knot)
+  first = replay(start, record.steps)
+  second: Game? = if record.second_leg is some(steps)
+      and record.setup.is_match
+      and first.outcome() is not none {
+    replay(start, steps)
+  } else {
+    none
+  }
+
+  Duel.restored(record.setup, record.id, Legs(first, second: second), record.had_help, record.news)
 }
 
-pub fn Setup.name_of(self, team: Team) -> Text {
-  if @is_yours(team) { return "You" }
-  if @level_of(team) is some(level) { return level.title }
-  if not @is_match { team.title } else if team == :blue { "Player 1" } else { "Player 2" }
-}
-
-pub fn Setup.with_next_knot(self) -> Setup {
-  // The knots come round in order, and the players and the kind of game stay as they were.
-  claim result.knot == if @knot == 100 { 1 } else { @knot + 1 }
-  claim result.opponent == @opponent and result.your_team == @your_team
-  claim result.is_match == @is_match
-
-  Setup { ..self, knot: @knot % knot_count + 1 }
-}
-
-pub fn steps_in(game: Game) -> List<Step> { game.turns.map(turn => turn.step) }
+fn steps_in(game: Game) -> List<Step> { game.turns.map(turn => turn.step) }
 
 // Chooses between a tab's own game, if it has one, and the last that any tab saved.
 pub fn to_resume(own: Record?, latest: Record) -> Record {
@@ -117,7 +116,7 @@ spec fn has_all(later: [Step], earlier: [Step]) -> Bool {
   every at, step in earlier { later.get(at) == step }
 }
 
-pub fn replay(start: Knot, steps: [Step]) -> Game {
+fn replay(start: Knot, steps: [Step]) -> Game {
   claim terminates
   claim opening_of(result) == start
 
@@ -140,6 +139,16 @@ pub fn replay(start: Knot, steps: [Step]) -> Game {
 spec fn follows(game: Game, steps: [Step]) -> Bool {
   game.turns.size <= steps.size
     and every at in 0..game.turns.size { game.turns[at].step == steps[at] }
+}
+
+pub proof fn a_saved_duel_comes_back(duel: Duel) {
+  claim json.try_decode<Record>(json.encode(record_of(duel))) is some(loaded)
+    and duel_of(loaded) == duel
+
+  // The text gives back the record, and the record gives back each leg.
+  a_record_reads_back(record_of(duel))
+  its_steps_replay_a_game(duel.legs.first)
+  if duel.legs.second is some(second) { its_steps_replay_a_game(second) }
 }
 
 pub proof fn a_record_reads_back(record: Record) {

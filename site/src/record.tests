@@ -1,4 +1,4 @@
-import ./samples { play_out, step }
+import ./samples { against_playful, play_out, played_match, step }
 
 test "a game comes back from its saved text, whichever turn it was saved on" {
   set_time_limit(120s)
@@ -41,4 +41,15 @@ test "a reload follows a match into its second leg, and never back out of it" {
   ] {
     expect to_resume(stages[3], other) == stages[3]
   }
+}
+
+test "a saved second leg is dropped unless it follows a match's whole first leg" {
+  whole = record_of(played_match(against_playful))
+  expect duel_of(whole) == played_match(against_playful)
+  damaged = each(
+    Record { ..whole, steps: whole.steps[..19] },
+    Record { ..whole, steps: [step(0, 0, 0)] + whole.steps },
+    Record { ..whole, setup: Setup { ..whole.setup, is_match: false } },
+  )
+  expect duel_of(damaged) == duel_of(Record { ..damaged, second_leg: none })
 }

@@ -5,7 +5,8 @@ import ./game { Game }
 import ./knot { Knot, Person, Step, ring_size }
 import ./opening
 import ./opponent { Level, choose }
-import ./record { Record, Setup }
+import ./record { Record, record_of }
+import ./setup { Setup }
 
 pub fn step(person: Person, x: Coordinate, y: Coordinate) -> Step {
   Step { person, to: Dot { x, y } }
@@ -86,7 +87,7 @@ pub const your_last_turn_but_one = your_last_turn - 2
 
 // A match's save at that moment. Your steps were those that hints would give, but taken by hand.
 pub fn match_at(moment: Size, setup: Setup = against_playful) -> Record {
-  played_match(setup).rewound(moment).record()
+  record_of(played_match(setup).rewound(moment))
 }
 
 // A match's save on your last turn, with help on record.

@@ -2,12 +2,15 @@
 // played.
 import storage
 import worker
-import ./duel { Chooser, Duel }
+import ./book_entry { entry_of }
+import ./duel { Chooser, Duel, GameId }
 import ./knot { Step }
+import ./looking_back { hindsight_at }
 import ./opponent { Level, choose }
-import ./record { GameId, Record, Setup, to_resume }
+import ./record { Record, duel_of, record_of, to_resume }
 import ./score { Team }
 import ./shelf
+import ./setup { Setup }
 
 // The search is quick, so the page waits for long enough that its turn can be followed.
 const pause_for_thought = 1200ms
@@ -21,7 +24,7 @@ const first_game = Record { setup: Setup { knot: 1, opponent: :crafty } }
 live saved = storage.slot("game", first_game)
 live saved_in_tab = storage.slot("tab-game", first_game, area: :session)
 
-pub var duel = Duel.resumed(with_id(to_resume(@saved_in_tab.found, @saved.value)))
+pub var duel = duel_of(with_id(to_resume(@saved_in_tab.found, @saved.value)))
 var looking_back_to: Size? = none
 
 pub live setup = @duel.setup
@@ -31,7 +34,7 @@ pub live game = @duel.game()
 pub live shown_duel = if @looking_back_to is some(moment) { @duel.rewound(moment) } else { @duel }
 pub live shown = @shown_duel.game()
 pub live shows_ending = @has_stopped and @shown_duel.moment() == @duel.moment()
-pub live hindsight = @duel.hindsight(@shown_duel.moment())
+pub live hindsight = hindsight_at(@duel, @shown_duel.moment())
 
 // Play also stops between a match's legs, when there's no outcome yet.
 pub live has_stopped = @game.outcome() is not none
@@ -69,11 +72,11 @@ pub fn start_second_leg() {
 
 pub fn offer(step: Step, chooser: Chooser) {
   // What's entered in the book is what the rules make of a finished match.
-  claim before shelf.enter(entered) { Duel.entry returned some(entered) }
+  claim before shelf.enter(entered) { entry_of returned some(entered) }
 
   was_over = @outcome is not none
   @duel.offer(step, chooser)
-  if not was_over and @duel.entry() is some(entry) { @duel.note_news(shelf.enter(entry)) }
+  if not was_over and entry_of(@duel) is some(entry) { @duel.note_news(shelf.enter(entry)) }
   save()
 }
 
@@ -97,18 +100,18 @@ pub fn look_back_to(moment: Size) {
   @looking_back_to = moment
 }
 
-fn save() { @saved.set(@duel.record()) }
+fn save() { @saved.set(record_of(@duel)) }
 
 // If the last game played has just been given its id, tabs that resume it later need the same one.
 task share_id {
-  if @saved.value == Record { ..@duel.record(), id: none } { save() }
+  if @saved.value == Record { ..record_of(@duel), id: none } { save() }
 }
 
 // This also runs when the page opens, since a game that has only been resumed is this tab's too.
 task save_in_tab {
   restart on @duel
 
-  @saved_in_tab.set(@duel.record())
+  @saved_in_tab.set(record_of(@duel))
 }
 
 task take_pages_turn {

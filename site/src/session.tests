@@ -4,6 +4,7 @@ import ./game { Game }
 import ./opening
 import ./playing { call, drag, game_after, open_page, open_save, place_of, totals, turn }
 import ./samples { step }
+import ./setup { Setup }
 
 with test_tabs
 

@@ -4,8 +4,8 @@ import ./playing {
   book_for, game_after, news, open_page, play_by_hints, resume, standing, start_match, take_step,
   totals, turn,
 }
-import ./record { Setup }
 import ./samples { nearly_over, step }
+import ./setup { Setup }
 
 with test_tabs
 

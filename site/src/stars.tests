@@ -4,10 +4,10 @@ import ./playing {
   book_for, news, open_page, play_by_hand, play_by_hints, resume, starred, start_match, turn,
   unstarred,
 }
-import ./record { Setup }
 import ./samples {
   match_at, match_end, your_last_turn, your_last_turn_as_orange, your_last_turn_but_one,
 }
+import ./setup { Setup }
 
 with test_tabs
 

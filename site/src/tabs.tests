@@ -7,8 +7,9 @@ import ./playing {
   book_for, game_after, join_hands, news, open_page, open_save, play_by_hand, play_by_hints, resume,
   standing, starred, start_match, totals, turn, unstarred,
 }
-import ./record { Record, Setup }
+import ./record { Record }
 import ./samples { first_leg_end, match_at, step, your_last_turn, your_last_turn_but_one }
+import ./setup { Setup }
 
 with test_tabs
 

@@ -1,9 +1,10 @@
 // The sentences that the page says about a game.
 import ./book { Margin, News }
 import ./cast { name_of }
-import ./duel { Duel, Hindsight }
+import ./duel { Duel }
 import ./game { Game, Outcome }
 import ./knot { Knot, Pair, Person, Refusal, next, previous }
+import ./looking_back { Hindsight }
 import ./score { Team, score_of, team_of }
 
 pub type Objection = resting(Person) | refused(Person, Refusal)

@@ -18,32 +18,32 @@ pub type GameId = Int
 // The methods here take and give the teams of the leg that's on the floor.
 pub type Duel {
   pub readonly setup: Setup,
+  // Tabs that have resumed one game have the same id.
+  pub readonly id: GameId,
   pub readonly legs: Legs,
   // Whether a hint has been given or a step undone, in either leg, which costs a match its star.
   pub readonly had_help: Bool = false,
   // What the book made of this match, so that its ending says the same after a reload.
   pub readonly news: News = :nothing,
-  // Tabs that have resumed one game have the same id.
-  pub readonly id: GameId? = none,
 }
   // The game began from the knot whose number will be saved with it.
   claim opening_of(@legs.first) == opening.tie(@setup.knot)
   // Only a match has a second leg.
   claim @legs.second is none or @setup.is_match
 
-pub fn Duel.new(setup: Setup, id: GameId? = none) -> Duel {
+pub fn Duel.new(setup: Setup, id: GameId) -> Duel {
   claim result.setup == setup and result.legs.first.turns.is_empty() and result.legs.second is none
   claim not result.had_help and result.id == id
 
-  Duel { setup, legs: Legs(Game(opening.tie(setup.knot))), id }
+  Duel { setup, id, legs: Legs(Game(opening.tie(setup.knot))) }
 }
 
 // A duel that's taken up where it was left.
-pub fn Duel.restored(setup: Setup, id: GameId?, legs: Legs, had_help: Bool, news: News) -> Duel {
+pub fn Duel.restored(setup: Setup, id: GameId, legs: Legs, had_help: Bool, news: News) -> Duel {
   proved require opening_of(legs.first) == opening.tie(setup.knot)
   proved require legs.second is none or setup.is_match
 
-  Duel { setup, legs, had_help, news, id }
+  Duel { setup, id, legs, had_help, news }
 }
 
 pub fn Duel.leg(self) -> Leg { @legs.current() }

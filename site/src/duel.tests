@@ -1,4 +1,4 @@
-import ./samples { against_playful, finish_leg, played_match }
+import ./samples { against_playful, finish_leg, played_match, sample_id }
 
 fn counts(game: Game) -> (Int, Int) {
   (score_of(game.knot).against(:blue), score_of(game.knot).against(:orange))
@@ -20,9 +20,9 @@ test "a match goes to the lower total, whoever won the second leg" {
 }
 
 test "the second leg begins only when the first is over, and Undo never leaves it" {
-  var duel = Duel(against_playful)
+  var duel = Duel(against_playful, sample_id)
   duel.start_second_leg()
-  expect duel == Duel(against_playful)
+  expect duel == Duel(against_playful, sample_id)
   finish_leg(edit duel)
   expect duel.is_between_legs() and duel.outcome() is none
   duel.start_second_leg()
@@ -35,7 +35,8 @@ test "the second leg begins only when the first is over, and Undo never leaves i
 }
 
 test "Player 1 is Blue first, whichever team the form was left on" {
-  var duel = Duel(Setup { knot: 1, your_team: each(Team.blue, Team.orange), is_match: true })
+  var duel =
+    Duel(Setup { knot: 1, your_team: each(Team.blue, Team.orange), is_match: true }, sample_id)
   expect Team.all.map(team => duel.name_of(team)) == ["Player 1", "Player 2"]
   finish_leg(edit duel)
   duel.start_second_leg()

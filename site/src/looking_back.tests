@@ -9,7 +9,7 @@ import ./playing {
 import ./record { Record, duel_of, record_of }
 import ./samples {
   against_playful, finish_leg, first_leg_end, match_at, match_end, nineteen_steps, play_out,
-  played_game, played_match, second_leg_start, step,
+  played_game, played_match, sample_id, second_leg_start, step,
 }
 import ./setup { Setup }
 
@@ -30,7 +30,7 @@ test "hindsight is the hint for either team, and was taken only if guest and dot
   expect duel.game().turns[10].step == step(6, 5, 5)
   expect hindsight_at(duel, 20) is none and hindsight_at(duel.rewound(19), 0) is none
 
-  var other_guest = Duel(Setup { knot: 1 })
+  var other_guest = Duel(Setup { knot: 1 }, sample_id)
   other_guest.offer(step(0, 5, 5), :player)
   finish_leg(edit other_guest)
   expect other_guest.game().turns[0].step == step(0, 5, 5)
@@ -52,7 +52,8 @@ test "between the legs, hindsight is hidden only if there's a star to play for" 
   set_time_limit(120s)
   var duel = played_game(against_playful)
   expect hindsight_at(duel, 0) is none
-  friends = duel_of(Record { ..record_of(duel), setup: Setup { knot: 1, is_match: true } })
+  friends =
+    duel_of(Record { ..record_of(duel), setup: Setup { knot: 1, is_match: true } }, sample_id)
   duel.note_hint()
   for starless in [duel, friends] { expect hindsight_at(starless, 0)?.step == step(6, 5, 5) }
 }

@@ -35,11 +35,12 @@ pub fn record_of(duel: Duel) -> Record {
   }
 }
 
-pub fn duel_of(record: Record) -> Duel {
+// The fresh id is for a record that has none.
+pub fn duel_of(record: Record, fresh_id: GameId) -> Duel {
   spec replayed = replay(opening.tie(record.setup.knot), record.steps)
   claim terminates
   claim result.setup == record.setup and result.had_help == record.had_help
-  claim result.id == record.id and result.legs.first == replayed
+  claim result.id == (record.id else fresh_id) and result.legs.first == replayed
 
   // A second leg only counts if it follows the whole of a match's first.
   claim if record.second_leg is some(steps)
@@ -60,61 +61,11 @@ pub fn duel_of(record: Record) -> Duel {
     none
   }
 
-  Duel.restored(record.setup, record.id, Legs(first, second: second), record.had_help, record.news)
+  id = record.id else fresh_id
+  Duel.restored(record.setup, id, Legs(first, second: second), record.had_help, record.news)
 }
 
 fn steps_in(game: Game) -> List<Step> { game.turns.map(turn => turn.step) }
-
-// Chooses between a tab's own game, if it has one, and the last that any tab saved.
-pub fn to_resume(own: Record?, latest: Record) -> Record {
-  claim if own is some(kept) { carries_on(result, kept) }
-  claim if own is some(kept) and not (is_same_game(latest, kept) and carries_on(latest, kept)) {
-    result == kept
-  } else {
-    result.id == latest.id
-      and result.setup == latest.setup
-      and result.steps == latest.steps
-      and result.second_leg == latest.second_leg
-      and result.had_help == (latest.had_help or own?.had_help == true)
-  }
-
-  // A tab never gets another game, or anything from one, however alike the two are.
-  claim if own is some(kept) {
-    result.id == kept.id and (result == kept or is_same_game(latest, kept))
-  }
-
-  // Help is never forgotten, whatever another tab has saved.
-  claim if own?.had_help == true { result.had_help }
-
-  kept = own else return latest
-  if not latest.continues(kept) { return kept }
-
-  // If the other tab has added nothing, a finished match keeps its own news.
-  furthest = if kept.continues(latest) { kept } else { latest }
-  Record { ..furthest, had_help: latest.had_help or kept.had_help }
-}
-
-fn Record.continues(self, earlier: Record) -> Bool {
-  if @id is none or @id != earlier.id or @setup != earlier.setup { return false }
-  begun = earlier.second_leg else return @steps.starts_with(earlier.steps)
-  @steps == earlier.steps and @second_leg is some(steps) and steps.starts_with(begun)
-}
-
-spec fn is_same_game(a: Record, b: Record) -> Bool { a.id is some(id) and b.id == id }
-
-// Whether the later record has the earlier one's knot, its players, its legs and every one of its
-// steps. A first leg can't grow once the second has begun.
-spec fn carries_on(later: Record, earlier: Record) -> Bool {
-  later.setup == earlier.setup
-    and has_all(later.steps, earlier.steps)
-    and if earlier.second_leg is some(begun) {
-      later.steps == earlier.steps and later.second_leg is some(steps) and has_all(steps, begun)
-    }
-}
-
-spec fn has_all(later: [Step], earlier: [Step]) -> Bool {
-  every at, step in earlier { later.get(at) == step }
-}
 
 fn replay(start: Knot, steps: [Step]) -> Game {
   claim terminates
@@ -141,9 +92,9 @@ spec fn follows(game: Game, steps: [Step]) -> Bool {
     and every at in 0..game.turns.size { game.turns[at].step == steps[at] }
 }
 
-pub proof fn a_saved_duel_comes_back(duel: Duel) {
+pub proof fn a_saved_duel_comes_back(duel: Duel, fresh_id: GameId) {
   claim json.try_decode<Record>(json.encode(record_of(duel))) is some(loaded)
-    and duel_of(loaded) == duel
+    and duel_of(loaded, fresh_id) == duel
 
   // The text gives back the record, and the record gives back each leg.
   a_record_reads_back(record_of(duel))

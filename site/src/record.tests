@@ -1,4 +1,4 @@
-import ./samples { against_playful, play_out, played_match, step }
+import ./samples { against_playful, play_out, played_match, sample_id, step }
 
 test "a game comes back from its saved text, whichever turn it was saved on" {
   set_time_limit(120s)
@@ -22,34 +22,13 @@ test "the text of a saved match still means the same" {
   expect json.decode<Record>(text) == Record { setup, second_leg: [], had_help: true, news: :best }
 }
 
-test "a reload follows a match into its second leg, and never back out of it" {
-  setup = Setup { knot: 1, is_match: true }
-  (one, two) = (step(6, 5, 5), step(4, 5, 2))
-  stages = [
-    Record { setup, id: 1, steps: [one] },
-    Record { setup, id: 1, steps: [one, two] },
-    Record { setup, id: 1, steps: [one, two], second_leg: [] },
-    Record { setup, id: 1, steps: [one, two], second_leg: [one] },
-  ]
-  (own, latest) = (each(0..4), each(0..4))
-  expect to_resume(stages[own], stages[latest]) == stages[max(own, latest)]
-  for other in [
-    Record { setup, id: 1, steps: [one, two], second_leg: [two, one] },
-    Record { setup, id: 1, steps: [two, one], second_leg: [one, two] },
-    Record { ..stages[3], setup: Setup { knot: 1 } },
-    Record { ..stages[3], id: 2, second_leg: [one, two], had_help: true },
-  ] {
-    expect to_resume(stages[3], other) == stages[3]
-  }
-}
-
 test "a saved second leg is dropped unless it follows a match's whole first leg" {
   whole = record_of(played_match(against_playful))
-  expect duel_of(whole) == played_match(against_playful)
+  expect duel_of(whole, sample_id) == played_match(against_playful)
   damaged = each(
     Record { ..whole, steps: whole.steps[..19] },
     Record { ..whole, steps: [step(0, 0, 0)] + whole.steps },
     Record { ..whole, setup: Setup { ..whole.setup, is_match: false } },
   )
-  expect duel_of(damaged) == duel_of(Record { ..damaged, second_leg: none })
+  expect duel_of(damaged, sample_id) == duel_of(Record { ..damaged, second_leg: none }, sample_id)
 }

@@ -48,6 +48,9 @@ pub fn play_out(number: opening.KnotNumber, blue: Level, orange: Level) -> Game 
   game
 }
 
+// Samples are never told apart by their ids, so they all have this one.
+pub const sample_id = 1
+
 // Plays to the end of the game or the leg. People take the steps that a hint would give them.
 pub fn finish_leg(edit duel: Duel) {
   loop {
@@ -58,13 +61,13 @@ pub fn finish_leg(edit duel: Duel) {
 }
 
 pub fn played_game(setup: Setup) -> Duel {
-  var duel = Duel(setup)
+  var duel = Duel(setup, sample_id)
   finish_leg(edit duel)
   duel
 }
 
 pub fn played_match(setup: Setup) -> Duel {
-  var duel = Duel(Setup { ..setup, is_match: true })
+  var duel = Duel(Setup { ..setup, is_match: true }, sample_id)
   finish_leg(edit duel)
   duel.start_second_leg()
   finish_leg(edit duel)

@@ -1,13 +1,11 @@
-// The game or match that's being played. Each tab keeps its own, and a new tab resumes the last one
-// played.
-import storage
+// The game or match that's being played.
 import worker
 import ./book_entry { entry_of }
-import ./duel { Chooser, Duel, GameId }
+import ./duel { Chooser, Duel }
 import ./knot { Step }
 import ./looking_back { hindsight_at }
 import ./opponent { Level, choose }
-import ./record { Record, duel_of, record_of, to_resume }
+import ./saves { fresh_id, save }
 import ./score { Team }
 import ./shelf
 import ./setup { Setup }
@@ -19,12 +17,7 @@ const pause_before_opening = 2400ms
 // A search takes a fraction of this, so a worker that's silent for longer has probably not loaded.
 const longest_wait_for_worker = 5s
 
-const first_game = Record { setup: Setup { knot: 1, opponent: :crafty } }
-
-live saved = storage.slot("game", first_game)
-live saved_in_tab = storage.slot("tab-game", first_game, area: :session)
-
-pub var duel = duel_of(with_id(to_resume(@saved_in_tab.found, @saved.value)))
+pub var duel = saves.resumed.duel
 var looking_back_to: Size? = none
 
 pub live setup = @duel.setup
@@ -53,21 +46,16 @@ pub live is_players_turn = not @has_stopped and @thinker is none
 
 pub live last_players_turn = @duel.last_players_turn()
 
-fn new_id() -> GameId { Random.below(1 << 48) }
-
-// A first visit's game has no id yet, and nor has an older save.
-fn with_id(record: Record) -> Record { Record { ..record, id: record.id else new_id() } }
-
 pub fn start(chosen: Setup) {
   @looking_back_to = none
-  @duel = Duel(chosen, id: new_id())
-  save()
+  @duel = Duel(chosen, fresh_id())
+  save(@duel)
 }
 
 pub fn start_second_leg() {
   @looking_back_to = none
   @duel.start_second_leg()
-  save()
+  save(@duel)
 }
 
 pub fn offer(step: Step, chooser: Chooser) {
@@ -77,41 +65,27 @@ pub fn offer(step: Step, chooser: Chooser) {
   was_over = @outcome is not none
   @duel.offer(step, chooser)
   if not was_over and entry_of(@duel) is some(entry) { @duel.note_news(shelf.enter(entry)) }
-  save()
+  save(@duel)
 }
 
 pub fn undo() {
   if @last_players_turn is none { return }
   @looking_back_to = none
   @duel.undo()
-  save()
+  save(@duel)
 }
 
 // A single game has no star to lose, so a hint leaves its save alone.
 pub fn note_hint() {
   if not @setup.is_match { return }
   @duel.note_hint()
-  save()
+  save(@duel)
 }
 
 pub fn look_back_to(moment: Size) {
   claim never uses Storage
 
   @looking_back_to = moment
-}
-
-fn save() { @saved.set(record_of(@duel)) }
-
-// If the last game played has just been given its id, tabs that resume it later need the same one.
-task share_id {
-  if @saved.value == Record { ..record_of(@duel), id: none } { save() }
-}
-
-// This also runs when the page opens, since a game that has only been resumed is this tab's too.
-task save_in_tab {
-  restart on @duel
-
-  @saved_in_tab.set(record_of(@duel))
 }
 
 task take_pages_turn {

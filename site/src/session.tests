@@ -2,9 +2,8 @@ import json
 import test_tabs { css, open_tab, wait }
 import ./game { Game }
 import ./opening
-import ./playing { call, drag, game_after, open_page, open_save, place_of, totals, turn }
+import ./playing { call, drag, game_after, open_page, place_of, totals, turn }
 import ./samples { step }
-import ./setup { Setup }
 
 with test_tabs
 
@@ -12,16 +11,6 @@ test "the score adds each team's own crossings to the shared ones" {
   tab = game_after([])
   expect totals(tab) == "8 to 9"
   expect tab.texts(css(".team li")) == ["3 all blue", "5 shared", "4 all orange", "5 shared"]
-}
-
-test "a saved game is played up to its first illegal step" {
-  tab = game_after([step(1, 6, 3), step(1, 6, 2), step(8, 0, 8)])
-  expect place_of(tab, 1) == "translate(600 300)" and place_of(tab, 8) == "translate(0 700)"
-}
-
-test "a save that can't be read gives a fresh game" {
-  tab = open_save(`{"setup":{"knot":0}}`)
-  expect totals(tab) == "8 to 9"
 }
 
 test "the page opens the game, and answers each of your steps once" {
@@ -41,14 +30,6 @@ test "you can't step while the page is thinking" {
   tab = open_tab("/")
   drag(tab, (7, 2), (5, 2))
   expect turn(tab) == "Crafty is thinking…, Turn 1 of 20" and totals(tab) == "8 to 9"
-}
-
-test "the game goes on when it can't be saved" {
-  tab = open_tab("/")
-  tab.set_storage_full(true)
-  wait(3s)
-  expect turn(tab) == "Your turn, Turn 2 of 20"
-  expect tab.screen().lines().count(line => line.contains("couldn't be saved")) == 1
 }
 
 test "the floor shows whose turn it is, who rests, and where they came from" {

@@ -1,7 +1,7 @@
 import test_tabs { css, open_tab, wait }
-import ./playing { resume }
+import ./playing { game_after, resume, totals }
 import ./record { Record, record_of }
-import ./samples { played_match }
+import ./samples { played_match, step }
 import ./setup { Setup }
 
 with test_tabs
@@ -22,6 +22,20 @@ test "a pair of arms is drawn between its two people" {
   wait(2s)
   sleeves = ".arms.blue[transform='translate(150 550) rotate(-45)'] .sleeve[d*=' 212.13']"
   expect tab.count(css(sleeves)) == 2
+}
+
+test "the score adds each team's own crossings to the shared ones" {
+  tab = game_after([])
+  expect totals(tab) == "8 to 9"
+  expect tab.texts(css(".team li")) == ["3 all blue", "5 shared", "4 all orange", "5 shared"]
+}
+
+test "the floor shows whose turn it is, who rests, and where they came from" {
+  tab = game_after([step(6, 5, 5), step(4, 5, 2), step(1, 6, 3)])
+  expect tab.texts(css(".is-lit h2")) == ["Orange"]
+  expect tab.attribute(css(".is-resting"), "id") == "person-1"
+  expect tab.attribute(css(".person[aria-disabled='true']"), "id") == "person-1"
+  expect tab.attribute(css(".trail"), "transform") == "translate(600 100) rotate(90)"
 }
 
 test "the floor is square and fits the window, on a phone either way up and on a laptop" {

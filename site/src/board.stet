@@ -10,6 +10,8 @@ import ./opponent { noticed }
 import ./point { Point, board_margin, board_width, dot_spacing, point_of }
 import ./score { crossings }
 import ./session
+import ./shown
+import ./thinking
 import ./words
 
 live crossed = crossings(hand.preview)
@@ -27,7 +29,7 @@ pub view Board() {
   <svg
     class="board"
     class.is-open={session.is_players_turn}
-    class.is-dancing={session.shows_ending and session.outcome is not none}
+    class.is-dancing={shown.shows_ending and session.outcome is not none}
     viewBox="{-board_margin} {-board_margin} {board_width} {board_width}"
     role="group"
     aria-label="The floor"
@@ -40,9 +42,9 @@ pub view Board() {
     <Dots/>
     <Chalk/>
     for pair in 0..ring_size { <Arms pair={pair} pose={motion.pose}/> }
-    if hand.held is some(person) { <Targets knot={session.shown.knot} person={person}/> }
-    if session.hindsight is some(shown) {
-      <Arrow from={session.shown.knot.places[shown.step.person]} to={shown.step.to}/>
+    if hand.held is some(person) { <Targets knot={shown.game.knot} person={person}/> }
+    if shown.hindsight is some(hindsight) {
+      <Arrow from={shown.game.knot.places[hindsight.step.person]} to={hindsight.step.to}/>
     }
     for person in 0..ring_size { <Figure person={person}/> }
     <Labels/>
@@ -65,38 +67,34 @@ view Dots() {
 }
 
 view Chalk() {
-  if session.thinker is some(level) {
-    <Thoughts
-      knot={session.shown.knot}
-      steps={noticed(session.shown, level)}
-      team={session.shown.mover()}
-    />
+  if thinking.thinker is some(level) {
+    <Thoughts knot={shown.game.knot} steps={noticed(shown.game, level)} team={shown.game.mover()}/>
   }
   if hand.held is some(person) {
-    <Reach knot={session.shown.knot} person={person}/>
+    <Reach knot={shown.game.knot} person={person}/>
     if hand.hinted is some(dot) { <GoldRing dot={dot}/> }
-  } else if session.shown.turns.last() is some(turn) {
+  } else if shown.game.turns.last() is some(turn) {
     <Trail from={turn.before.places[turn.step.person]} to={turn.step.to}/>
   }
-  if session.hindsight is some(shown) { <GoldRing dot={shown.step.to}/> }
+  if shown.hindsight is some(hindsight) { <GoldRing dot={hindsight.step.to}/> }
 }
 
 view Figure(person: Person) {
   at = motion.pose.points[person]
   lean = motion.pose.lean(person)
-  is_resting = session.shown.resting() == person and not session.shows_ending
+  is_resting = shown.game.resting() == person and not shown.shows_ending
   tangles = @crossed.count(it => is_in_pair(person, it.first) or is_in_pair(person, it.second))
 
   <g
     id="person-{person}"
     class="person"
     class.is-held={hand.held == person}
-    class.is-suggested={session.hindsight?.step.person == person}
+    class.is-suggested={shown.hindsight?.step.person == person}
     class.is-resting={is_resting}
     transform="translate({at.x} {at.y})"
     role="button"
     tabindex="0"
-    aria-label={words.whereabouts(session.shown.knot, person)}
+    aria-label={words.whereabouts(shown.game.knot, person)}
     aria-disabled={is_resting or not session.is_players_turn}
     on.keydown={press_key(person, event)}
   >
@@ -143,13 +141,13 @@ fn mentioned() -> List<Person> {
     some(:refused(_, :taken(occupant))) => [occupant]
     some(:refused(_, :overstretched(pair))) => [pair, next(pair)]
     some(:refused(_, :on_arms(person, pair))) => [person, pair, next(pair)]
-    else =>
-      [hand.held else session.shown.resting(), session.hindsight?.step.person].filter_map(it => it)
+    else => [hand.held else shown.game.resting(), shown.hindsight?.step.person].filter_map(it => it)
   }
 }
 
 // No tag covers a crossing's mark, a refusal's sign or an arrow's tip.
 fn kept_in_view() -> List<Point> {
-  signs = [@no_entry, session.hindsight.map(shown => point_of(shown.step.to))].filter_map(it => it)
+  signs =
+    [@no_entry, shown.hindsight.map(hindsight => point_of(hindsight.step.to))].filter_map(it => it)
   motion.goal.marks(@crossed).map(mark => mark.at) + signs
 }

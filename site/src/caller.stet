@@ -4,25 +4,27 @@ import ./game { turns_per_game }
 import ./hand
 import ./looking_back { hides_hints }
 import ./session
+import ./shown
+import ./thinking
 import ./words
 
 fn headline() -> Text {
   if session.has_stopped {
-    if not session.shows_ending { return "Looking back" }
+    if not shown.shows_ending { return "Looking back" }
     outcome = session.outcome else return "The first leg is over"
     return words.verdict(outcome, session.duel)
   }
 
-  if session.thinker is some(level) { return "{level.title} is thinking…" }
+  if thinking.thinker is some(level) { return "{level.title} is thinking…" }
   if hand.hinted is not none and hand.held is some(person) { return "Hint: move {name_of(person)}" }
-  mover = session.shown.mover()
+  mover = shown.game.mover()
   whose = if session.duel.is_yours(mover) { "Your" } else { "{session.duel.name_of(mover)}'s" }
-  if session.shown.turns_left() <= 2 { "{whose} last turn" } else { "{whose} turn" }
+  if shown.game.turns_left() <= 2 { "{whose} last turn" } else { "{whose} turn" }
 }
 
 fn commentary() -> Text {
-  game = session.shown
-  if session.shows_ending { return words.final_count(session.duel) }
+  game = shown.game
+  if shown.shows_ending { return words.final_count(session.duel) }
   if hand.objection is some(objection) { return words.explain(objection) }
   if hand.intent is some(step) {
     effect = words.effect(game.knot, hand.preview, game.mover())
@@ -32,29 +34,29 @@ fn commentary() -> Text {
 
   if hand.hinted is not none { return "To take that step, tap the gold ring." }
   if hand.held is some(person) { return "Take {name_of(person)} to one of the ringed dots." }
-  turn = game.turns.last() else return words.welcome(session.shown_duel)
+  turn = game.turns.last() else return words.welcome(shown.duel)
   team = game.mover().rival
   effect = words.effect(turn.before, game.knot, team)
-  "{session.shown_duel.name_of(team)} moved {name_of(turn.step.person)}. {effect}"
+  "{shown.duel.name_of(team)} moved {name_of(turn.step.person)}. {effect}"
 }
 
 fn afterthought() -> Text? {
-  if session.hindsight is some(shown) { return words.hindsight(session.shown, shown) }
-  if session.shows_ending or not hides_hints(session.duel) { return none }
+  if shown.hindsight is some(hindsight) { return words.would_have_said(shown.game, hindsight) }
+  if shown.shows_ending or not hides_hints(session.duel) { return none }
   "Hints stay hidden until the match is over, since you can still earn a star."
 }
 
 fn progress() -> Text {
-  played = session.shown.turns.size
+  played = shown.game.turns.size
   if session.has_stopped { "After turn {played}" } else { "Turn {played + 1} of {turns_per_game}" }
 }
 
 pub view Caller() {
-  <section class="caller {session.spotlight?.name else "level"}" role="status">
+  <section class="caller {shown.spotlight?.name else "level"}" role="status">
     <h2>{headline()}</h2>
     <small>{progress()}</small>
     <p class.objection={hand.objection is not none}>{commentary()}</p>
-    if session.shows_ending and words.announcement(session.duel.news) is some(news) {
+    if shown.shows_ending and words.announcement(session.duel.news) is some(news) {
       <strong class="news">{news}</strong>
     }
   </section>

@@ -4,6 +4,7 @@ import ./floor { Dot, distance_squared, dot_at }
 import ./knot { Knot, Person, Refusal, Step, longest_step_squared }
 import ./point { Point, dot_spacing }
 import ./session
+import ./shown
 import ./words { Objection }
 
 // No finger is quite still, so a press only becomes a drag once it has gone this far.
@@ -43,7 +44,7 @@ pub live objection: Objection? = match (@intent, @refusal) {
 }
 
 // The knot as it would be if the player let go now.
-pub live preview = tried(session.shown.knot, @intent)
+pub live preview = tried(shown.game.knot, @intent)
 
 fn tried(knot: Knot, aimed: Step?) -> Knot {
   if aimed is some(step) and knot.allows(step) { knot.after(step) } else { knot }

@@ -1,9 +1,9 @@
 // Each team's count of crossings, and a match's totals, which follow a step that's being tried.
 import ./figures { Bead, Burst }
-import ./game { team_on_turn, turns_per_game }
 import ./hand
 import ./score { Team, score_of }
 import ./session
+import ./shown
 import ./words
 
 live score = score_of(hand.preview)
@@ -16,7 +16,7 @@ pub view Scoreboard() {
 }
 
 view MatchTotals() {
-  duel = session.shown_duel
+  duel = shown.duel
 
   <div class="match" role="group" aria-label="The match">
     <h3>
@@ -30,13 +30,13 @@ view MatchTotals() {
 }
 
 view TeamCard(team: Team) {
-  change = @score.against(team) - score_of(session.shown.knot).against(team)
+  change = @score.against(team) - score_of(shown.game.knot).against(team)
 
-  <div class="team {team.name}" class.is-lit={session.spotlight == team}>
+  <div class="team {team.name}" class.is-lit={shown.spotlight == team}>
     <h2>
       {team.title}
       if session.setup.opponent is not none or session.setup.is_match {
-        <span>" · {session.shown_duel.name_of(team)}"</span>
+        <span>" · {shown.duel.name_of(team)}"</span>
       }
     </h2>
     <p class="total">

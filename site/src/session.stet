@@ -1,49 +1,20 @@
-// The game or match that's being played.
-import worker
+// The game or match that's being played, and every way in which it can change.
 import ./book_entry { entry_of }
 import ./duel { Chooser, Duel }
 import ./knot { Step }
-import ./looking_back { hindsight_at }
-import ./opponent { Level, choose }
 import ./saves { fresh_id, save }
-import ./score { Team }
-import ./shelf
 import ./setup { Setup }
-
-// The search is quick, so the page waits for long enough that its turn can be followed.
-const pause_for_thought = 1200ms
-const pause_before_opening = 2400ms
-
-// A search takes a fraction of this, so a worker that's silent for longer has probably not loaded.
-const longest_wait_for_worker = 5s
+import ./shelf
 
 pub var duel = saves.resumed.duel
-var looking_back_to: Size? = none
+pub var looking_back_to: Size? = none
 
 pub live setup = @duel.setup
 pub live game = @duel.game()
 
-// What the page shows, which is an earlier state while someone looks back.
-pub live shown_duel = if @looking_back_to is some(moment) { @duel.rewound(moment) } else { @duel }
-pub live shown = @shown_duel.game()
-pub live shows_ending = @has_stopped and @shown_duel.moment() == @duel.moment()
-pub live hindsight = hindsight_at(@duel, @shown_duel.moment())
-
-// Play also stops between a match's legs, when there's no outcome yet.
 pub live has_stopped = @game.outcome() is not none
 pub live outcome = @duel.outcome()
-
-pub live spotlight: Team? = if @shown.outcome() is none {
-  @shown.mover()
-} else if @shown_duel.outcome() is some(:won(team)) {
-  team
-} else {
-  none
-}
-
-pub live thinker: Level? = if @has_stopped { none } else { @duel.level_of(@game.mover()) }
-pub live is_players_turn = not @has_stopped and @thinker is none
-
+pub live is_players_turn = not @has_stopped and @duel.level_of(@game.mover()) is none
 pub live last_players_turn = @duel.last_players_turn()
 
 pub fn start(chosen: Setup) {
@@ -86,24 +57,4 @@ pub fn look_back_to(moment: Size) {
   claim never uses Storage
 
   @looking_back_to = moment
-}
-
-task take_pages_turn {
-  restart on @game, @thinker
-
-  level = @thinker else return
-  position = @game
-  await sleep(if position.turns.is_empty() { pause_before_opening } else { pause_for_thought })
-
-  // If no worker answers, the page does its own thinking.
-  answer = await race(
-    () => await worker.run(() => choose(position, level)),
-    () => {
-      await sleep(longest_wait_for_worker)
-      none
-    },
-  )
-
-  choice = answer else choose(position, level)
-  offer(choice else panic("the page only thinks while the game goes on"), :page)
 }

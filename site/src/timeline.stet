@@ -2,11 +2,12 @@
 import ./game { team_on_turn, turns_per_game }
 import ./score { Score, Team, score_of }
 import ./session
+import ./shown
 
 const turn_width = 17
 const plot_height = 120
 
-live scores = session.duel.legs.whole_leg_at(session.shown_duel.moment()).scores()
+live scores = session.duel.legs.whole_leg_at(shown.duel.moment()).scores()
 live top = scale_for(@scores)
 
 type Scale = Size where it >= 5
@@ -33,7 +34,7 @@ pub view Timeline() {
           type="range"
           min="0"
           max={session.duel.moment()}
-          value={session.shown_duel.moment()}
+          value={shown.duel.moment()}
           on.input={if Size.of(value) is some(moment) { session.look_back_to(moment) }}
         />
       </label>
@@ -47,7 +48,7 @@ pub view Timeline() {
       for turn in 0..turns_per_game {
         <circle
           class="pip {team_on_turn(turn).name}"
-          class.played={turn < session.shown.turns.size}
+          class.played={turn < shown.game.turns.size}
           cx={(turn + 1) * turn_width}
           cy={plot_height + 18}
           r="5"
@@ -59,11 +60,11 @@ pub view Timeline() {
 }
 
 view Line(team: Team) {
-  now = session.shown.turns.size
+  now = shown.game.turns.size
 
   <g class="line {team.name}">
     <polyline points={corners(@scores, team)}/>
-    <circle cx={now * turn_width} cy={height_of(score_of(session.shown.knot).against(team))} r="3"/>
+    <circle cx={now * turn_width} cy={height_of(score_of(shown.game.knot).against(team))} r="3"/>
   </g>
 }
 

@@ -46,10 +46,11 @@ fn change(before: Knot, after: Knot, team: Team) -> Text {
   "{team.title} {if now < was { "falls" } else { "rises" }} from {was} to {now}"
 }
 
-pub fn hindsight(position: Game, shown: Hindsight) -> Text {
-  counts = effect(position.knot, shown.after, position.mover())
-  said = "A hint would have said: if {name_of(shown.step.person)} steps to the gold ring, {counts}"
-  if shown.was_taken { "{said} That's the step that was taken." } else { said }
+pub fn would_have_said(position: Game, hindsight: Hindsight) -> Text {
+  counts = effect(position.knot, hindsight.after, position.mover())
+  said =
+    "A hint would have said: if {name_of(hindsight.step.person)} steps to the gold ring, {counts}"
+  if hindsight.was_taken { "{said} That's the step that was taken." } else { said }
 }
 
 pub fn welcome(duel: Duel) -> Text {

@@ -3,15 +3,9 @@ import test_tabs { css, open_tab, wait }
 import ./game { Game }
 import ./opening
 import ./playing { call, drag, game_after, open_page, place_of, totals, turn }
-import ./samples { step }
+import ./setup { Setup }
 
 with test_tabs
-
-test "the score adds each team's own crossings to the shared ones" {
-  tab = game_after([])
-  expect totals(tab) == "8 to 9"
-  expect tab.texts(css(".team li")) == ["3 all blue", "5 shared", "4 all orange", "5 shared"]
-}
 
 test "the page opens the game, and answers each of your steps once" {
   set_time_limit(120s)
@@ -30,14 +24,6 @@ test "you can't step while the page is thinking" {
   tab = open_tab("/")
   drag(tab, (7, 2), (5, 2))
   expect turn(tab) == "Crafty is thinking…, Turn 1 of 20" and totals(tab) == "8 to 9"
-}
-
-test "the floor shows whose turn it is, who rests, and where they came from" {
-  tab = game_after([step(6, 5, 5), step(4, 5, 2), step(1, 6, 3)])
-  expect tab.texts(css(".is-lit h2")) == ["Orange"]
-  expect tab.attribute(css(".is-resting"), "id") == "person-1"
-  expect tab.attribute(css(".person[aria-disabled='true']"), "id") == "person-1"
-  expect tab.attribute(css(".trail"), "transform") == "translate(600 100) rotate(90)"
 }
 
 test "the keys can't step or ask for a hint while the page is thinking" {

@@ -23,7 +23,7 @@ body { min-height: 100dvh; background: radial-gradient(circle at 35% 30%, #3d276
    It stays in the window while that column scrolls. */
 main {
   display: grid;
-  grid-template: "stage header" auto "stage scores" auto "stage panel" 1fr / minmax(0, calc(100dvh - 3.5rem)) 24rem;
+  grid-template: "floor header" auto "floor scores" auto "floor panel" 1fr / minmax(0, calc(100dvh - 3.5rem)) 24rem;
   gap: var(--gutter) 2.25rem;
   justify-content: center;
   padding: 1.5rem;
@@ -31,7 +31,7 @@ main {
 }
 
 main > header { grid-area: header; display: flex; flex-wrap: wrap; align-items: start; gap: .4rem }
-.stage { grid-area: stage; position: sticky; top: 1.5rem; align-self: start }
+.floor { grid-area: floor; position: sticky; top: 1.5rem; align-self: start }
 .panel { grid-area: panel; position: relative; display: flex; flex-direction: column; gap: var(--gutter); container-type: inline-size }
 .prompts { display: flex; flex-direction: column; gap: var(--gutter) }
 
@@ -61,17 +61,17 @@ h1 span { display: block; font-size: .56em; line-height: 1.5; font-style: italic
 
 @media (max-width: 56rem), (max-height: 26rem) {
   main { grid-template-columns: minmax(0, calc(100dvh - 1.5rem)) minmax(19rem, 1fr); column-gap: .75rem; max-width: 56rem; margin-inline: auto; padding: .75rem }
-  .stage { top: .75rem }
+  .floor { top: .75rem }
   h1 { font-size: 1.6rem }
 }
 
 /* With no room beside it, the floor goes under the score, and leaves 8rem of the window for that,
    or more for a match's totals. */
 @media (max-width: 34rem), (orientation: portrait) {
-  :root { --gutter: .75rem; --floor: min(100vw - 1.2rem, 40rem, 100dvh - 8rem) }
-  :root:has(.in-match) { --floor: min(100vw - 1.2rem, 40rem, 100dvh - 10.5rem) }
-  .stage { position: relative; top: 0; align-self: stretch }
-  .stage > * { max-width: var(--floor); margin-inline: auto }
+  :root { --gutter: .75rem; --floor-size: min(100vw - 1.2rem, 40rem, 100dvh - 8rem) }
+  :root:has(.in-match) { --floor-size: min(100vw - 1.2rem, 40rem, 100dvh - 10.5rem) }
+  .floor { position: relative; top: 0; align-self: stretch }
+  .floor > * { max-width: var(--floor-size); margin-inline: auto }
   .panel { margin-top: .4rem }
   main { display: flex; flex-direction: column; gap: .75rem; max-width: 41.2rem; margin-inline: auto; padding: .75rem .6rem 2rem }
   main > header { align-items: center }
@@ -79,9 +79,9 @@ h1 span { display: block; font-size: .56em; line-height: 1.5; font-style: italic
 
   /* While there's a slider, the floor stays in the window, and what's below it scrolls underneath.
      Whatever is scrolled to, or takes the focus, stays clear of it. */
-  main:has(.has-stopped) .stage { position: sticky; top: .5rem; z-index: 1 }
-  main:has(.has-stopped) .stage::before { content: ""; position: absolute; inset: -.5rem -.6rem -.75rem; z-index: -1; backdrop-filter: blur(1.5rem) }
-  :root:has(.has-stopped) { scroll-padding-top: calc(var(--floor) + 1.25rem) }
+  main:has(.has-stopped) .floor { position: sticky; top: .5rem; z-index: 1 }
+  main:has(.has-stopped) .floor::before { content: ""; position: absolute; inset: -.5rem -.6rem -.75rem; z-index: -1; backdrop-filter: blur(1.5rem) }
+  :root:has(.has-stopped) { scroll-padding-top: calc(var(--floor-size) + 1.25rem) }
 }
 
 @media (prefers-reduced-motion: reduce) {

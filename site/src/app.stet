@@ -9,6 +9,7 @@ import ./finale { Finale }
 import ./rules_sheet { ShortRules }
 import ./scoreboard { Scoreboard }
 import ./session
+import ./shown
 import ./timeline { Timeline }
 
 // No button or key replaces a game that's under way, unless the player has agreed to lose it.
@@ -20,15 +21,15 @@ view Page() {
   <main class="dark" class.in-match={session.setup.is_match} on.keydown={controls.press_key(event)}>
     <header><h1>"Untangle " <span>"Your Own Team"</span></h1><RulesButton/><ShortRules/></header>
     <Scoreboard/>
-    <div class="stage">
+    <div class="floor">
       <Board/>
-      if session.outcome is some(outcome) { <Finale outcome={outcome}/> }
+      if shown.stage.stop() is some(:ending(outcome)) { <Finale outcome={outcome}/> }
     </div>
     <div class="panel">
-      <div class="prompts" class.has-stopped={session.has_stopped}>
+      <div class="prompts" class.has-stopped={shown.stage != :playing}>
         <Caller/>
         <GameButtons/>
-        if session.has_stopped { <Afterthought/> }
+        if shown.stage != :playing { <Afterthought/> }
       </div>
       <Timeline/>
     </div>

@@ -29,7 +29,7 @@ pub view Board() {
   <svg
     class="board"
     class.is-open={session.is_players_turn}
-    class.is-dancing={shown.shows_ending and session.outcome is not none}
+    class.is-dancing={shown.stage is :stopped(:ending(_))}
     viewBox="{-board_margin} {-board_margin} {board_width} {board_width}"
     role="group"
     aria-label="The floor"
@@ -82,7 +82,7 @@ view Chalk() {
 view Figure(person: Person) {
   at = motion.pose.points[person]
   lean = motion.pose.lean(person)
-  is_resting = shown.game.resting() == person and not shown.shows_ending
+  is_resting = shown.game.resting() == person and shown.stage is not :stopped(_)
   tangles = @crossed.count(it => is_in_pair(person, it.first) or is_in_pair(person, it.second))
 
   <g

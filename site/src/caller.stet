@@ -9,12 +9,15 @@ import ./thinking
 import ./words
 
 fn headline() -> Text {
-  if session.has_stopped {
-    if not shown.shows_ending { return "Looking back" }
-    outcome = session.outcome else return "The first leg is over"
-    return words.verdict(outcome, session.duel)
+  match shown.stage {
+    :playing => call_to_play()
+    :stopped(:between_legs) => "The first leg is over"
+    :stopped(:ending(outcome)) => words.verdict(outcome, session.duel)
+    :looking_back(_) => "Looking back"
   }
+}
 
+fn call_to_play() -> Text {
   if thinking.thinker is some(level) { return "{level.title} is thinking…" }
   if hand.hinted is not none and hand.held is some(person) { return "Hint: move {name_of(person)}" }
   mover = shown.game.mover()
@@ -24,7 +27,7 @@ fn headline() -> Text {
 
 fn commentary() -> Text {
   game = shown.game
-  if shown.shows_ending { return words.final_count(session.duel) }
+  if shown.stage is :stopped(_) { return words.final_count(session.duel) }
   if hand.objection is some(objection) { return words.explain(objection) }
   if hand.intent is some(step) {
     effect = words.effect(game.knot, hand.preview, game.mover())
@@ -42,13 +45,13 @@ fn commentary() -> Text {
 
 fn afterthought() -> Text? {
   if shown.hindsight is some(hindsight) { return words.would_have_said(shown.game, hindsight) }
-  if shown.shows_ending or not hides_hints(session.duel) { return none }
+  if shown.stage is not :looking_back(_) or not hides_hints(session.duel) { return none }
   "Hints stay hidden until the match is over, since you can still earn a star."
 }
 
 fn progress() -> Text {
   played = shown.game.turns.size
-  if session.has_stopped { "After turn {played}" } else { "Turn {played + 1} of {turns_per_game}" }
+  if shown.stage != :playing { "After turn {played}" } else { "Turn {played + 1} of {turns_per_game}" }
 }
 
 pub view Caller() {
@@ -56,7 +59,7 @@ pub view Caller() {
     <h2>{headline()}</h2>
     <small>{progress()}</small>
     <p class.objection={hand.objection is not none}>{commentary()}</p>
-    if shown.shows_ending and words.announcement(session.duel.news) is some(news) {
+    if shown.stage is :stopped(_) and words.announcement(session.duel.news) is some(news) {
       <strong class="news">{news}</strong>
     }
   </section>

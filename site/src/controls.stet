@@ -8,6 +8,7 @@ import ./opponent { hint }
 import ./record
 import ./rules_sheet { FullRules }
 import ./session
+import ./shown
 import ./setup { Setup }
 
 type Order = hint | undo | put_down | show(Sheet) | start(Setup) | second_leg
@@ -83,12 +84,14 @@ pub view GameButtons() {
       <Icon name={icons.undo_2}/>"Undo"
     </button>
     <button on.click={obey(:show(:lobby))}><Icon name={icons.shuffle}/>"New game"</button>
-    if session.duel.is_between_legs() {
-      <button class="primary" on.click={obey(:second_leg)}>"Second leg"</button>
-    } else if session.outcome is not none {
-      <button class="primary" on.click={obey(:start(session.setup.with_next_knot()))}>
-        "Next knot"
-      </button>
+    match shown.stage.stop() {
+      none => {}
+      some(:between_legs) => <button class="primary" on.click={obey(:second_leg)}>"Second leg"</button>
+      some(:ending(_)) => {
+        <button class="primary" on.click={obey(:start(session.setup.with_next_knot()))}>
+          "Next knot"
+        </button>
+      }
     }
   </div>
 }

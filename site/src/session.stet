@@ -5,16 +5,15 @@ import ./knot { Step }
 import ./saves { fresh_id, save }
 import ./setup { Setup }
 import ./shelf
+import ./stage { stop_of }
 
 pub var duel = saves.resumed.duel
 pub var looking_back_to: Size? = none
 
 pub live setup = @duel.setup
 pub live game = @duel.game()
-
-pub live has_stopped = @game.outcome() is not none
-pub live outcome = @duel.outcome()
-pub live is_players_turn = not @has_stopped and @duel.level_of(@game.mover()) is none
+pub live stop = stop_of(@duel)
+pub live is_players_turn = @stop is none and @duel.level_of(@game.mover()) is none
 pub live last_players_turn = @duel.last_players_turn()
 
 pub fn start(chosen: Setup) {
@@ -33,7 +32,7 @@ pub fn offer(step: Step, chooser: Chooser) {
   // What's entered in the book is what the rules make of a finished match.
   claim before shelf.enter(entered) { entry_of returned some(entered) }
 
-  was_over = @outcome is not none
+  was_over = @stop is some(:ending(_))
   @duel.offer(step, chooser)
   if not was_over and entry_of(@duel) is some(entry) { @duel.note_news(shelf.enter(entry)) }
   save(@duel)

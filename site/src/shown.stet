@@ -3,6 +3,7 @@
 import ./looking_back { hindsight_at }
 import ./score { Team }
 import ./session
+import ./stage { Stage }
 
 pub live duel = if session.looking_back_to is some(moment) {
   session.duel.rewound(moment)
@@ -11,8 +12,13 @@ pub live duel = if session.looking_back_to is some(moment) {
 }
 
 pub live game = @duel.game()
-pub live shows_ending = session.has_stopped and @duel.moment() == session.duel.moment()
 pub live hindsight = hindsight_at(session.duel, @duel.moment())
+
+pub live stage: Stage = match session.stop {
+  none => :playing
+  some(stop) if @duel.moment() < session.duel.moment() => :looking_back(stop)
+  some(stop) => :stopped(stop)
+}
 
 // The team whose turn it is, or who has won.
 pub live spotlight: Team? = if @game.outcome() is none {

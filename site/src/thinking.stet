@@ -11,10 +11,10 @@ const pause_before_opening = 2400ms
 const longest_wait_for_worker = 5s
 
 // The level that's thinking, or none if it isn't the page's turn.
-pub live thinker: Level? = if session.has_stopped {
-  none
-} else {
+pub live thinker: Level? = if session.stop is none {
   session.duel.level_of(session.game.mover())
+} else {
+  none
 }
 
 task take_pages_turn {

@@ -27,7 +27,7 @@ fn height_of(count: Size) -> Int { plot_height - count * plot_height / @top }
 pub view Timeline() {
   <section class="timeline">
     // The slider comes first, so that it's close to the words that it changes.
-    if session.has_stopped {
+    if shown.stage != :playing {
       <label>
         "Look back"
         <input

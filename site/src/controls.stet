@@ -5,11 +5,10 @@ import widgets/shortcuts { Command }
 import ./hand
 import ./lobby { Lobby }
 import ./opponent { hint }
-import ./record
 import ./rules_sheet { FullRules }
 import ./session
-import ./shown
 import ./setup { Setup }
+import ./shown
 
 type Order = hint | undo | put_down | show(Sheet) | start(Setup) | second_leg
 type Sheet = lobby | rules
@@ -86,7 +85,9 @@ pub view GameButtons() {
     <button on.click={obey(:show(:lobby))}><Icon name={icons.shuffle}/>"New game"</button>
     match shown.stage.stop() {
       none => {}
-      some(:between_legs) => <button class="primary" on.click={obey(:second_leg)}>"Second leg"</button>
+      some(:between_legs) => <button class="primary" on.click={obey(:second_leg)}>
+        "Second leg"
+      </button>
       some(:ending(_)) => {
         <button class="primary" on.click={obey(:start(session.setup.with_next_knot()))}>
           "Next knot"

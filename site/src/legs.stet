@@ -1,6 +1,6 @@
 // What has been played on one knot. That's a first leg, and in a match a second one after it.
-import ./game { Game, Turn, opening_of }
-import ./knot { Knot, Step }
+import ./game { Game, opening_of }
+import ./knot { Step }
 import ./score { Team }
 
 // A single game counts as a first leg.

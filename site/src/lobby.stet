@@ -3,7 +3,6 @@ import widgets/dialog { Dialog }
 import ./gallery { Gallery, reveal_knot }
 import ./opening { KnotNumber, knot_count }
 import ./opponent { Level }
-import ./record
 import ./score { Team }
 import ./setup { Setup }
 

@@ -1,13 +1,38 @@
-// The sentences that the page says about a game.
+// Everything that the caller says, and the phrases that describe a guest or a result. The text of
+// buttons, forms and dialogs is in their own views.
 import ./book { Margin, News }
 import ./cast { name_of }
 import ./duel { Duel }
-import ./game { Game, Outcome }
+import ./game { Game, Outcome, turns_per_game }
 import ./knot { Knot, Pair, Person, Refusal, next, previous }
 import ./looking_back { Hindsight }
+import ./opponent { Level }
 import ./score { Team, score_of, team_of }
+import ./stage { Stage }
 
 pub type Objection = resting(Person) | refused(Person, Refusal)
+
+pub const first_leg_is_over = "The first leg is over"
+pub const looking_back_title = "Looking back"
+pub const back_to_the_ring = "To take that step, tap the gold ring."
+
+pub const hints_are_hidden =
+  "Hints stay hidden until the match is over, since you can still earn a star."
+
+pub fn is_thinking(level: Level) -> Text { "{level.title} is thinking…" }
+pub fn hint_to_move(person: Person) -> Text { "Hint: move {name_of(person)}" }
+pub fn where_to_take(person: Person) -> Text { "Take {name_of(person)} to one of the ringed dots." }
+
+pub fn whose_turn(duel: Duel) -> Text {
+  mover = duel.game().mover()
+  whose = if duel.is_yours(mover) { "Your" } else { "{duel.name_of(mover)}'s" }
+  if duel.game().turns_left() <= 2 { "{whose} last turn" } else { "{whose} turn" }
+}
+
+pub fn progress(game: Game, stage: Stage) -> Text {
+  played = game.turns.size
+  if stage == :playing { "Turn {played + 1} of {turns_per_game}" } else { "After turn {played}" }
+}
 
 pub fn whereabouts(knot: Knot, person: Person) -> Text {
   dot = knot.places[person]
@@ -36,7 +61,7 @@ fn refusal(person: Person, reason: Refusal) -> Text {
 fn partners(pair: Pair) -> Text { "{name_of(pair)} and {name_of(next(pair))}" }
 
 // What a step does to each team's crossings, starting with the team that takes it.
-pub fn effect(before: Knot, after: Knot, mover: Team) -> Text {
+fn effect(before: Knot, after: Knot, mover: Team) -> Text {
   "{change(before, after, mover)}, and {change(before, after, mover.rival)}."
 }
 
@@ -44,6 +69,22 @@ fn change(before: Knot, after: Knot, team: Team) -> Text {
   (was, now) = (score_of(before).against(team), score_of(after).against(team))
   if now == was { return "{team.title} stays at {now}" }
   "{team.title} {if now < was { "falls" } else { "rises" }} from {was} to {now}"
+}
+
+pub fn aimed_step(game: Game, person: Person, after: Knot) -> Text {
+  "If {name_of(person)} steps here, {effect(game.knot, after, game.mover())}"
+}
+
+pub fn hinted_step(game: Game, after: Knot) -> Text {
+  "To step, tap the gold ring or press Enter. {effect(game.knot, after, game.mover())}"
+}
+
+// This is none before the first step of a game or a leg.
+pub fn last_step(duel: Duel) -> Text? {
+  turn = try duel.game().turns.last()
+  team = duel.game().mover().rival
+  counts = effect(turn.before, duel.game().knot, team)
+  "{duel.name_of(team)} moved {name_of(turn.step.person)}. {counts}"
 }
 
 pub fn would_have_said(position: Game, hindsight: Hindsight) -> Text {

@@ -2,9 +2,10 @@
 import ./cast { guest }
 import ./figures { Arms, CrossingMark, Head }
 import ./floor { dots_per_side }
-import ./guides { Arrow, GoldRing, NameTag, NoEntry, Reach, Targets, Thoughts, Trail }
+import ./guides { Arrow, GoldRing, Reach, Targets, Thoughts, Trail }
 import ./hand
 import ./knot { Person, is_in_pair, next, ring_size }
+import ./labels { NameTag, NoEntry }
 import ./motion
 import ./opponent { noticed }
 import ./point { Point, board_margin, board_width, dot_spacing, point_of }

@@ -4,19 +4,7 @@
 .hinted { fill: #ffd35c66; stroke: #e0a100 }
 .arrow { fill: var(--gold); stroke: var(--ink); stroke-width: 2; stroke-linejoin: round }
 .trail { fill: #c9ab80 }
-.no-entry { fill: #d3264a; stroke: white; stroke-width: 3.5; stroke-linecap: round }
 .reach, .target, .trail { animation: appear .25s }
-
-.name {
-  font-size: 22px;
-  font-weight: 700;
-  text-anchor: middle;
-  fill: var(--ink);
-  stroke: #fffaf0;
-  stroke-width: 7;
-  stroke-linejoin: round;
-  paint-order: stroke;
-}
 
 @keyframes appear { from { opacity: 0 } }
 

@@ -1,9 +1,8 @@
 // Chalk marks on the floor, which show where someone may step and where someone has been.
-import ./cast { name_of }
 import ./floor { Dot }
 import ./game { steps_of }
 import ./knot { Knot, Person, Step, next, previous }
-import ./point { Point, dot_spacing, point_of, ring_line_width, ring_radius }
+import ./point { dot_spacing, point_of, ring_line_width, ring_radius }
 import ./score { Team }
 
 const arm_length = 2.5 * dot_spacing
@@ -68,16 +67,4 @@ pub view Trail(from: Dot, to: Dot) {
       <ellipse cx={stride * 26} cy={if stride % 2 == 0 { -8 } else { 8 }} rx="9" ry="4.5"/>
     }
   </g>
-}
-
-pub view NoEntry(at: Point) {
-  <g class="no-entry" transform="translate({at.x} {at.y})">
-    <circle r="17"/>
-    <path d="M-7 -7 7 7 M-7 7 7 -7"/>
-  </g>
-}
-
-// The name is centered on the point, so its baseline is a little lower.
-pub view NameTag(person: Person, at: Point) {
-  <text class="name" x={at.x} y={at.y + 6.0}>{name_of(person)}</text>
 }

@@ -4,7 +4,7 @@ import ./figures { Arms, CrossingMark, Head }
 import ./floor { dots_per_side }
 import ./guides { Arrow, GoldRing, Reach, Targets, Thoughts, Trail }
 import ./hand
-import ./knot { Person, is_in_pair, next, ring_size }
+import ./knot { Person, is_in_pair, next, party_size }
 import ./labels { NameTag, NoEntry }
 import ./motion
 import ./opponent { noticed }
@@ -42,12 +42,12 @@ pub view Board() {
   >
     <Dots/>
     <Chalk/>
-    for pair in 0..ring_size { <Arms pair={pair} pose={motion.pose}/> }
+    for pair in 0..party_size { <Arms pair={pair} pose={motion.pose}/> }
     if hand.held is some(person) { <Targets knot={shown.game.knot} person={person}/> }
     if shown.hindsight is some(hindsight) {
       <Arrow from={shown.game.knot.places[hindsight.step.person]} to={hindsight.step.to}/>
     }
-    for person in 0..ring_size { <Figure person={person}/> }
+    for person in 0..party_size { <Figure person={person}/> }
     <Labels/>
   </svg>
 }

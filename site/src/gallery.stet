@@ -1,5 +1,5 @@
 // The 100 knots as small pictures, of which one can be picked, each with what the book says of it.
-import ./knot { Knot, ring_size }
+import ./knot { Knot, party_size }
 import ./listed { pictured }
 import ./opening { KnotNumber, knot_count }
 import ./opponent { Level }
@@ -64,7 +64,7 @@ view Picture(knot: Knot) {
 
 fn arms_path(knot: Knot, team: Team) -> Text {
   var path = ""
-  for pair in 0..ring_size {
+  for pair in 0..party_size {
     arms = knot.arms(pair)
     if team_of(pair) == team {
       path.add("M{arms.from.x} {arms.from.y}L{arms.to.x} {arms.to.y}")

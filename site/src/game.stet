@@ -1,6 +1,6 @@
 // A game: whose turn it is, who may be moved, and who wins.
 import ./floor { Dot, dots_per_side }
-import ./knot { Knot, Person, Step, ring_size }
+import ./knot { Knot, Person, Step, party_size }
 import ./score { Score, Team, crossings, score_of }
 
 pub const turns_per_game = 20
@@ -131,7 +131,7 @@ pub fn open_steps(knot: Knot, resting: Person?) -> List<Step> {
   claim has_no_repeats(result)
 
   var steps = List<Step>()
-  for person in 0..ring_size {
+  for person in 0..party_size {
     invariant every step: Step {
       steps.has(step) == (step.person < person and resting != step.person and knot.allows(step))
     }

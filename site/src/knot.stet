@@ -1,19 +1,20 @@
-// The knot: a ring of people who hold hands, and the steps that they may take.
+// The knot: a circle of people who hold hands, and the steps that they may take.
 //
-// Pair 0 is the joined arms of person 0 and person 1, and so on round the ring. Who holds whose
+// Pair 0 is the joined arms of person 0 and person 1, and so on round the circle. Who holds whose
 // hand isn't stored anywhere, so no step can make a hand let go.
 import json { Json }
 import ./floor { Dot, Segment, distance_squared }
 
-pub const ring_size = 12
+// The number of people, and so of pairs too.
+pub const party_size = 12
 
 // An arm is two and a half dots long. A step is at most one arm, and a pair spans at most two.
 pub const longest_step_squared = 6
 pub const longest_pair_squared = 25
 
-pub type Person = Int where 0 <= it < ring_size
-pub type Pair = Int where 0 <= it < ring_size
-pub type Places = [Dot; ring_size]
+pub type Person = Int where 0 <= it < party_size
+pub type Pair = Int where 0 <= it < party_size
+pub type Places = [Dot; party_size]
 
 pub data Step { person: Person, to: Dot }
 pub Step is Json
@@ -26,15 +27,15 @@ pub type Refusal =
   | on_arms(person: Person, pair: Pair)
 
 pub fn next(person: Person) -> Person {
-  claim result == (person + 1) % ring_size
+  claim result == (person + 1) % party_size
 
-  if person == ring_size - 1 { 0 } else { person + 1 }
+  if person == party_size - 1 { 0 } else { person + 1 }
 }
 
 pub fn previous(person: Person) -> Person {
   claim next(result) == person
 
-  if person == 0 { ring_size - 1 } else { person - 1 }
+  if person == 0 { party_size - 1 } else { person - 1 }
 }
 
 pub fn is_in_pair(person: Person, pair: Pair) -> Bool { person == pair or person == next(pair) }
@@ -49,12 +50,12 @@ pub spec fn is_within_arms(a: Dot, b: Dot, arms: Int) -> Bool {
 }
 
 pub spec fn all_can_reach(places: Places) -> Bool {
-  every pair in 0..ring_size { is_within_arms(places[pair], places[next(pair)], 2) }
+  every pair in 0..party_size { is_within_arms(places[pair], places[next(pair)], 2) }
 }
 
 pub spec fn all_stand_clear(places: Places) -> Bool {
-  every person in 0..ring_size {
-    every pair in 0..ring_size { not is_on_arms(places, person, pair) }
+  every person in 0..party_size {
+    every pair in 0..party_size { not is_on_arms(places, person, pair) }
   }
 }
 
@@ -67,7 +68,7 @@ pub fn Knot.at(places: Places) -> Knot? {
   claim (result is not none) == (all_can_reach(places) and all_stand_clear(places))
   claim if result is some(knot) { knot.places == places }
 
-  for person in 0..ring_size {
+  for person in 0..party_size {
     if find_fault(places, person) is not none { return none }
   }
 
@@ -109,7 +110,7 @@ pub fn Knot.allows(self, step: Step) -> Bool { @refusal(step) is none }
 
 pub fn Knot.after(self, step: Step) -> Knot {
   require @allows(step)
-  claim every person in 0..ring_size {
+  claim every person in 0..party_size {
     result.places[person] == if person == step.person { step.to } else { @places[person] }
   }
 
@@ -125,7 +126,7 @@ fn moved(places: Places, step: Step) -> Places {
 spec fn is_well_placed(places: Places, person: Person) -> Bool {
   not is_overstretched(places, previous(person))
     and not is_overstretched(places, person)
-    and every other in 0..ring_size {
+    and every other in 0..party_size {
       not is_on_arms(places, person, other)
         and not is_on_arms(places, other, previous(person))
         and not is_on_arms(places, other, person)
@@ -139,11 +140,11 @@ fn find_fault(places: Places, person: Person) -> Refusal? {
   (left, right) = (previous(person), person)
   if is_overstretched(places, left) { return :overstretched(left) }
   if is_overstretched(places, right) { return :overstretched(right) }
-  for other in 0..ring_size {
+  for other in 0..party_size {
     if other != person and places[other] == places[person] { return :taken(other) }
   }
 
-  for other in 0..ring_size {
+  for other in 0..party_size {
     if is_on_arms(places, person, other) { return :on_arms(person, other) }
     if is_on_arms(places, other, left) { return :on_arms(other, left) }
     if is_on_arms(places, other, right) { return :on_arms(other, right) }

@@ -1,7 +1,7 @@
 // The 100 openings, written out. Tying them all would take seconds, so their pictures are drawn
 // from here, and opening.tests checks that these are the knots that are played.
 import ./floor { Dot, dot_at }
-import ./knot { Knot, ring_size }
+import ./knot { Knot, party_size }
 import ./opening { KnotNumber }
 
 const knots: List<Knot> = published.map(line => parse(line) else panic("a knot breaks a rule"))
@@ -9,9 +9,9 @@ const knots: List<Knot> = published.map(line => parse(line) else panic("a knot b
 pub fn pictured(number: KnotNumber) -> Knot { knots[number - 1] }
 
 fn parse(line: Str) -> Knot? {
-  var places = [Dot { x: 0, y: 0 }; ring_size]
+  var places = [Dot { x: 0, y: 0 }; party_size]
   written = line.split(' ').list()
-  for person in 0..ring_size {
+  for person in 0..party_size {
     (x, y) = (try written.get(person)).cut(',')
     places[person] = try dot_at(try x.to_int(), try y?.to_int())
   }

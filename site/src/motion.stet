@@ -1,6 +1,6 @@
 // People glide to where the game says they are. The game never waits for them.
 import ./hand
-import ./opening { open_ring }
+import ./opening { open_circle }
 import ./point { point_of }
 import ./pose { Pose }
 
@@ -8,7 +8,7 @@ import ./pose { Pose }
 const glide_when_held = 45.0
 const glide_when_free = 140.0
 
-pub var pose = Pose(open_ring)
+pub var pose = Pose(open_circle)
 
 pub live goal = if hand.intent is some(step) and hand.refusal is not none {
   Pose(hand.preview).straining(step.person, point_of(step.to))

@@ -1,8 +1,8 @@
-// Ties the knot that a game starts from. Everyone begins in an open ring and shuffles about by
+// Ties the knot that a game starts from. Everyone begins in an open circle and shuffles about by
 // legal steps, so the knot keeps the rules however the shuffle goes.
 import random
 import ./floor { Coordinate, Dot, distance_squared, dot_at, dots_per_side }
-import ./knot { Knot, Pair, Person, Step, is_in_pair, next, ring_size }
+import ./knot { Knot, Pair, Person, Step, is_in_pair, next, party_size }
 import ./score { Crossing, crossings, score_of }
 
 pub const knot_count = 100
@@ -17,16 +17,16 @@ const shared_crossings = 5
 const most_shuffles = 100
 const tries_per_shuffle = 5000
 
-pub const open_ring = Knot.at([
+pub const open_circle = Knot.at([
   Dot { x: 3, y: 1 }, Dot { x: 5, y: 1 }, Dot { x: 6, y: 2 }, Dot { x: 7, y: 3 },
   Dot { x: 7, y: 5 }, Dot { x: 6, y: 6 }, Dot { x: 5, y: 7 }, Dot { x: 3, y: 7 },
   Dot { x: 2, y: 6 }, Dot { x: 1, y: 5 }, Dot { x: 1, y: 3 }, Dot { x: 2, y: 2 },
-]) else panic("the open ring breaks a rule")
+]) else panic("the open circle breaks a rule")
 
 // The same number always ties the same knot, so that friends can play the same one.
 pub fn tie(number: KnotNumber) -> Knot {
   var rng = random.new(number)
-  var knot = open_ring
+  var knot = open_circle
   for _ in 0..most_shuffles {
     knot = shuffle(edit rng)
     if count_flaws(knot) == 0 { break }
@@ -36,7 +36,7 @@ pub fn tie(number: KnotNumber) -> Knot {
 }
 
 fn shuffle(edit rng: random.Rng) -> Knot {
-  var knot = open_ring, flaws = count_flaws(open_ring)
+  var knot = open_circle, flaws = count_flaws(open_circle)
   for _ in 0..tries_per_shuffle {
     if flaws == 0 { break }
     step = random_step(knot, edit rng) else continue
@@ -52,7 +52,7 @@ fn shuffle(edit rng: random.Rng) -> Knot {
 }
 
 fn random_step(knot: Knot, edit rng: random.Rng) -> Step? {
-  person = rng.below(ring_size)
+  person = rng.below(party_size)
   home = knot.places[person]
   step = Step { person, to: try dot_at(home.x + rng.below(5) - 2, home.y + rng.below(5) - 2) }
   if knot.allows(step) { step } else { none }
@@ -64,8 +64,8 @@ fn count_flaws(knot: Knot) -> Int {
   var flaws = (score.all_blue - blue_snarls).abs()
     + (score.all_orange - orange_snarls).abs()
     + (score.shared - shared_crossings).abs()
-  for person in 0..ring_size {
-    for other in 0..ring_size {
+  for person in 0..party_size {
+    for other in 0..party_size {
       if are_crowded(knot, person, other) { flaws += 1 }
       if is_brushed(knot, person, other) { flaws += 1 }
     }

@@ -2,7 +2,7 @@
 import math
 import ./knot {
   Knot, Pair, Person, is_in_pair, longest_pair_squared, longest_step_squared, previous, next,
-  ring_size,
+  party_size,
 }
 import ./point { Point, board_margin, board_width, dot_spacing, point_of }
 import ./score { Crossing }
@@ -11,14 +11,14 @@ import ./score { Crossing }
 const head_room = 40.0
 const mark_room = 21.0
 
-pub data Pose { points: [Point; ring_size] }
+pub data Pose { points: [Point; party_size] }
 pub data Mark { crossing: Crossing, at: Point }
 
 // The offset is from the person to the middle of their name.
 pub data Tag { key person: Person, offset: Point }
 
 pub fn Pose.new(knot: Knot) -> Pose {
-  var points = [Point {}; ring_size]
+  var points = [Point {}; party_size]
   for person, dot in knot.places { points[person] = point_of(dot) }
   Pose { points }
 }
@@ -58,7 +58,7 @@ fn is_within(a: Point, b: Point, dots_squared: Int) -> Bool {
 // People lean away from arms that pass close by, so that a near miss doesn't look like a touch.
 pub fn Pose.lean(self, person: Person) -> Point {
   var lean = Point {}
-  for pair in 0..ring_size {
+  for pair in 0..party_size {
     if is_in_pair(person, pair) { continue }
     away = @points[person] - @nearest_on(pair, @points[person])
     if 0.0 < away.length() < head_room { lean += away * (head_room / away.length() - 1.0) }

@@ -2,7 +2,7 @@
 import ./duel { Duel }
 import ./floor { Coordinate, Dot }
 import ./game { Game }
-import ./knot { Knot, Person, Step, ring_size }
+import ./knot { Knot, Person, Step, party_size }
 import ./opening
 import ./opponent { Level, choose }
 import ./record { Record, record_of }
@@ -13,7 +13,7 @@ pub fn step(person: Person, x: Coordinate, y: Coordinate) -> Step {
 }
 
 pub fn knot_of(dots: [(Coordinate, Coordinate)]) -> Knot {
-  var places = [Dot { x: 0, y: 0 }; ring_size]
+  var places = [Dot { x: 0, y: 0 }; party_size]
   for person, (x, y) in dots { places[person] = Dot { x, y } }
   Knot.at(places) else panic("the sample breaks a rule")
 }

@@ -1,6 +1,6 @@
 // The teams, and how crossings count against them.
 import json { Json }
-import ./knot { Knot, Pair, Person, previous, ring_size }
+import ./knot { Knot, Pair, Person, previous, party_size }
 
 pub table Team | title: Str | rival: Team {
   blue         | "Blue"     | :orange
@@ -9,7 +9,7 @@ pub table Team | title: Str | rival: Team {
 
 pub Team is Json
 
-// The colors alternate round the ring, so everyone wears one sleeve of each.
+// The colors alternate round the circle, so everyone wears one sleeve of each.
 pub fn team_of(pair: Pair) -> Team {
   if pair % 2 == 0 { :blue } else { :orange }
 }
@@ -32,9 +32,9 @@ pub fn crossings(knot: Knot) -> List<Crossing> {
   claim result.size <= 66
 
   var found = List<Crossing>()
-  for first in 0..ring_size {
+  for first in 0..party_size {
     arms = knot.arms(first)
-    for second in first + 1..ring_size {
+    for second in first + 1..party_size {
       invariant is_listed_up_to(found, knot, first, second)
 
       if arms.crosses(knot.arms(second)) { found.push(Crossing { first, second }) }

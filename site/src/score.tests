@@ -1,6 +1,6 @@
 import ./samples { square, step, twisted }
 
-test "an open ring has no crossings, and neither team is cleaner" {
+test "an open circle has no crossings, and neither team is cleaner" {
   expect score_of(square()) == Score {}
   expect score_of(square()).cleaner() is none
 }

@@ -2,10 +2,10 @@ must only panic explicitly
 
 import widgets/dialog
 import ./board { Board }
-import ./caller { Afterthought, Caller }
-import ./controls { GameButtons, RulesButton, Sheets }
+import ./controls { RulesButton, Sheets }
 import ./duel { Duel }
 import ./finale { Finale }
+import ./prompts { Prompts }
 import ./rules_sheet { ShortRules }
 import ./scoreboard { Scoreboard }
 import ./session
@@ -26,11 +26,7 @@ view Page() {
       if shown.stage.stop() is some(:ending(outcome)) { <Finale outcome={outcome}/> }
     </div>
     <div class="panel">
-      <div class="prompts" class.has-stopped={shown.stage != :playing}>
-        <Caller/>
-        <GameButtons/>
-        if shown.stage != :playing { <Afterthought/> }
-      </div>
+      <Prompts/>
       <Timeline/>
     </div>
     <Sheets/>

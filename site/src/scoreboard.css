@@ -1,4 +1,4 @@
-.scoreboard { grid-area: scores; display: grid; grid-template-columns: repeat(2, minmax(0, 1fr)); gap: .6rem; container-type: inline-size }
+.scoreboard { display: grid; grid-template-columns: repeat(2, minmax(0, 1fr)); gap: .6rem; container-type: inline-size }
 
 .team {
   position: relative;
@@ -39,6 +39,7 @@ svg { width: 1.2rem }
 .match p { margin: 0; font-size: .95rem; line-height: 1.5rem; color: color-mix(in oklab, var(--team) 70%, white) }
 .match b { padding: 0 .3em; border-radius: 6px; color: var(--ink); background: var(--team) }
 
+/* In a narrow column the type is smaller, so that each line still fits. style.css explains the width. */
 @container (max-width: 22.8rem) {
   .team { padding-inline: .45rem }
   ul, .total small { font-size: .72rem }

@@ -26,5 +26,7 @@ task keep_resumed {
 pub fn save(duel: Duel) {
   record = record_of(duel)
   @latest.set(record)
-  @own.set(record)
+
+  // A second hint in a match changes nothing, though it makes that match the last one played.
+  if @own.found != record { @own.set(record) }
 }

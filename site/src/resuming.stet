@@ -17,7 +17,7 @@ pub data Resumption {
 pub fn resume(own: Record?, latest: Record, fresh_id: GameId) -> Resumption {
   claim result.duel == duel_of(to_resume(own, latest), fresh_id)
 
-  // Opening a tab changes nothing in the latest save, except to give it an id if it has none.
+  // The latest save is written again only if that adds a missing id, and changes nothing else.
   claim result.must_save_id == (latest == Record { ..record_of(result.duel), id: none })
 
   duel = duel_of(to_resume(own, latest), fresh_id)
